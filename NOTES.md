@@ -1,0 +1,16 @@
+# Notes
+
+## Open questions about the spec
+- **May a parity shard be larger than a data shard?** A field value can overflow a word, so some room has to be found. Here each 128 bytes of parity take one more byte, whatever the data holds.
+- **Is 65,536 shards in a group enough?** The spec says tens of thousands. More would take another field, and so another format for parity.
+- **What counts as working memory?** Here it's all that a call allocates, apart from the shards that it hands back.
+- **Who notices a damaged shard?** The spec speaks only of losses. Here the caller does, with checksums of its own, and reports the shard as lost.
+
+## Rules that must always hold
+1. If I lose no more shards than I have parity shards, I get every one back, byte for byte, whichever they are and whatever they hold.
+2. If I lose more than that, I'm told so, and I'm never handed made-up bytes.
+3. I get the same bytes whether the package solves directly or by transforms, and whatever memory and threads I give it.
+4. A parity value that's too large for a word is stored and read back exactly.
+5. The package works within my memory limit, and a limit that's enough to protect a group is enough to repair it.
+6. A repair never changes a shard that survived, and one that fails leaves my list of shards as it was.
+7. Parity that I wrote with an earlier version still repairs my data.
