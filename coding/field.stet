@@ -1,0 +1,73 @@
+// Arithmetic modulo the prime 65,537, and the point at which each shard sits.
+//
+// Every 16-bit word is an element of this field, so data needs no recoding. The one element that
+// isn't a word, 65,536, can only turn up in parity.
+
+pub const prime = 65_537
+
+// Each element but zero is a point, and each point can hold a shard.
+pub const point_count = 65_536
+
+pub type Element = u32 where it < prime
+
+pub fn add(a: Element, b: Element) -> Element {
+  claim Int(result) == (Int(a) + b) % prime
+
+  if a + b >= prime { a + b - prime } else { a + b }
+}
+
+pub fn subtract(a: Element, b: Element) -> Element {
+  claim (Int(result) + b) % prime == a
+
+  if a >= b { a - b } else { a + prime - b }
+}
+
+pub fn multiply(a: Element, b: Element) -> Element {
+  claim Int(result) == Int(a) * b % prime
+
+  u32(u64(a) * b % prime)
+}
+
+pub fn inverse(a: Element) -> Element {
+  require a != 0
+
+  inverses[a]
+}
+
+// The points are the powers of 3, in bit-reversed order. So the `size` points that start at
+// `block * size` are the roots of x^size - point(block), for any power of two `size`. That's what
+// lets a transform work on any such block. Stored parity depends on this order.
+pub fn point(position: Int) -> Element {
+  require 0 <= position < point_count
+
+  points[position]
+}
+
+// The smallest power of two that's at least `count`.
+pub fn block_size_for(count: Int) -> Int {
+  require 1 <= count <= point_count
+  claim count <= result < 2 * count and result <= point_count
+
+  1 << (count - 1).bit_width()
+}
+
+const points: List<Element> = list_points()
+const inverses: List<Element> = list_inverses()
+
+fn list_points() -> List<Element> {
+  var list = List<Element>.filled(point_count, 0), power: Element = 1
+  for exponent in 0..point_count {
+    list[u16(exponent).reverse_bits()] = power
+    power = multiply(power, 3)
+  }
+
+  list
+}
+
+// Since prime = quotient * a + remainder, 1 / a is -quotient / remainder.
+fn list_inverses() -> List<Element> {
+  var list = List<Element>.filled(prime, 0)
+  list[1] = 1
+  for a in 2..prime { list[a] = multiply(u32(prime - prime / a), list[prime % a]) }
+  list
+}
