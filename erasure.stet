@@ -1,3 +1,94 @@
-// An erasure coder for groups of up to 65,536 shards.
+// An erasure coder for groups of up to 65,536 shards. Any shards can be rebuilt from the rest, as
+// long as no more are lost than the group has parity shards.
+//
+// A group's shards are numbered from 0, with the data first and then the parity.
 
 pub module
+
+import ./coding/field
+import ./coding/frames { Kind }
+import ./coding/job { Job }
+import ./coding/positions { Positions }
+import ./coding/strips
+
+// The most shards that a group can have, counting both data and parity.
+pub const max_shards = field.point_count
+
+pub type Problem = invalid_group | wrong_count(Int) | wrong_size(Int) | too_many_lost(Int) | damaged
+
+Problem is Shown {
+  fn text(self) -> Text {
+    match self {
+      :invalid_group =>
+        "a group needs a data shard, no negative count or size, and at most {max_shards} shards"
+      :wrong_count(expected) => "there should be {expected} shards"
+      :wrong_size(shard) => "shard {shard} has the wrong size"
+      :too_many_lost(count) => "{count} shards are lost, which is more than the parity can replace"
+      :damaged => "the surviving shards don't belong together, so one of them is damaged"
+    }
+  }
+}
+
+// Protects and repairs groups of one shape. It holds no buffers between calls.
+pub type Coder {
+  pub readonly data_shards: Size,
+  pub readonly parity_shards: Size,
+  pub readonly shard_size: Size,
+} where 1 <= data_shards and data_shards + parity_shards <= max_shards
+
+// `shard_size` is the size of each data shard, in bytes.
+pub fn Coder.new(data_shards: Int, parity_shards: Int, shard_size: Int) -> Coder fails Problem {
+  if not (1 <= data_shards <= max_shards and 0 <= parity_shards <= max_shards - data_shards) {
+    fail :invalid_group
+  }
+
+  Coder { data_shards, parity_shards, shard_size: Size.of(shard_size) else fail :invalid_group }
+}
+
+pub fn Coder.total_shards(self) -> Int { @data_shards + @parity_shards }
+
+// The size of each parity shard, which is under 1% more than a large data shard's.
+pub fn Coder.parity_size(self) -> Int { Kind.parity.shard_size(@shard_size) }
+
+// Returns the parity shards for these data shards.
+pub fn Coder.encode(self, data: [List<u8>]) -> List<List<u8>> fails Problem {
+  if data.size != @data_shards { fail :wrong_count(@data_shards) }
+  for number, shard in data { @check_size(number, shard) }
+
+  job = @job_for(number => number >= @data_shards)
+  strips.solve(job, @shard_size, number => data[number]) catch strips.Impossible(_) {
+    panic("parity always fits")
+  }
+}
+
+// Takes all of a group's shards, with none for each that's lost, and fills those in. If it fails,
+// it changes nothing.
+pub fn Coder.repair(self, edit shards: [List<u8>?]) fails Problem {
+  if shards.size != @total_shards() { fail :wrong_count(@total_shards()) }
+  for number, slot in shards {
+    if slot is some(shard) { @check_size(number, shard) }
+  }
+
+  job = @job_for(number => shards[number] is none)
+  rebuilt = strips.solve(
+    job,
+    @shard_size,
+    number => shards[number] else panic("a source is lost"),
+  ) catch strips.Impossible(_) {
+    fail :damaged
+  }
+
+  for index, shard in take rebuilt { shards[job.targets.members[index]] = shard }
+}
+
+fn Coder.check_size(self, number: Int, shard: [u8]) fails Problem {
+  expected = if number < @data_shards { @shard_size } else { @parity_size() }
+  if shard.size != expected { fail :wrong_size(number) }
+}
+
+fn Coder.job_for(self, is_wanted: fn(Int) -> Bool) -> Job fails Problem {
+  domain = field.block_size_for(@total_shards())
+  targets = Positions.new(domain, number => number < @total_shards() and is_wanted(number))
+  if targets.size() > @parity_shards { fail :too_many_lost(targets.size()) }
+  Job(@data_shards, targets)
+}

@@ -1,0 +1,46 @@
+// What one call has to work out: some shards, the targets, from others, the sources.
+//
+// At each word, a group's shards are the values of one polynomial, whose degree is below the number
+// of data shards. Any that many shards fix it, so encoding and repairing are the same job. If y is
+// a shard's word and x is its point, Lagrange's formula gives
+//
+//     y[t] = target_weight(t) * (the sum over sources s of source_weight(s) * y[s] / (x[t] - x[s]))
+//
+// The weights are the same for every word. A solver's part is the sum.
+
+import ./field { Element }
+import ./frames { Kind }
+import ./locator
+import ./positions { Positions }
+
+// `locator` has the values for all the positions that aren't sources.
+pub type Job {
+  data_shards: Int,
+  pub readonly sources: Positions,
+  pub readonly targets: Positions,
+  locator: List<Element>,
+}
+
+// The sources are the first shards that aren't targets, so data is read in preference to parity.
+pub fn Job.new(data_shards: Int, take targets: Positions) -> Job {
+  require data_shards >= 1, data_shards + targets.size() <= targets.domain()
+
+  sources = Positions.new(targets.domain(), position => {
+    not targets.has(position) and position - targets.rank(position) < data_shards
+  })
+
+  Job { data_shards, locator: locator.values(sources.complement()), sources, targets }
+}
+
+pub fn Job.kind(self, position: Int) -> Kind {
+  if position < @data_shards { :data } else { :parity }
+}
+
+// If A has a root at each source, then A * L = x^n - 1, where n is the size of the domain. So
+// Lagrange's 1 / A'(x) is x * L(x) / n at a source, and his A(x) is n / (x * L'(x)) at a target.
+// The n cancels.
+pub fn Job.source_weight(self, position: Int) -> Element {
+  field.multiply(field.point(position), @locator[position])
+}
+
+pub fn Job.target_weight(self, position: Int) -> Element { field.inverse(@locator[position]) }

@@ -1,0 +1,99 @@
+import erasure { Coder }
+import ./groups { Filling, make_data, pick_losses, without }
+import ./model
+
+type DataShards = Int where 1 <= it <= 24
+type ParityShards = Int where 0 <= it <= 24
+type ShardSize = Int where 0 <= it <= 300
+
+fn restores(coder: Coder, group: [List<u8>], lost: [Int]) -> Bool {
+  var shards = without(group, lost)
+  coder.repair(edit shards)
+  shards == without(group, [])
+}
+
+test "parity matches the plain encoder's" (
+  count: DataShards,
+  spare: ParityShards,
+  size: ShardSize,
+  filling: Filling,
+  seed: u64,
+) {
+  data = make_data(count, size, filling, seed)
+  expect Coder(count, spare, size).encode(data) == model.parity(data, spare)
+}
+
+test "as many losses as there are parity shards are restored" (
+  count: DataShards,
+  spare: ParityShards,
+  size: ShardSize,
+  filling: Filling,
+  seed: u64,
+) {
+  coder = Coder(count, spare, size)
+  data = make_data(count, size, filling, seed)
+  expect restores(coder, data + coder.encode(data), pick_losses(count + spare, spare, seed))
+}
+
+test "in a small group, each set of losses is restored, or refused if it's too large" {
+  (count, spare) = each((1, 3), (3, 5), (5, 4), (7, 1), (2, 0))
+  coder = Coder(count, spare, 5)
+  data = make_data(count, 5)
+  group = data + coder.encode(data)
+  for mask in 0..1 << group.size {
+    lost = List.filled_by(group.size, number => number).filter(number => (mask >> number) & 1 == 1)
+    if lost.size <= spare {
+      expect restores(coder, group, lost)
+    } else {
+      var shards = without(group, lost)
+      expect coder.repair(edit shards) fails :too_many_lost(_)
+      expect shards == without(group, lost)
+    }
+  }
+}
+
+test "data whose parity overflows in every frame is restored" {
+  // Shard 2 is u * shard 0 + v * shard 1, so pairs of words can be found that give it any value.
+  [u, v] = model.shares(2, 2) else panic("there are two data shards")
+  var data: List<List<u8>> = [[], []]
+  for at in 0..200 {
+    wanted = if at < 64 { 65_536 } else { 65_536 - at % 64 }
+    var second = 0
+    while (u * at + v * second) % 65_537 != wanted { second += 1 }
+    data[0].put_le16(u16(at))
+    data[1].put_le16(u16(second))
+  }
+
+  coder = Coder(2, 1, 400)
+  parity = coder.encode(data)
+  expect [0, 129, 258, 387].map(at => parity[0][at]) == [1, 64, 64, 8]
+  expect restores(coder, data + parity, [each(0..3)])
+}
+
+test "a group's shape is checked" {
+  expect Coder(0, 1, 1) fails :invalid_group
+  expect Coder(1, -1, 1) fails :invalid_group
+  expect Coder(1, 1, -1) fails :invalid_group
+  expect Coder(60_000, 5537, 1) fails :invalid_group
+  expect Coder(Int.max_value(), Int.max_value(), 1) fails :invalid_group
+  expect Coder(60_000, 5536, 1).total_shards() == 65_536
+}
+
+test "shards of the wrong number or size are refused" {
+  coder = Coder(2, 1, 2)
+  expect coder.encode([[1, 2]]) fails :wrong_count(2)
+  expect coder.encode([[1, 2], [3]]) fails :wrong_size(1)
+
+  var too_few = without([[1, 2], [3, 4]], [0])
+  expect coder.repair(edit too_few) fails :wrong_count(3)
+  var short_parity = without([[1, 2], [3, 4], [5, 6]], [0])
+  expect coder.repair(edit short_parity) fails :wrong_size(2)
+}
+
+test "parity that stands for impossible data is reported, and nothing changes" {
+  // With one data shard, parity is a copy of it. This copy holds 65,536.
+  group: List<List<u8>> = [[0, 0], [1, 0, 0], [0, 0, 0]]
+  var shards = without(group, [0, 2])
+  expect Coder(1, 2, 2).repair(edit shards) fails :damaged
+  expect shards == without(group, [0, 2])
+}

@@ -1,0 +1,33 @@
+// Helpers that make groups of shards and lose some of them.
+import random
+
+// Data near the ends of a word's range is the likeliest to overflow one.
+pub type Filling = noise | zeros | ones | extremes
+
+pub fn make_data(
+  count: Int,
+  size: Int,
+  filling: Filling = :noise,
+  seed: u64 = 1,
+) -> List<List<u8>> {
+  var rng = random.new(seed)
+  List.filled_by(count, _ => List.filled_by(size, _ => match filling {
+    :noise => u8(rng.below(256))
+    :zeros => 0
+    :ones => 255
+    :extremes => u8((rng.below(3) + 255) % 256)
+  }))
+}
+
+pub fn pick_losses(total: Int, count: Int, seed: u64) -> List<Int> {
+  var rng = random.new(seed), numbers = List.filled_by(total, number => number)
+  rng.shuffle(edit numbers)
+  numbers.truncate(count)
+  numbers
+}
+
+pub fn without(group: [List<u8>], lost: [Int]) -> List<List<u8>?> {
+  var shards = group.map(shard => some(shard))
+  for number in lost { shards[number] = none }
+  shards
+}
