@@ -8,11 +8,21 @@ pub module
 import ./coding/field
 import ./coding/frames { Kind }
 import ./coding/job { Job }
+import ./coding/plan
 import ./coding/positions { Positions }
 import ./coding/strips
 
 // The most shards that a group can have, counting both data and parity.
 pub const max_shards = field.point_count
+
+// Either :direct or :transforms. Both give the same bytes.
+pub type Method = plan.Method
+
+// None of these changes what's written, so parity that was made with one set can be used with any.
+pub data Options {
+  // With none, each call picks the method that it estimates will take less work.
+  method: Method? = none,
+}
 
 pub type Problem = invalid_group | wrong_count(Int) | wrong_size(Int) | too_many_lost(Int) | damaged
 
@@ -34,15 +44,26 @@ pub type Coder {
   pub readonly data_shards: Size,
   pub readonly parity_shards: Size,
   pub readonly shard_size: Size,
+  options: Options,
 } where 1 <= data_shards and data_shards + parity_shards <= max_shards
 
 // `shard_size` is the size of each data shard, in bytes.
-pub fn Coder.new(data_shards: Int, parity_shards: Int, shard_size: Int) -> Coder fails Problem {
+pub fn Coder.new(
+  data_shards: Int,
+  parity_shards: Int,
+  shard_size: Int,
+  options: Options = Options {},
+) -> Coder fails Problem {
   if not (1 <= data_shards <= max_shards and 0 <= parity_shards <= max_shards - data_shards) {
     fail :invalid_group
   }
 
-  Coder { data_shards, parity_shards, shard_size: Size.of(shard_size) else fail :invalid_group }
+  Coder {
+    data_shards,
+    parity_shards,
+    shard_size: Size.of(shard_size) else fail :invalid_group,
+    options,
+  }
 }
 
 pub fn Coder.total_shards(self) -> Int { @data_shards + @parity_shards }
@@ -56,7 +77,12 @@ pub fn Coder.encode(self, data: [List<u8>]) -> List<List<u8>> fails Problem {
   for number, shard in data { @check_size(number, shard) }
 
   job = @job_for(number => number >= @data_shards)
-  strips.solve(job, @shard_size, number => data[number]) catch strips.Impossible(_) {
+  strips.solve(
+    job,
+    @shard_size,
+    @options.method,
+    number => data[number],
+  ) catch strips.Impossible(_) {
     panic("parity always fits")
   }
 }
@@ -73,6 +99,7 @@ pub fn Coder.repair(self, edit shards: [List<u8>?]) fails Problem {
   rebuilt = strips.solve(
     job,
     @shard_size,
+    @options.method,
     number => shards[number] else panic("a source is lost"),
   ) catch strips.Impossible(_) {
     fail :damaged

@@ -34,6 +34,8 @@ pub fn inverse(a: Element) -> Element {
   inverses[a]
 }
 
+pub fn divide(a: Element, b: Element) -> Element { multiply(a, inverse(b)) }
+
 // The points are the powers of 3, in bit-reversed order. So the `size` points that start at
 // `block * size` are the roots of x^size - point(block), for any power of two `size`. That's what
 // lets a transform work on any such block. Stored parity depends on this order.

@@ -31,6 +31,10 @@ pub fn Factor.new(element: Element) -> Factor {
   Factor { value, value_over_prime: value * word_over_prime }
 }
 
+pub fn Factor.negated(self) -> Factor {
+  Factor { value: -@value, value_over_prime: -@value_over_prime }
+}
+
 // Returns lane * factor - q * 65,537, where q is close to their quotient. The product is too long
 // for a float, but it only exists inside a multiply-add that takes q * 65,536 off it.
 pub inline fn times(lane: F32, factor: Factor) -> F32 {
@@ -61,6 +65,17 @@ pub simd fn add_multiple(edit sum: [Vector], row: [Vector], factor: Factor) {
     var total = sum[i]
     term = row[i]
     for k in 0..count { total[k] += times(term[k], factor) }
+    sum[i] = total
+  }
+}
+
+pub simd fn add_and_reduce(edit sum: [Vector], row: [Vector]) {
+  require sum.size == row.size
+
+  for i in 0..sum.size {
+    var total = sum[i]
+    term = row[i]
+    for k in 0..count { total[k] = reduce(total[k] + term[k]) }
     sum[i] = total
   }
 }

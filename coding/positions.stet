@@ -25,6 +25,11 @@ pub fn Positions.domain(self) -> Int { @ranks.size - 1 }
 
 pub fn Positions.size(self) -> Int { @members.size }
 
+// One more than the last member, or 0 if there are none.
+pub fn Positions.end(self) -> Int {
+  if @members.last() is some(last) { last + 1 } else { 0 }
+}
+
 // How many members are below this position. For a member, that's its index in `members`.
 pub fn Positions.rank(self, position: Int) -> Int { @ranks[position] }
 

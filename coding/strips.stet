@@ -1,9 +1,10 @@
 // Runs a job one strip at a time. A strip is the same few frames of every shard.
 
-import ./direct
 import ./frames
 import ./job { Job }
 import ./lanes { Factor, Vector }
+import ./plan { Method }
+import ./solver { Solver }
 
 const frames_per_strip = 16
 
@@ -11,21 +12,28 @@ const frames_per_strip = 16
 pub data Impossible {}
 
 // Returns the targets' shards, in order. `shard_at` gives the shard at a source's position.
-pub fn solve(job: Job, data_size: Size, shard_at: pure fn(Int) -> [u8]) -> List<List<u8>>
-    fails Impossible {
+pub fn solve(
+  job: Job,
+  data_size: Size,
+  method: Method?,
+  shard_at: pure fn(Int) -> [u8],
+) -> List<List<u8>> fails Impossible {
   var shards = job.targets.members.map(target => {
     List<u8>.filled(job.kind(target).shard_size(data_size), 0)
   })
 
   frame_count = frames.count_in(data_size)
+  if frame_count == 0 or shards.is_empty() { return shards }
+
+  chosen = Solver(job, method else plan.cheaper_method(job, frame_count * frames.vectors))
   for first in 0..frame_count by frames_per_strip {
     width = min(frames_per_strip, frame_count - first) * frames.vectors
-    var row = List<Vector>.filled(width, [F32(0); lanes.count])
+    var scratch = List<Vector>.filled(width * chosen.scratch_rows(), [F32(0); lanes.count])
     var sums = List<Vector>.filled(width * shards.size, [F32(0); lanes.count])
-    direct.solve(
+    chosen.solve(
       job,
       source => shard_at(source)[first * job.kind(source).frame_size()..],
-      edit row,
+      edit scratch,
       edit sums,
     )
     for index, target in job.targets.members {

@@ -1,4 +1,4 @@
-import erasure { Coder }
+import erasure { Coder, Method, Options }
 import ./groups { Filling, make_data, pick_losses, without }
 import ./model
 
@@ -20,7 +20,10 @@ test "parity matches the plain encoder's" (
   seed: u64,
 ) {
   data = make_data(count, size, filling, seed)
-  expect Coder(count, spare, size).encode(data) == model.parity(data, spare)
+  expected = model.parity(data, spare)
+  for method in Method.all {
+    expect Coder(count, spare, size, Options { method }).encode(data) == expected
+  }
 }
 
 test "as many losses as there are parity shards are restored" (
@@ -29,15 +32,16 @@ test "as many losses as there are parity shards are restored" (
   size: ShardSize,
   filling: Filling,
   seed: u64,
+  method: Method?,
 ) {
-  coder = Coder(count, spare, size)
+  coder = Coder(count, spare, size, Options { method })
   data = make_data(count, size, filling, seed)
   expect restores(coder, data + coder.encode(data), pick_losses(count + spare, spare, seed))
 }
 
 test "in a small group, each set of losses is restored, or refused if it's too large" {
   (count, spare) = each((1, 3), (3, 5), (5, 4), (7, 1), (2, 0))
-  coder = Coder(count, spare, 5)
+  coder = Coder(count, spare, 5, Options { method: each(Method.all) })
   data = make_data(count, 5)
   group = data + coder.encode(data)
   for mask in 0..1 << group.size {
@@ -49,6 +53,25 @@ test "in a small group, each set of losses is restored, or refused if it's too l
       expect coder.repair(edit shards) fails :too_many_lost(_)
       expect shards == without(group, lost)
     }
+  }
+}
+
+test "in a wide group, each method restores the parity that the other made" {
+  (count, spare, lost) = each((1000, 24, 24), (700, 300, 3), (300, 260, 260), (5, 900, 900))
+  (first, second) = each((Method.direct, Method.transforms), (Method.transforms, Method.direct))
+  data = make_data(count, 6, each(Filling.noise, Filling.ones))
+  group = data + Coder(count, spare, 6, Options { method: first }).encode(data)
+  coder = Coder(count, spare, 6, Options { method: second })
+  expect restores(coder, group, pick_losses(count + spare, lost, 1))
+}
+
+test "a run of losses is restored, wherever it starts" {
+  coder = Coder(40, 16, 2, Options { method: :transforms })
+  data = make_data(40, 2)
+  group = data + coder.encode(data)
+  length = each(1, 7, 16)
+  for start in 0..=group.size - length {
+    expect restores(coder, group, List.filled_by(length, i => start + i))
   }
 }
 
@@ -64,7 +87,7 @@ test "data whose parity overflows in every frame is restored" {
     data[1].put_le16(u16(second))
   }
 
-  coder = Coder(2, 1, 400)
+  coder = Coder(2, 1, 400, Options { method: each(Method.all) })
   parity = coder.encode(data)
   expect [0, 129, 258, 387].map(at => parity[0][at]) == [1, 64, 64, 8]
   expect restores(coder, data + parity, [each(0..3)])
