@@ -5,12 +5,14 @@
 
 pub module
 
+import ./coding/budget
 import ./coding/field
 import ./coding/frames { Kind }
 import ./coding/job { Job }
 import ./coding/plan
 import ./coding/positions { Positions }
-import ./coding/strips
+import ./coding/solver
+import ./coding/strips { Resources }
 
 // The most shards that a group can have, counting both data and parity.
 pub const max_shards = field.point_count
@@ -20,17 +22,32 @@ pub type Method = plan.Method
 
 // None of these changes what's written, so parity that was made with one set can be used with any.
 pub data Options {
+  // The most bytes that one call allocates, apart from the shards that it hands back.
+  memory_limit: Int = 256 << 20,
+
+  // The most threads that one call uses. It uses fewer if the limit has no room for them all.
+  threads: Int = 4,
+
   // With none, each call picks the method that it estimates will take less work.
   method: Method? = none,
 }
 
-pub type Problem = invalid_group | wrong_count(Int) | wrong_size(Int) | too_many_lost(Int) | damaged
+pub type Problem =
+  | invalid_group
+  | no_threads
+  | memory_too_small(Int)
+  | wrong_count(Int)
+  | wrong_size(Int)
+  | too_many_lost(Int)
+  | damaged
 
 Problem is Shown {
   fn text(self) -> Text {
     match self {
       :invalid_group =>
         "a group needs a data shard, no negative count or size, and at most {max_shards} shards"
+      :no_threads => "the option threads has to be at least 1"
+      :memory_too_small(least) => "this group needs a memory_limit of at least {least} bytes"
       :wrong_count(expected) => "there should be {expected} shards"
       :wrong_size(shard) => "shard {shard} has the wrong size"
       :too_many_lost(count) => "{count} shards are lost, which is more than the parity can replace"
@@ -44,10 +61,11 @@ pub type Coder {
   pub readonly data_shards: Size,
   pub readonly parity_shards: Size,
   pub readonly shard_size: Size,
-  options: Options,
+  resources: Resources,
 } where 1 <= data_shards and data_shards + parity_shards <= max_shards
 
-// `shard_size` is the size of each data shard, in bytes.
+// `shard_size` is the size of each data shard, in bytes. The memory limit is checked against the
+// worst losses that the group could have, so no later call fails for want of memory.
 pub fn Coder.new(
   data_shards: Int,
   parity_shards: Int,
@@ -58,12 +76,21 @@ pub fn Coder.new(
     fail :invalid_group
   }
 
-  Coder {
-    data_shards,
-    parity_shards,
-    shard_size: Size.of(shard_size) else fail :invalid_group,
-    options,
+  size = Size.of(shard_size) else fail :invalid_group
+  if options.threads < 1 { fail :no_threads }
+
+  tables = budget.table_bytes(field.block_size_for(data_shards + parity_shards))
+  most_rows = solver.most_scratch_rows(parity_shards, options.method) + parity_shards
+  least = tables + budget.least_work_bytes(most_rows)
+  if options.memory_limit < least { fail :memory_too_small(least) }
+
+  resources = Resources {
+    memory: options.memory_limit - tables,
+    threads: options.threads,
+    method: options.method,
   }
+
+  Coder { data_shards, parity_shards, shard_size: size, resources }
 }
 
 pub fn Coder.total_shards(self) -> Int { @data_shards + @parity_shards }
@@ -77,12 +104,7 @@ pub fn Coder.encode(self, data: [List<u8>]) -> List<List<u8>> fails Problem {
   for number, shard in data { @check_size(number, shard) }
 
   job = @job_for(number => number >= @data_shards)
-  strips.solve(
-    job,
-    @shard_size,
-    @options.method,
-    number => data[number],
-  ) catch strips.Impossible(_) {
+  strips.solve(job, @shard_size, @resources, number => data[number]) catch strips.Impossible(_) {
     panic("parity always fits")
   }
 }
@@ -99,7 +121,7 @@ pub fn Coder.repair(self, edit shards: [List<u8>?]) fails Problem {
   rebuilt = strips.solve(
     job,
     @shard_size,
-    @options.method,
+    @resources,
     number => shards[number] else panic("a source is lost"),
   ) catch strips.Impossible(_) {
     fail :damaged

@@ -55,6 +55,8 @@ pub inline fn element_of(reduced: F32) -> u32 {
   (positive + 8_388_608.0).bits() & 0x7f_ffff
 }
 
+pub fn zeros(vectors: Int) -> List<Vector> { List<Vector>.filled(vectors, [F32(0); count]) }
+
 pub inline fn clear(edit row: [Vector]) { row.fill([F32(0); count]) }
 
 // Each call can make a lane of the sum larger by `max_reduced`.

@@ -1,6 +1,7 @@
 // The two ways to work out a job's sums, behind one call.
 
 import ./direct
+import ./field
 import ./folding { Folding }
 import ./job { Job }
 import ./lanes { Vector }
@@ -13,6 +14,11 @@ pub fn Solver.new(job: Job, method: Method) -> Solver {
     :direct => :direct
     :transforms => :transforms(Folding(job))
   }
+}
+
+// The most scratch space that any job with up to this many targets can need.
+pub fn most_scratch_rows(targets: Int, method: Method?) -> Int {
+  if targets == 0 or method is some(:direct) { 1 } else { 2 * field.block_size_for(targets) }
 }
 
 pub fn Solver.scratch_rows(self) -> Int {

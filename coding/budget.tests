@@ -1,0 +1,14 @@
+test "a tight limit gets one worker and one frame" {
+  expect lay_out(least_work_bytes(3000), 3000, 8, 1000) == Layout { workers: 1, frames: 1 }
+}
+
+test "room goes to threads before it goes to wider strips" {
+  expect lay_out(4 * least_work_bytes(30), 30, 4, 1000) == Layout { workers: 4, frames: 1 }
+  expect lay_out(9 * least_work_bytes(30), 30, 4, 1000) == Layout { workers: 4, frames: 2 }
+}
+
+test "room that wouldn't help isn't used" {
+  expect lay_out(1 << 40, 30, 4, 1000) == Layout { workers: 4, frames: 16 }
+  expect lay_out(1 << 40, 30, 4, 3) == Layout { workers: 3, frames: 1 }
+  expect lay_out(1 << 40, 98_304, 4, 1000) == Layout { workers: 4, frames: 1 }
+}

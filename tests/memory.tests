@@ -1,0 +1,79 @@
+import erasure { Coder, Method, Options }
+import sim
+import ./groups { make_data, pick_losses, without }
+import ./model
+
+type DataShards = Int where 1 <= it <= 40
+type ParityShards = Int where 1 <= it <= 40
+type ShardSize = Int where 0 <= it <= 1500
+type Threads = Int where 1 <= it <= 5
+
+// The least limit that's accepted, which is what a refusal reports.
+fn least_memory(count: Int, spare: Int, method: Method?) -> Int {
+  _ = Coder(count, spare, 1, Options { memory_limit: 0, method }) catch :memory_too_small(least) {
+    return least
+  }
+
+  panic("no work fits in no memory")
+}
+
+test "a limit is refused only below the least that it reports" (
+  count: DataShards,
+  spare: ParityShards,
+  method: Method?,
+) {
+  least = least_memory(count, spare, method)
+  expect Coder(count, spare, 1 << 40, Options { memory_limit: least, method }) succeeds
+  expect Coder(count, spare, 1, Options {
+    memory_limit: least - 1,
+    method,
+  }) fails :memory_too_small(_)
+}
+
+test "the default limit is enough for every shape of group" {
+  for (count, spare) in [(1, 65_535), (32_768, 32_768), (65_536, 0)] {
+    expect least_memory(count, spare, none) <= Options {}.memory_limit
+  }
+}
+
+test "a call needs a thread" {
+  expect Coder(1, 1, 1, Options { threads: 0 }) fails :no_threads
+}
+
+test "neither the limit nor the threads change a byte" (
+  count: DataShards,
+  spare: ParityShards,
+  size: ShardSize,
+  method: Method?,
+  threads: Threads,
+  extra: u16,
+  seed: u64,
+) {
+  memory_limit = least_memory(count, spare, method) + 4 * Int(extra)
+  coder = Coder(count, spare, size, Options { memory_limit, threads, method })
+  data = make_data(count, size, seed: seed)
+  parity = coder.encode(data)
+  expect parity == model.parity(data, spare)
+
+  var shards = without(data + parity, pick_losses(count + spare, spare, seed))
+  coder.repair(edit shards)
+  expect shards == without(data + parity, [])
+}
+
+// This counts every allocation, even those that are freed, so it's at least the peak.
+test "all that a call allocates, but for the shards that it makes, fits in the limit" {
+  (count, spare, size) = each((1, 1, 9000), (64, 64, 3000), (500, 12, 1000), (3, 509, 1000))
+  method = each(Method.all)
+  memory_limit = least_memory(count, spare, method) * each(2, 3, 9) / 2
+  coder = Coder(count, spare, size, Options { memory_limit, method })
+  data = make_data(count, size, :ones)
+  var parity = List<List<u8>>()
+  encoding = sim.bytes_allocated(() => { parity = coder.encode(data) })
+  expect encoding - spare * coder.parity_size() <= memory_limit
+
+  lost = pick_losses(count + spare, spare, 3)
+  var shards = without(data + parity, lost)
+  repairing = sim.bytes_allocated(() => coder.repair(edit shards))
+  expect repairing - lost.sum(number => if number < count { size } else { coder.parity_size() })
+    <= memory_limit
+}
