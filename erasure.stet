@@ -38,6 +38,7 @@ pub type Problem =
   | memory_too_small(Int)
   | wrong_count(Int)
   | wrong_size(Int)
+  | no_such_shard(Int)
   | too_many_lost(Int)
   | damaged
 
@@ -50,6 +51,7 @@ Problem is Shown {
       :memory_too_small(least) => "this group needs a memory_limit of at least {least} bytes"
       :wrong_count(expected) => "there should be {expected} shards"
       :wrong_size(shard) => "shard {shard} has the wrong size"
+      :no_such_shard(number) => "the group has no shard {number}"
       :too_many_lost(count) => "{count} shards are lost, which is more than the parity can replace"
       :damaged => "the surviving shards don't belong together, so one of them is damaged"
     }
@@ -79,9 +81,10 @@ pub fn Coder.new(
   size = Size.of(shard_size) else fail :invalid_group
   if options.threads < 1 { fail :no_threads }
 
-  tables = budget.table_bytes(field.block_size_for(data_shards + parity_shards))
+  total = data_shards + parity_shards
+  tables = budget.table_bytes(field.block_size_for(total))
   most_rows = solver.most_scratch_rows(parity_shards, options.method) + parity_shards
-  least = tables + budget.least_work_bytes(most_rows)
+  least = tables + budget.least_work_bytes(most_rows) + budget.piece_bytes(total, 1)
   if options.memory_limit < least { fail :memory_too_small(least) }
 
   resources = Resources {
@@ -103,10 +106,8 @@ pub fn Coder.encode(self, data: [List<u8>]) -> List<List<u8>> fails Problem {
   if data.size != @data_shards { fail :wrong_count(@data_shards) }
   for number, shard in data { @check_size(number, shard) }
 
-  job = @job_for(number => number >= @data_shards)
-  strips.solve(job, @shard_size, @resources, number => data[number]) catch strips.Impossible(_) {
-    panic("parity always fits")
-  }
+  parity = strips.solve(@encoding_job(), @shard_size, @resources, number => data[number])
+  parity else panic("parity always fits")
 }
 
 // Takes all of a group's shards, with none for each that's lost, and fills those in. If it fails,
@@ -117,17 +118,43 @@ pub fn Coder.repair(self, edit shards: [List<u8>?]) fails Problem {
     if slot is some(shard) { @check_size(number, shard) }
   }
 
-  job = @job_for(number => shards[number] is none)
-  rebuilt = strips.solve(
-    job,
-    @shard_size,
-    @resources,
-    number => shards[number] else panic("a source is lost"),
-  ) catch strips.Impossible(_) {
-    fail :damaged
-  }
+  job = @repair_job(number => shards[number] is none)
+  rebuilt = strips.solve(job, @shard_size, @resources, number => {
+    shards[number] else panic("a source is lost")
+  }) else fail :damaged
 
   for index, shard in take rebuilt { shards[job.targets.members[index]] = shard }
+}
+
+// Like `encode`, for shards that don't fit in memory. `fetch(number, offset, edit piece)` has to
+// fill the piece from that data shard, and `deliver(number, offset, piece)` is given a piece of
+// parity. Each shard is read or written once, from its start to its end, on the caller's thread.
+pub fn Coder.encode_streamed<E>(
+  self,
+  fetch: fn(Int, Int, edit [u8]) fails E,
+  deliver: fn(Int, Int, [u8]) fails E,
+) fails E {
+  if not strips.stream(@encoding_job(), @shard_size, @resources, fetch, deliver) {
+    panic("parity always fits")
+  }
+}
+
+// Like `repair`, with the closures of `encode_streamed`. It fetches the first `data_shards` shards
+// that aren't lost, and delivers those that are. If it fails, discard what it has delivered.
+pub fn Coder.repair_streamed<E>(
+  self,
+  lost: [Int],
+  fetch: fn(Int, Int, edit [u8]) fails E,
+  deliver: fn(Int, Int, [u8]) fails E,
+) fails E | Problem {
+  var is_lost = List.filled(@total_shards(), false)
+  for number in lost {
+    if not 0 <= number < is_lost.size { fail Problem.no_such_shard(number) }
+    is_lost[number] = true
+  }
+
+  job = @repair_job(number => is_lost[number])
+  if not strips.stream(job, @shard_size, @resources, fetch, deliver) { fail Problem.damaged }
 }
 
 fn Coder.check_size(self, number: Int, shard: [u8]) fails Problem {
@@ -135,9 +162,17 @@ fn Coder.check_size(self, number: Int, shard: [u8]) fails Problem {
   if shard.size != expected { fail :wrong_size(number) }
 }
 
-fn Coder.job_for(self, is_wanted: fn(Int) -> Bool) -> Job fails Problem {
+fn Coder.encoding_job(self) -> Job {
+  Job(@data_shards, @positions_where(number => number >= @data_shards))
+}
+
+fn Coder.repair_job(self, is_lost: fn(Int) -> Bool) -> Job fails Problem {
+  lost = @positions_where(is_lost)
+  if lost.size() > @parity_shards { fail :too_many_lost(lost.size()) }
+  Job(@data_shards, lost)
+}
+
+fn Coder.positions_where(self, matches: fn(Int) -> Bool) -> Positions {
   domain = field.block_size_for(@total_shards())
-  targets = Positions.new(domain, number => number < @total_shards() and is_wanted(number))
-  if targets.size() > @parity_shards { fail :too_many_lost(targets.size()) }
-  Job(@data_shards, targets)
+  Positions.new(domain, number => number < @total_shards() and matches(number))
 }

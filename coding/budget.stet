@@ -17,6 +17,9 @@ const worker_bytes = 128
 const cache_bytes = 1 << 20
 const widest_strip = 16
 
+// Past a megabyte at a time, larger reads are no faster.
+const longest_piece = 8192
+
 pub type Domain = Int where 1 <= it <= field.point_count
 
 // How many rows a worker holds: at most two blocks of scratch space, and a sum for each target.
@@ -24,6 +27,8 @@ pub type Rows = Int where 1 <= it <= 3 * field.point_count
 
 // Each worker solves a strip that's `frames` wide.
 pub data Layout { workers: Size, frames: Size }
+
+pub fn Layout.round_frames(self) -> Int { @workers * @frames }
 
 pub fn table_bytes(domain: Domain) -> Int { fixed_bytes + table_bytes_per_position * domain }
 
@@ -45,4 +50,28 @@ pub fn lay_out(room: Int, rows: Rows, threads: Int, frame_count: Size) -> Layout
   cached_frames = (cache_bytes / (rows * row_bytes_per_frame)).clamp(1, widest_strip)
   wanted_frames = min(cached_frames, frame_count.ceil_div(workers))
   Layout { workers, frames: min(wanted_frames, affordable_frames / workers) }
+}
+
+// A streamed job keeps a piece of each shard that it reads or writes, of this many frames.
+pub fn piece_bytes(shards: Domain, piece_frames: Size) -> Int {
+  shards * piece_frames * frames.largest_frame
+}
+
+// Returns the workers' layout and the frames in a piece. The workers may have half of the room
+// that's to spare, and the pieces get what they leave.
+pub fn lay_out_stream(
+  room: Int,
+  rows: Rows,
+  shards: Domain,
+  threads: Int,
+  frame_count: Size,
+) -> (Layout, Size) {
+  require room >= least_work_bytes(rows) + piece_bytes(shards, 1), threads >= 1, frame_count >= 1
+  claim result.0.bytes(rows) + piece_bytes(shards, result.1) <= room
+  claim 1 <= result.0.workers <= threads and result.0.frames >= 1 and result.1 >= 1
+
+  spare = room - least_work_bytes(rows) - piece_bytes(shards, 1)
+  layout = lay_out(least_work_bytes(rows) + spare / 2, rows, threads, frame_count)
+  affordable_frames = (room - layout.bytes(rows)) / piece_bytes(shards, 1)
+  (layout, min(min(affordable_frames, longest_piece), frame_count))
 }

@@ -12,3 +12,10 @@ test "room that wouldn't help isn't used" {
   expect lay_out(1 << 40, 30, 4, 3) == Layout { workers: 3, frames: 1 }
   expect lay_out(1 << 40, 98_304, 4, 1000) == Layout { workers: 4, frames: 1 }
 }
+
+test "a stream's pieces get the room that the workers leave" {
+  least = least_work_bytes(30) + piece_bytes(100, 1)
+  expect lay_out_stream(least, 30, 100, 4, 1000) == (Layout { workers: 1, frames: 1 }, 1)
+  expect lay_out_stream(10_000_000, 30, 100, 4, 1000) == (Layout { workers: 4, frames: 16 }, 737)
+  expect lay_out_stream(1 << 40, 30, 100, 4, 1 << 30).1 == 8192
+}

@@ -16,6 +16,8 @@ pub const words = 64
 // A row is a strip of one shard, as lanes. It has this many vectors for each frame.
 pub const vectors = words / lanes.count
 
+pub const largest_frame = 1 + 2 * words
+
 pub table Kind | header_size: Int {
   data         | 0
   parity       | 1
@@ -42,7 +44,7 @@ pub simd fn load(bytes: [u8], kind: Kind, factor: Factor, edit row: [Vector]) {
     if rest.size >= size {
       load_frame(rest, kind, factor, edit row.chunk(frame, vectors))
     } else {
-      var padded = [u8(0); 2 * words + 1]
+      var padded = [u8(0); largest_frame]
       padded[..rest.size].copy_from(rest)
       load_frame(padded, kind, factor, edit row.chunk(frame, vectors))
     }
@@ -114,7 +116,7 @@ inline fn store_frame(elements: [u32; words], kind: Kind, edit bytes: [u8]) -> B
 
 fn store_short_frame(take elements: [u32; words], kind: Kind, edit bytes: [u8]) -> Bool {
   elements[(bytes.size - kind.header_size).ceil_div(2)..].fill(0)
-  var padded = [u8(0); 2 * words + 1]
+  var padded = [u8(0); largest_frame]
   if not store_frame(elements, kind, edit padded) { return false }
   bytes.copy_from(padded[..bytes.size])
 

@@ -36,6 +36,11 @@ pub fn Job.kind(self, position: Int) -> Kind {
   if position < @data_shards { :data } else { :parity }
 }
 
+// The size of the shard that's at this index among the targets.
+pub fn Job.target_size(self, index: Int, data_size: Size) -> Int {
+  @kind(@targets.members[index]).shard_size(data_size)
+}
+
 // If A has a root at each source, then A * L = x^n - 1, where n is the size of the domain. So
 // Lagrange's 1 / A'(x) is x * L(x) / n at a source, and his A(x) is n / (x * L'(x)) at a target.
 // The n cancels.

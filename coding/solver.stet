@@ -28,6 +28,9 @@ pub fn Solver.scratch_rows(self) -> Int {
   }
 }
 
+// All the rows that a worker needs: its scratch space, and a sum for each target.
+pub fn Solver.rows(self, job: Job) -> Int { @scratch_rows() + job.targets.size() }
+
 // Leaves a row in `sums` for each target. `strip_of` gives a source's bytes, from the start of the
 // strip.
 pub fn Solver.solve(

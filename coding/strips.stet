@@ -1,98 +1,148 @@
-// Runs a job one strip at a time, so that its memory doesn't grow with the shards. A strip is the
-// same few frames of every shard. In each round, a crew of workers solves strips that lie side by
-// side, and then their sums are packed into the targets.
+// Runs a job in strips, so that its working memory doesn't grow with the shards.
+//
+// A target can come out as data that can't exist, which means that a source is damaged. Each thread
+// that packs a share of the targets has a flag for that, since a parallel loop that could fail
+// would allocate in every round.
 
-import ./budget { Layout }
-import ./frames
+import parallel
+import ./budget
+import ./crew { Crew }
+import ./frames { Kind }
 import ./job { Job }
-import ./lanes { Factor, Vector }
 import ./plan { Method }
 import ./solver { Solver }
 
 // What a call may use. `memory` doesn't include the job's tables.
 pub data Resources { memory: Int, threads: Int, method: Method? }
 
-// The sources don't lie on one polynomial with words for data, so one of them is damaged.
-pub data Impossible {}
-
-// `first` and `count` are the frames that it solved in the latest round.
-type Worker { scratch: List<Vector>, sums: List<Vector>, first: Int = 0, count: Int = 0 }
-
-type Crew { solver: Solver, layout: Layout, workers: List<Worker> }
-
-// Returns the targets' shards, in order. `shard_at` gives the shard at a source's position.
+// Returns the targets' shards, in order, or none if a source shows itself to be damaged. `shard_at`
+// gives the shard at a source's position.
 pub fn solve(
   job: Job,
   data_size: Size,
   resources: Resources,
   shard_at: pure fn(Int) -> [u8],
-) -> List<List<u8>> fails Impossible {
+) -> List<List<u8>>? {
   var shards = List.filled(job.targets.size(), List<u8>())
   frame_count = frames.count_in(data_size)
   if frame_count == 0 or shards.is_empty() { return shards }
 
-  var crew = Crew(job, frame_count, resources)
-  for first in 0..frame_count by crew.frames_per_round() {
-    crew.solve_round(job, first, frame_count, shard_at)
-    shards.parallel_chunks(crew.share_of(shards.size), (start, edit share) => {
-      for offset in 0..share.size {
-        index = start + offset
-        size = job.kind(job.targets.members[index]).shard_size(data_size)
-        if first == 0 { share[offset] = List<u8>.filled(size, 0) }
-        crew.store(job, index, edit share[offset])
+  chosen = pick_solver(job, frame_count, resources.method)
+  layout = budget.lay_out(resources.memory, chosen.rows(job), resources.threads, frame_count)
+  share_size = shards.size.ceil_div(layout.workers)
+  var workers = Crew(job, chosen, layout), fits = List.filled(layout.workers, true)
+  for first in 0..frame_count by layout.round_frames() {
+    workers.solve_round(job, first, frame_count, shard_at)
+    parallel.each_index(shards.size.ceil_div(share_size), share => {
+      for offset, edit shard in shards.chunk_up_to(share, share_size) {
+        index = share * share_size + offset
+        if first == 0 {
+          shard = List<u8>.filled(job.target_size(index, data_size), 0)
+        }
+
+        if not workers.store(job, index, edit shard) { fits[share] = false }
       }
     })
+
+    if fits.has(false) { return none }
   }
 
   shards
 }
 
-fn Crew.new(job: Job, frame_count: Size, resources: Resources) -> Crew {
-  solver = Solver(job, resources.method else plan.cheaper_method(job, frame_count * frames.vectors))
-  rows = solver.scratch_rows() + job.targets.size()
-  layout = budget.lay_out(resources.memory, rows, resources.threads, frame_count)
-  width = layout.frames * frames.vectors
-  workers = List.filled_by(layout.workers, _ => Worker {
-    scratch: lanes.zeros(solver.scratch_rows() * width),
-    sums: lanes.zeros(job.targets.size() * width),
-  })
+// Reads the sources and writes the targets a piece at a time, each from its start to its end. The
+// closures are given a position and an offset in that shard. Stops and returns false if a source
+// shows itself to be damaged.
+pub fn stream<E>(
+  job: Job,
+  data_size: Size,
+  resources: Resources,
+  fetch: fn(Int, Int, edit [u8]) fails E,
+  deliver: fn(Int, Int, [u8]) fails E,
+) -> Bool fails E {
+  frame_count = frames.count_in(data_size)
+  if frame_count == 0 or job.targets.size() == 0 { return true }
 
-  Crew { solver, layout, workers }
-}
+  // A piece starts at a frame, so the pieces of a group make a group of shorter shards.
+  var pieces = Pieces(job, frame_count, resources)
+  data_frame = Kind.data.frame_size()
+  for first in 0..frame_count by pieces.frames {
+    size = min(pieces.frames * data_frame, data_size - first * data_frame)
+    for index, source in job.sources.members {
+      kind = job.kind(source)
+      edit input = pieces.inputs.chunk(index, pieces.slot)[..kind.shard_size(size)]
+      fetch(source, first * kind.frame_size(), edit input)
+    }
 
-fn Crew.frames_per_round(self) -> Int { @layout.workers * @layout.frames }
+    if not pieces.solve(job, size) { return false }
 
-// How many targets each thread packs.
-fn Crew.share_of(self, targets: Int) -> Int { targets.ceil_div(@layout.workers) }
-
-// Solves a round's worth of frames from `first`, or those up to `end` if there are fewer.
-fn Crew.solve_round(edit self, job: Job, first: Int, end: Int, shard_at: pure fn(Int) -> [u8]) {
-  @workers.parallel_each((number, edit worker) => {
-    start = first + number * @layout.frames
-    worker.first = start
-    worker.count = (end - start).clamp(0, @layout.frames)
-    if worker.count == 0 { return }
-
-    width = worker.count * frames.vectors
-    @solver.solve(
-      job,
-      source => shard_at(source)[start * job.kind(source).frame_size()..],
-      edit worker.scratch[..@solver.scratch_rows() * width],
-      edit worker.sums[..job.targets.size() * width],
-    )
-  })
-}
-
-// Writes the latest round's frames of one target to their place in its shard.
-fn Crew.store(self, job: Job, index: Int, edit shard: [u8]) fails Impossible {
-  target = job.targets.members[index]
-  kind = job.kind(target)
-  weight = Factor(job.target_weight(target))
-  for worker in @workers {
-    if worker.count == 0 { return }
-    sum = worker.sums.chunk(index, worker.count * frames.vectors)
-    if not frames.store(sum, weight, kind, edit shard[worker.first * kind.frame_size()..]) {
-      fail Impossible {}
+    for index, target in job.targets.members {
+      output = pieces.outputs.chunk(index, pieces.slot)[..job.target_size(index, size)]
+      deliver(target, first * job.kind(target).frame_size(), output)
     }
   }
+
+  true
+}
+
+// `inputs` has a slot for each source, and `outputs` for each target. A slot holds `frames` frames.
+type Pieces {
+  frames: Int,
+  slot: Int,
+  inputs: List<u8>,
+  outputs: List<u8>,
+  layout: budget.Layout,
+  workers: Crew,
+  fits: List<Bool>,
+}
+
+fn Pieces.new(job: Job, frame_count: Size, resources: Resources) -> Pieces {
+  chosen = pick_solver(job, frame_count, resources.method)
+  shards = job.sources.size() + job.targets.size()
+  (layout, piece_frames) = budget.lay_out_stream(
+    resources.memory,
+    chosen.rows(job),
+    shards,
+    resources.threads,
+    frame_count,
+  )
+  slot = piece_frames * frames.largest_frame
+  Pieces {
+    frames: piece_frames,
+    slot,
+    inputs: List<u8>.filled(job.sources.size() * slot, 0),
+    outputs: List<u8>.filled(job.targets.size() * slot, 0),
+    layout,
+    workers: Crew(job, chosen, layout),
+    fits: List.filled(layout.workers, true),
+  }
+}
+
+// Works out the outputs from the inputs, for a piece that has this many bytes of each data shard.
+fn Pieces.solve(edit self, job: Job, data_size: Size) -> Bool {
+  share_size = job.targets.size().ceil_div(@layout.workers)
+  share_bytes = share_size * @slot
+  frame_count = frames.count_in(data_size)
+  for first in 0..frame_count by @layout.round_frames() {
+    @workers.solve_round(job, first, frame_count, source => {
+      @inputs.chunk(job.sources.rank(source), @slot)[..job.kind(source).shard_size(data_size)]
+    })
+
+    edit outputs = @outputs[..]
+    edit fits = @fits[..]
+    parallel.each_index(outputs.size.ceil_div(share_bytes), share => {
+      edit slots = outputs.chunk_up_to(share, share_bytes)
+      for offset in 0..slots.size / @slot {
+        index = share * share_size + offset
+        edit output = slots.chunk(offset, @slot)[..job.target_size(index, data_size)]
+        if not @workers.store(job, index, edit output) { fits[share] = false }
+      }
+    })
+  }
+
+  not @fits.has(false)
+}
+
+fn pick_solver(job: Job, frame_count: Size, method: Method?) -> Solver {
+  Solver(job, method else plan.cheaper_method(job, frame_count * frames.vectors))
 }

@@ -1,4 +1,5 @@
 // Helpers that make groups of shards and lose some of them.
+import erasure { Coder, Method, Options }
 import random
 
 // Data near the ends of a word's range is the likeliest to overflow one.
@@ -30,4 +31,13 @@ pub fn without(group: [List<u8>], lost: [Int]) -> List<List<u8>?> {
   var shards = group.map(shard => some(shard))
   for number in lost { shards[number] = none }
   shards
+}
+
+// The least limit that's accepted, which is what a refusal reports.
+pub fn least_memory(count: Int, spare: Int, method: Method?) -> Int {
+  _ = Coder(count, spare, 1, Options { memory_limit: 0, method }) catch :memory_too_small(least) {
+    return least
+  }
+
+  panic("no work fits in no memory")
 }

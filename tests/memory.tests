@@ -1,21 +1,12 @@
 import erasure { Coder, Method, Options }
 import sim
-import ./groups { make_data, pick_losses, without }
+import ./groups { least_memory, make_data, pick_losses, without }
 import ./model
 
 type DataShards = Int where 1 <= it <= 40
 type ParityShards = Int where 1 <= it <= 40
 type ShardSize = Int where 0 <= it <= 1500
 type Threads = Int where 1 <= it <= 5
-
-// The least limit that's accepted, which is what a refusal reports.
-fn least_memory(count: Int, spare: Int, method: Method?) -> Int {
-  _ = Coder(count, spare, 1, Options { memory_limit: 0, method }) catch :memory_too_small(least) {
-    return least
-  }
-
-  panic("no work fits in no memory")
-}
 
 test "a limit is refused only below the least that it reports" (
   count: DataShards,
