@@ -1,7 +1,6 @@
 // Works out a job's sums term by term. That's the quicker way if it has few sources or few targets.
 
 import ./field
-import ./frames
 import ./job { Job }
 import ./lanes { Factor, Vector }
 
@@ -16,7 +15,7 @@ pub fn solve(job: Job, strip_of: pure fn(Int) -> [u8], edit row: [Vector], edit 
   lanes.clear(edit sums)
   for done, source in job.sources.members {
     if done > 0 and done % terms_per_reduction == 0 { lanes.scale(edit sums, Factor(1)) }
-    frames.load(strip_of(source), job.kind(source), Factor(job.source_weight(source)), edit row)
+    job.load(done, Factor(job.source_weight(source)), strip_of, edit row)
     for index, target in job.targets.members {
       distance = field.subtract(field.point(target), field.point(source))
       lanes.add_multiple(edit sums.chunk(index, row.size), row, Factor(field.inverse(distance)))

@@ -10,7 +10,6 @@
 // sources. So a strip needs two blocks of rows, however many sources there are.
 
 import ./field { Element }
-import ./frames
 import ./job { Job }
 import ./lanes { Factor, Vector }
 import ./locator
@@ -129,12 +128,8 @@ inline fn Folding.load(
   strip_of: pure fn(Int) -> [u8],
   edit row: [Vector],
 ) {
-  frames.load(
-    strip_of(source),
-    job.kind(source),
-    @source_factors[job.sources.rank(source)],
-    edit row,
-  )
+  index = job.sources.rank(source)
+  job.load(index, @source_factors[index], strip_of, edit row)
 }
 
 // Adds r(x) / (x^M - 1) to the sum of each target in a block, given r's coefficients.

@@ -35,6 +35,11 @@ pub fn Kind.shard_size(self, data_size: Size) -> Int {
 
 pub fn count_in(data_size: Size) -> Size { data_size.ceil_div(2 * words) }
 
+// Asks the cache for the first frames of `bytes`.
+pub inline fn prefetch(bytes: [u8], frame_count: Int) {
+  for line in 0..=frame_count * largest_frame / 64 { bytes.prefetch(64 * line) }
+}
+
 // Fills a row from the first frames of `bytes`, and multiplies it by the factor. If the last frame
 // is short, the lanes after its end mean nothing, and `store` ignores them.
 pub simd fn load(bytes: [u8], kind: Kind, factor: Factor, edit row: [Vector]) {

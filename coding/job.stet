@@ -10,8 +10,13 @@
 
 import ./field { Element }
 import ./frames { Kind }
+import ./lanes { Factor, Vector }
 import ./locator
 import ./positions { Positions }
+
+// Each source's strip is in a different page, where the processor can't guess that it'll be wanted.
+// So it's asked for this many sources early.
+const prefetch_distance = 6
 
 // `locator` has the values for all the positions that aren't sources.
 pub type Job {
@@ -39,6 +44,22 @@ pub fn Job.kind(self, position: Int) -> Kind {
 // The size of the shard that's at this index among the targets.
 pub fn Job.target_size(self, index: Int, data_size: Size) -> Int {
   @kind(@targets.members[index]).shard_size(data_size)
+}
+
+// Fills a row with the strip of the source at this index, multiplied by the factor.
+pub inline fn Job.load(
+  self,
+  index: Int,
+  factor: Factor,
+  strip_of: pure fn(Int) -> [u8],
+  edit row: [Vector],
+) {
+  if @sources.members.get(index + prefetch_distance) is some(later) {
+    frames.prefetch(strip_of(later), row.size / frames.vectors)
+  }
+
+  source = @sources.members[index]
+  frames.load(strip_of(source), @kind(source), factor, edit row)
 }
 
 // If A has a root at each source, then A * L = x^n - 1, where n is the size of the domain. So

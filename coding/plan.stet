@@ -13,7 +13,7 @@ const level_work = 4   // for each row, in one level of a transform
 const gather_work = 7  // for each row, to copy it or add it up before or after a transform
 
 // This is for each position, at each level, to find the targets' locator. It's done once in a job.
-const setup_work = 20
+const setup_work = 8
 
 // Picks the method that should take less work, for shards of this many vectors.
 pub fn cheaper_method(job: Job, vectors: Int) -> Method {

@@ -24,6 +24,7 @@ pub simd fn evaluate(
   is_needed: pure fn(Int, Int) -> Bool,
 ) {
   require size.is_power_of_two()
+  decreases size
 
   if size == 1 or not is_needed(start, start + size) { return }
   block = start >> size.trailing_zeros()
@@ -53,6 +54,7 @@ pub simd fn interpolate(
   fill: fn(Int, edit [Vector]),
 ) {
   require size.is_power_of_two()
+  decreases size
 
   part_bits = bits_per_pass(size)
   part_size = size >> part_bits
