@@ -113,6 +113,13 @@ pub fn Coder.encode(self, data: [List<u8>]) -> List<List<u8>> fails Problem {
 // Takes all of a group's shards, with none for each that's lost, and fills those in. If it fails,
 // it changes nothing.
 pub fn Coder.repair(self, edit shards: [List<u8>?]) fails Problem {
+  claim if fails { identical(shards, old shards) }
+  claim every number, slot in old shards {
+    if slot is not none { identical(shards[number], slot) }
+  }
+
+  claim if (old shards).count(slot => slot is none) > @parity_shards { fails }
+
   if shards.size != @total_shards() { fail :wrong_count(@total_shards()) }
   for number, slot in shards {
     if slot is some(shard) { @check_size(number, shard) }
@@ -123,7 +130,14 @@ pub fn Coder.repair(self, edit shards: [List<u8>?]) fails Problem {
     shards[number] else panic("a source is lost")
   }) else fail :damaged
 
-  for index, shard in take rebuilt { shards[job.targets.members[index]] = shard }
+  for index, shard in take rebuilt {
+    invariant shards.size == (old shards).size
+    invariant every number, slot in old shards {
+      if slot is not none { identical(shards[number], slot) }
+    }
+
+    shards[job.targets.members[index]] = shard
+  }
 }
 
 // Like `encode`, for shards that don't fit in memory. `fetch(number, offset, edit piece)` has to
@@ -163,16 +177,17 @@ fn Coder.check_size(self, number: Int, shard: [u8]) fails Problem {
 }
 
 fn Coder.encoding_job(self) -> Job {
-  Job(@data_shards, @positions_where(number => number >= @data_shards))
+  Job(@data_shards, Positions(@total_shards(), number => number >= @data_shards))
 }
 
-fn Coder.repair_job(self, is_lost: fn(Int) -> Bool) -> Job fails Problem {
-  lost = @positions_where(is_lost)
+fn Coder.repair_job(self, is_lost: pure fn(Int) -> Bool) -> Job fails Problem {
+  claim if succeeds {
+    every target in result.targets.members { is_lost(target) }
+  }
+
+  claim fails == (range_list(0, @total_shards()).count(number => is_lost(number)) > @parity_shards)
+
+  lost = Positions(@total_shards(), is_lost)
   if lost.size() > @parity_shards { fail :too_many_lost(lost.size()) }
   Job(@data_shards, lost)
-}
-
-fn Coder.positions_where(self, matches: fn(Int) -> Bool) -> Positions {
-  domain = field.block_size_for(@total_shards())
-  Positions.new(domain, number => number < @total_shards() and matches(number))
 }

@@ -12,12 +12,11 @@ const fixed_bytes = 4096
 const row_bytes_per_frame = 4 * frames.words
 const worker_bytes = 128
 
-// A worker's rows should fit in its core's cache. Past 2 KB of each shard, a wider strip is no
-// faster.
+// A worker's rows should fit in its core's cache, and 2 KB of each shard is enough for long loops.
 const cache_bytes = 1 << 20
 const widest_strip = 16
 
-// Past a megabyte at a time, larger reads are no faster.
+// A stream asks for at most a megabyte of a shard at a time, which is plenty for a disk.
 const longest_piece = 8192
 
 pub type Domain = Int where 1 <= it <= field.point_count

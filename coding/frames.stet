@@ -8,7 +8,7 @@
 // rules out at most one shift, so one of the first 65 always works, and the smallest is used. A
 // frame needs nothing from its neighbors, so a strip can start at any frame.
 
-import ./field
+import ./field { Element }
 import ./lanes { Factor, Vector }
 
 pub const words = 64
@@ -134,15 +134,28 @@ fn store_shifted(elements: [u32; words], edit bytes: [u8]) {
   shift = free_shift(elements)
   bytes[0] = shift
   for k in 0..words {
-    bytes.store_le16(1 + 2 * k, u16((elements[k] + shift) % field.prime))
+    bytes.store_le16(1 + 2 * k, shifted_word(elements[k], shift))
   }
 }
 
+fn shifted_word(element: Element, shift: u8) -> u16 {
+  require element + shift != 65_536
+  claim never panics
+  claim (Int(result) - shift).floor_mod(65_537) == element
+
+  u16((element + shift) % field.prime)
+}
+
 fn free_shift(elements: [u32; words]) -> u8 {
+  claim never panics
+  claim every element in elements { Int(element) + result != 65_536 }
+  claim every smaller in 0..Int(result) { elements.has(u32(65_536 - smaller)) }
+
   for shift in 0..words {
     if not elements.has(u32(65_536 - shift)) { return u8(shift) }
   }
 
-  // Each of the elements ruled out one of the smaller shifts.
+  // Each of the elements ruled out one of the smaller shifts, so none is left to rule out this one.
+  proof pigeonhole(range_list(0, words), shift => u32(65_536 - shift), elements)
   words
 }

@@ -1,5 +1,3 @@
-import ./field { Element }
-
 // Small offsets from the top of the field are the elements that rule shifts out.
 type Sample = near_top(u8) | anywhere(Element)
 

@@ -29,6 +29,7 @@ pub type Job {
 // The sources are the first shards that aren't targets, so data is read in preference to parity.
 pub fn Job.new(data_shards: Int, take targets: Positions) -> Job {
   require data_shards >= 1, data_shards + targets.size() <= targets.domain()
+  claim identical(result.targets, old targets)
 
   sources = Positions.new(targets.domain(), position => {
     not targets.has(position) and position - targets.rank(position) < data_shards

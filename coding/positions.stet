@@ -5,17 +5,21 @@ import ./field
 // Every position is below `domain`, a power of two. ranks[p] counts the members below p.
 pub type Positions { pub readonly members: List<u32>, ranks: List<u32> }
 
-pub fn Positions.new(domain: Int, is_member: fn(Int) -> Bool) -> Positions {
-  require domain.is_power_of_two(), domain <= field.point_count
+// Picks from the positions below `end`. The domain is the smallest that holds all of those.
+pub fn Positions.new(end: Int, is_member: pure fn(Int) -> Bool) -> Positions {
+  require 1 <= end <= field.point_count
+  claim every member in result.members { is_member(member) }
+  claim result.members.size == range_list(0, end).count(position => is_member(position))
 
-  var ranks = List<u32>.filled(domain + 1, 0)
-  for position in 0..domain {
-    ranks[position + 1] = ranks[position] + u32(is_member(position))
-  }
+  // Counting first keeps the list from growing past what the memory budget allows for.
+  var count = 0
+  for position in 0..end { count += Int(is_member(position)) }
 
-  var members = List<u32>.filled(ranks[domain], 0)
-  for position in 0..domain {
-    if ranks[position + 1] > ranks[position] { members[ranks[position]] = u32(position) }
+  var members = List<u32>(), ranks = List<u32>.filled(field.block_size_for(end) + 1, u32(count))
+  members.reserve(count)
+  for position in 0..end {
+    ranks[position] = u32(members.size)
+    if is_member(position) { members.push(u32(position)) }
   }
 
   Positions { members, ranks }
