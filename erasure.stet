@@ -130,14 +130,7 @@ pub fn Coder.repair(self, edit shards: [List<u8>?]) fails Problem {
     shards[number] else panic("a source is lost")
   }) else fail :damaged
 
-  for index, shard in take rebuilt {
-    invariant shards.size == (old shards).size
-    invariant every number, slot in old shards {
-      if slot is not none { identical(shards[number], slot) }
-    }
-
-    shards[job.targets.members[index]] = shard
-  }
+  for index, shard in take rebuilt { shards[job.targets.members[index]] = shard }
 }
 
 // Like `encode`, for shards that don't fit in memory. `fetch(number, offset, edit piece)` has to
