@@ -120,3 +120,14 @@ test "parity that stands for impossible data is reported, and nothing changes" {
   expect Coder(1, 2, 2).repair(edit shards) fails :damaged
   expect shards == without(group, [0, 2])
 }
+
+// These bytes were worked out by another program. If this fails, parity that's already stored is
+// worthless.
+test "the format of parity doesn't change" {
+  data: List<List<u8>> = [copy "Moby!".bytes, copy "Emma?".bytes, [255, 255, 0, 0, 255]]
+  expect Coder(3, 3, 5, Options { method: each(Method.all) }).encode(data) == [
+    [0, 252, 7, 233, 244, 0, 227],
+    [0, 72, 83, 168, 161, 160, 112],
+    [0, 105, 211, 39, 83, 158, 80],
+  ]
+}

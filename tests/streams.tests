@@ -118,3 +118,22 @@ test "a piece that stands for impossible data isn't delivered" {
   ) fails :damaged
   expect deliveries == 0
 }
+
+type WideCount = Int where 1 <= it <= 300
+
+test "the least limit is enough for a stream, whatever is lost" (
+  count: WideCount,
+  spare: WideCount,
+  losses: WideCount,
+  method: Method?,
+  seed: u64,
+) {
+  memory_limit = least_memory(count, spare, method)
+  coder = Coder(count, spare, 130, Options { memory_limit, method })
+  lost = pick_losses(count + spare, min(losses, spare), seed)
+  allocated = sim.bytes_allocated(() => {
+    coder.repair_streamed(lost, (_, _, edit piece) => piece.fill(0), (_, _, _) => {})
+  })
+
+  expect allocated <= memory_limit
+}
