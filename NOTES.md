@@ -14,3 +14,12 @@
 5. The package works within my memory limit, and a limit that's enough to protect a group is enough to repair it.
 6. A repair never changes a shard that survived, and one that fails leaves my list of shards as it was.
 7. Parity that I wrote with an earlier version still repairs my data.
+
+## Other rules
+- A group needs at least one data shard. It may have no parity, and its shards may be empty.
+- A parity shard doesn't depend on how many others there are, so more can be added to a group later.
+- A repair uses the first shards that survive, as many as there are data shards. A streamed repair doesn't fetch the rest.
+- A repair fails with `:damaged` if it comes to a value that no data could have held. Most damage doesn't show in that way.
+- A streamed call that fails may already have delivered some pieces, which should be discarded.
+- A shard that's listed twice as lost counts once.
+- The least memory limit is the same for all four calls, and doesn't depend on the shards' size. It's lower if the method is `:direct`.
