@@ -1,0 +1,119 @@
+// Field arithmetic on vectors of 32-bit integers.
+//
+// 65,536 is -1 in this field, so a number is congruent to its low half minus its high half. One
+// instruction multiplies both halves by 16-bit numbers and adds the results, which multiplies the
+// number and shortens it at once. That instruction reads the halves as signed, which takes 32,768
+// off the low one. So a *lane* holds any number that's congruent to its element plus 32,768, and
+// every i32 is a valid lane. A *term* is a small number with no such bias, to be added to a lane.
+//
+// The ranges on these types are what lets the compiler drop its overflow checks. A check that stays
+// makes the code several times slower, so look at `stet check -v` after an edit.
+
+import ./field { Element }
+
+pub const count = 16
+
+pub type Lanes = [i32; count]
+pub type Term = i32 where -(1 << 17) <= it <= 1 << 17
+pub type Terms = [Term; count]
+
+// The lane for zero. It's congruent to 32,768, and is also the mask that `split` needs.
+pub const bias: i32 = -32_769
+
+// A row is a series of vectors. It's stored as bytes, so that a stream can use the same memory for
+// rows and for pieces of shards.
+pub const bytes = 4 * count
+
+pub inline fn load(row: [u8], at: Int) -> Lanes {
+  stored = row[at..at + bytes]
+  var lanes = [i32(0); count]
+  for k in 0..count { lanes[k] = i32.wrap(stored.load_le32(4 * k)) }
+  lanes
+}
+
+pub inline fn store(edit row: [u8], at: Int, lanes: Lanes) {
+  edit stored = row[at..at + bytes]
+  for k in 0..count { stored.store_le32(4 * k, u32.wrap(lanes[k])) }
+}
+
+type Large = i16 where it >= -32_767
+type Small = i16 where -2 <= it <= 2
+
+// An element that's ready to multiply by, as the product of two numbers. Each is stored after its
+// negative. The small one is 1, unless the element is 32,768 or -32,768, which need 17 bits.
+pub type Factor { large: [Large; 2], small: [Small; 2] }
+
+pub fn Factor.new(element: Element) -> Factor {
+  value = if element > field.prime / 2 { Int(element) - field.prime } else { Int(element) }
+  if -32_768 < value < 32_768 {
+    Factor { large: [i16(-value), i16(value)], small: [-1, 1] }
+  } else {
+    Factor { large: [i16(-value / 2), i16(value / 2)], small: [-2, 2] }
+  }
+}
+
+pub inline fn times(lanes: Lanes, factor: Factor) -> Terms {
+  (halves, large) = (split(lanes), repeated(factor.large))
+  var products = [i32(0); count]
+  for k in 0..count {
+    products[k] = dot(halves, k, large[2 * k], large[2 * k + 1]) + bias
+  }
+
+  (product_halves, small) = (split(products), repeated(factor.small))
+  var terms: Terms = [0; count]
+  for k in 0..count {
+    terms[k] = dot(product_halves, k, small[2 * k], small[2 * k + 1])
+  }
+
+  terms
+}
+
+pub type Multiplier = i16 where -(1 << 12) <= it <= 1 << 12
+pub type Product = i32 where -(1 << 28) <= it <= 1 << 28
+
+// Multiplies in half the time that `times` takes, but leaves a larger number, which has no bias.
+pub inline fn scaled(lanes: Lanes, multiplier: Multiplier) -> [Product; count] {
+  (halves, pairs) = (split(lanes), repeated<Multiplier>([-multiplier, multiplier]))
+  var products: [Product; count] = [0; count]
+  for k in 0..count { products[k] = dot(halves, k, pairs[2 * k], pairs[2 * k + 1]) }
+  products
+}
+
+pub type LongMultiplier = i16 where -(1 << 14) <= it <= 1 << 14
+pub type LongProduct = i32 where -(1 << 30) <= it <= 1 << 30
+
+// The same, for a product so large that a sum has room for only one of them.
+pub inline fn scaled_long(lanes: Lanes, multiplier: LongMultiplier) -> [LongProduct; count] {
+  (halves, pairs) = (split(lanes), repeated<LongMultiplier>([-multiplier, multiplier]))
+  var products: [LongProduct; count] = [0; count]
+  for k in 0..count { products[k] = dot(halves, k, pairs[2 * k], pairs[2 * k + 1]) }
+  products
+}
+
+// Two halves for each lane, such that the second minus the first is congruent to its element.
+type Halves = [i16; 2 * count]
+
+inline fn split(lanes: Lanes) -> Halves {
+  var flipped = lanes, halves = [i16(0); 2 * count]
+  for k in 0..count { flipped[k] = lanes[k] ^ bias }
+  for k in 0..count {
+    halves[2 * k] = i16.wrap(flipped[k])
+    halves[2 * k + 1] = i16.wrap(flipped[k] >> 16)
+  }
+
+  halves
+}
+
+inline fn repeated<T: Plain>(pair: [T; 2]) -> [T; 2 * count] {
+  var pairs = [pair[0]; 2 * count]
+  for k in 0..count {
+    pairs[2 * k] = pair[0]
+    pairs[2 * k + 1] = pair[1]
+  }
+
+  pairs
+}
+
+inline fn dot(halves: Halves, k: Int, first: i16, second: i16) -> i32 {
+  i32(halves[2 * k]) * i32(first) + i32(halves[2 * k + 1]) * i32(second)
+}
