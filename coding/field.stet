@@ -45,6 +45,12 @@ pub fn point(position: Int) -> Element {
   points[position]
 }
 
+// A point raised to a power, which may be negative.
+pub fn point_power(position: Int, exponent: Int) -> Element {
+  logarithm = Int(u16(position).reverse_bits()) * exponent
+  points[u16(logarithm.floor_mod(point_count)).reverse_bits()]
+}
+
 // The smallest power of two that's at least `count`.
 pub fn block_size_for(count: Int) -> Int {
   require 1 <= count <= point_count

@@ -31,3 +31,9 @@ test "the two halves of a block are the square roots of its point" {
     expect add(point(2 * block), point(2 * block + 1)) == 0
   }
 }
+
+test "each power of a point is the one before times the point" (position: u16, exponent: i16) {
+  expect point_power(position, 0) == 1
+  expect point_power(position, Int(exponent) + 1)
+    == multiply(point_power(position, exponent), point(position))
+}

@@ -36,6 +36,10 @@ pub inline fn store(edit row: [u8], at: Int, lanes: Lanes) {
   for k in 0..count { stored.store_le32(4 * k, u32.wrap(lanes[k])) }
 }
 
+pub simd fn clear(edit row: [u8]) {
+  for vector in 0..row.size / bytes { store(edit row, vector * bytes, [bias; count]) }
+}
+
 type Large = i16 where it >= -32_767
 type Small = i16 where -2 <= it <= 2
 
