@@ -130,7 +130,7 @@ fn store_short_frame(take elements: [u32; words], kind: Kind, edit bytes: [u8]) 
 }
 
 // About one frame of parity in a thousand comes here.
-fn store_shifted(elements: [u32; words], edit bytes: [u8]) {
+pub fn store_shifted(elements: [u32; words], edit bytes: [u8]) {
   shift = free_shift(elements)
   bytes[0] = shift
   for k in 0..words {

@@ -63,12 +63,16 @@ pub inline fn times(lanes: Lanes, factor: Factor) -> Terms {
     products[k] = dot(halves, k, large[2 * k], large[2 * k + 1]) + bias
   }
 
-  (product_halves, small) = (split(products), repeated(factor.small))
-  var terms: Terms = [0; count]
-  for k in 0..count {
-    terms[k] = dot(product_halves, k, small[2 * k], small[2 * k + 1])
-  }
+  times_small(products, factor.small)
+}
 
+// A term for each lane's element. It's within 32,768 of zero, give or take the lane's high half.
+pub inline fn shortened(lanes: Lanes) -> Terms { times_small(lanes, [-1, 1]) }
+
+inline fn times_small(lanes: Lanes, pair: [Small; 2]) -> Terms {
+  (halves, pairs) = (split(lanes), repeated(pair))
+  var terms: Terms = [0; count]
+  for k in 0..count { terms[k] = dot(halves, k, pairs[2 * k], pairs[2 * k + 1]) }
   terms
 }
 

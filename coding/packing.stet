@@ -1,0 +1,170 @@
+// Moves between shards' frames and rows of lanes.
+//
+// A word is used as a lane just as it is, so it stands for the element that's 32,768 less. That
+// takes the same constant off the whole polynomial, so a target's lanes come out as its words.
+//
+// Running sums are kept as frames of parity. That's half the size of their lanes, and a finished
+// sum is then a piece of its shard.
+
+import hint
+import masks
+import ./field
+import ./frames { Kind, largest_frame, words }
+import ./vectors { Factor, Lanes, count }
+
+// A frame's lanes are four vectors: the even words of its first half, the odd ones, and then the
+// same for its second half.
+pub const row_bytes = 4 * words
+
+// Fills a row from the first frames of `bytes`. A frame that's short is padded with zeros.
+pub inline fn unpack(bytes: [u8], kind: Kind, edit row: [u8]) {
+  frame_count = row.size / row_bytes
+  if kind is :data and bytes.size >= frame_count * 2 * words {
+    for frame in 0..frame_count {
+      unpack_frame(bytes.chunk(frame, 2 * words), 0, edit row.chunk(frame, row_bytes))
+    }
+  } else {
+    unpack_any(bytes, kind, edit row)
+  }
+}
+
+simd fn unpack_any(bytes: [u8], kind: Kind, edit row: [u8]) {
+  for frame in 0..row.size / row_bytes {
+    rest = bytes[frame * kind.frame_size()..]
+    shift = if kind is :parity { rest[0] } else { 0 }
+    body = rest[kind.header_size..]
+    if body.size >= 2 * words {
+      unpack_frame(body[..2 * words], shift, edit row.chunk(frame, row_bytes))
+    } else {
+      var padded = [u8(0); 2 * words]
+      for k in 0..words { padded.store_le16(2 * k, shift) }
+      padded[..body.size].copy_from(body)
+      unpack_frame(padded, shift, edit row.chunk(frame, row_bytes))
+    }
+  }
+}
+
+inline fn unpack_frame(body: [u8], shift: u8, edit row: [u8]) {
+  require body.size == 2 * words, row.size == row_bytes
+
+  for half in 0..2 {
+    pairs = vectors.load(body, half * vectors.bytes)
+    var even = [i32(0); count], odd = [i32(0); count]
+    for k in 0..count {
+      (even[k], odd[k]) = (even_word(pairs[k]) - shift, odd_word(pairs[k]) - shift)
+    }
+
+    vectors.store(edit row, 2 * half * vectors.bytes, even)
+    vectors.store(edit row, (2 * half + 1) * vectors.bytes, odd)
+  }
+}
+
+inline fn even_word(pair: i32) -> i32 { i32(u32.wrap(pair) & 0xffff) }
+
+inline fn odd_word(pair: i32) -> i32 { i32(u32.wrap(pair) >> 16) }
+
+// Sets sums to the element zero.
+pub simd fn clear(edit sums: [u8]) {
+  for frame in 0..sums.size / largest_frame {
+    edit sum = sums.chunk(frame, largest_frame)
+    sum[0] = 0
+    for k in 0..words { sum.store_le16(1 + 2 * k, 32_768) }
+  }
+}
+
+// Adds a row, multiplied by the factor, to the sums for the same number of frames.
+pub simd fn add_multiple(edit sums: [u8], row: [u8], factor: Factor) {
+  require sums.size == row.size / row_bytes * largest_frame
+
+  for frame in 0..row.size / row_bytes {
+    lanes = row.chunk(frame, row_bytes)
+    add(edit sums.chunk(frame, largest_frame), (at, edit totals) => {
+      terms = vectors.times(vectors.load(lanes, at), factor)
+      for k in 0..count { totals[k] = terms[k] }
+    })
+  }
+}
+
+// What's added at once can be the total of this many terms.
+pub const most_terms = 16
+pub type Total = i32 where -(most_terms << 17) <= it <= most_terms << 17
+pub type Totals = [Total; count]
+
+// Adds to one frame of sums. `find` is given the place of each vector in the frame's lanes, and
+// writes what's to be added there.
+pub inline fn add(edit sum: [u8], find: pure fn(Int, edit Totals)) {
+  require sum.size == largest_frame
+
+  var results: [vectors.Terms; 4] = [[0; count]; 4], all_bits = [u32(0); count]
+  for index in 0..4 {
+    var totals: Totals = [0; count], lanes = vectors.load(sum, 1 + index / 2 * vectors.bytes)
+    find(index * vectors.bytes, edit totals)
+    for k in 0..count {
+      lanes[k] = totals[k] + if index % 2 == 0 { even_word(lanes[k]) } else { odd_word(lanes[k]) }
+    }
+
+    results[index] = vectors.shortened(lanes)
+    for k in 0..count { all_bits[k] |= u32.wrap(results[index][k] + 32_768) }
+  }
+
+  if sum[0] == 0 and masks.bitmask_x16(k => all_bits[k] > 0xffff) == 0 {
+    for half in 0..2 {
+      var pairs = [i32(0); count]
+      for k in 0..count {
+        (even, odd) = (results[2 * half][k] + 32_768, results[2 * half + 1][k] + 32_768)
+        pairs[k] = i32.wrap(u32.wrap(even) | u32.wrap(odd).rotate_left(16))
+      }
+
+      vectors.store(edit sum, 1 + half * vectors.bytes, pairs)
+    }
+  } else {
+    hint.cold_path()
+    var row = [u8(0); row_bytes]
+    for index in 0..4 {
+      var lanes = [i32(0); count]
+      for k in 0..count { lanes[k] = results[index][k] + 32_768 - sum[0] }
+      vectors.store(edit row, index * vectors.bytes, lanes)
+    }
+
+    pack_exactly(row, edit sum)
+  }
+}
+
+// A few frames in a thousand come here: those that had a shift, or that may need one now.
+fn pack_exactly(row: [u8; row_bytes], edit sum: [u8]) {
+  hint.no_inline()
+  var elements = [u32(0); words]
+  for index in 0..4 {
+    for k, lane in vectors.load(row, index * vectors.bytes) {
+      elements[index / 2 * 2 * count + 2 * k + index % 2] = u32(Int(lane).floor_mod(field.prime))
+    }
+  }
+
+  frames.store_shifted(elements, edit sum)
+}
+
+// Writes finished sums to the first frames of `bytes`, the last of which may be short. Returns
+// false if they're meant to be data, and have an element that no data could have held.
+pub inline fn write(sums: [u8], kind: Kind, edit bytes: [u8]) -> Bool {
+  if kind is :parity {
+    size = min(sums.size, bytes.size)
+    bytes[..size].copy_from(sums[..size])
+    return true
+  }
+
+  for frame in 0..sums.size / largest_frame {
+    sum = sums.chunk(frame, largest_frame)
+    if sum[0] != 0 { return false }
+    edit rest = bytes[frame * 2 * words..]
+    if rest.size >= 2 * words {
+      rest[..2 * words].copy_from(sum[1..])
+    } else {
+      rest.copy_from(sum[1..1 + rest.size])
+
+      // An odd last byte of data has no upper half.
+      if sum[1 + rest.size] != 0 { return false }
+    }
+  }
+
+  true
+}
