@@ -9,10 +9,9 @@ import ./coding/budget
 import ./coding/field
 import ./coding/frames { Kind }
 import ./coding/job { Job }
-import ./coding/plan
+import ./coding/plan { Resources }
 import ./coding/positions { Positions }
-import ./coding/solver
-import ./coding/strips { Resources }
+import ./coding/strips
 
 // The most shards that a group can have, counting both data and parity.
 pub const max_shards = field.point_count
@@ -83,8 +82,7 @@ pub fn Coder.new(
 
   total = data_shards + parity_shards
   tables = budget.table_bytes(field.block_size_for(total))
-  most_rows = solver.most_scratch_rows(parity_shards, options.method) + parity_shards
-  least = tables + budget.least_work_bytes(most_rows) + budget.piece_bytes(total, 1)
+  least = tables + plan.least_bytes(parity_shards, options.method)
   if options.memory_limit < least { fail :memory_too_small(least) }
 
   resources = Resources {

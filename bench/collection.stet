@@ -88,8 +88,9 @@ fn Group.repair(self, loss: Loss) {
       (number, offset, edit piece) => @fetch(number, offset, edit piece),
       (number, offset, piece) => rebuilt.write_at(starts[number] + offset, piece),
     )
-    rebuilt.sync()
   })
+
+  timed("  and sync", () => rebuilt.sync())
 
   for number in loss.shards {
     var original = List<u8>.filled(if number < data_shards { shard_size } else { slot }, 0)
@@ -120,8 +121,9 @@ fn run_on_files() {
         group.parity.write_at((number - data_shards) * group.coder.parity_size() + offset, piece)
       },
     )
-    group.parity.sync()
   })
+
+  timed("  and sync", () => group.parity.sync())
 
   for loss in losses() { group.repair(loss) }
 }

@@ -45,38 +45,25 @@ const split_factors: List<Factor> = List.filled_by(field.point_count, index => {
 // Row j is still to be multiplied by point(start / part)^(j / part), where `part` is the part size,
 // and with that rule the rows repeat for higher powers. For the first block it's always 1.
 //
-// `weights` has a factor for each position from 0. `fill` is given the first position of up to 16
-// rows, just before they're used, and may leave junk where a weight is zero. A range of positions
-// is skipped if `has_weights` turns it down. `visit` is told each j below `part`, once the rows j,
-// j + part and so on are finished.
+// `join_leaf` is given the first position of up to 16 rows, and leaves the `join` of their values
+// and weights there. A range of positions is skipped if `has_weights` turns it down. `visit` is
+// told each j below `part`, once the rows j, j + part and so on are finished.
 pub fn sum_powers(
   edit rows: [u8],
   width: Size,
   start: Size,
   size: BlockSize,
-  weights: [Factor],
   has_weights: pure fn(Int, Int) -> Bool,
-  fill: fn(Int, edit [u8]),
+  join_leaf: fn(Int, edit [u8]),
   visit: fn(Int, [u8]),
 ) {
   if size <= 16 {
-    sum_leaf(edit rows[..size * width], width, start, weights[start..start + size], fill)
+    join_leaf(start, edit rows[..size * width])
     visit(0, rows)
   } else {
-    sum_parts(edit rows, width, start, size, weights, has_weights, fill)
+    sum_parts(edit rows, width, start, size, has_weights, join_leaf)
     join_parts(edit rows, width, start, size, visit)
   }
-}
-
-inline fn sum_leaf(
-  edit rows: [u8],
-  width: Size,
-  start: Size,
-  weights: [Factor],
-  fill: fn(Int, edit [u8]),
-) {
-  fill(start, edit rows)
-  butterflies.join(edit rows, width, width, weights)
 }
 
 fn sum_parts(
@@ -84,11 +71,10 @@ fn sum_parts(
   width: Size,
   start: Size,
   size: BlockSize,
-  weights: [Factor],
   has_weights: pure fn(Int, Int) -> Bool,
-  fill: fn(Int, edit [u8]),
+  join_leaf: fn(Int, edit [u8]),
 ) {
-  max_depth 4
+  decreases size
 
   part = part_size(size)
   for first in start..start + size by part {
@@ -96,9 +82,9 @@ fn sum_parts(
     if not has_weights(first, first + part) {
       vectors.clear(edit part_rows[..bytes(part, width)])
     } else if part == 16 {
-      sum_leaf(edit part_rows[..16 * width], width, first, weights[first..first + 16], fill)
+      join_leaf(first, edit part_rows[..16 * width])
     } else {
-      sum_parts(edit part_rows, width, first, part, weights, has_weights, fill)
+      sum_parts(edit part_rows, width, first, part, has_weights, join_leaf)
       join_parts(edit part_rows, width, first, part, (_, _) => {})
     }
   }
@@ -138,7 +124,7 @@ fn evaluate_parts(
   size: BlockSize,
   is_needed: pure fn(Int, Int) -> Bool,
 ) {
-  max_depth 5
+  decreases size
 
   part = part_size(size)
   if part == 1 { return }

@@ -19,9 +19,11 @@ fn check_power_sums(start: Int, size: Int, count: Int, edit rng: random.Rng) {
     width,
     start,
     size,
-    factors,
     (from, _) => from < start + count,
-    (first, edit leaf) => leaf.copy_from(values[(first - start) * width..][..leaf.size]),
+    (first, edit leaf) => {
+      leaf.copy_from(values[(first - start) * width..][..leaf.size])
+      butterflies.join(edit leaf, width, width, factors[first..first + leaf.size / width])
+    },
     (row, _) => visited.push(row),
   )
 

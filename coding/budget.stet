@@ -1,76 +1,125 @@
-// Shares out a call's memory limit.
+// Says how much memory each way of laying out a job takes, and finds one that fits a limit.
 
+import ./blocks
 import ./field
-import ./frames
+import ./frames { largest_frame }
+import ./packing { row_bytes }
+import ./vectors
 
 // A job's tables take under 80 bytes for each position in its domain: three sets of positions, two
 // locators with their scratch space, the solver's factors, and the list of shards that it makes.
 const table_bytes_per_position = 80
-const fixed_bytes = 4096
+const fixed_bytes = 2048
 
-// A lane is a 4-byte float. Each worker also has a small record of its own.
-const row_bytes_per_frame = 4 * frames.words
-const worker_bytes = 128
+// A strip's rows and sums should stay in the cache. But each visit to a shard that's in memory has
+// to look up its page, so there it pays to go wider.
+const stream_cache_bytes = 3 << 20
+const memory_cache_bytes = 14 << 20
+const widest_strip = 31
 
-// A worker's rows should fit in its core's cache, and 2 KB of each shard is enough for long loops.
-const cache_bytes = 1 << 20
-const widest_strip = 16
+// In memory, a worker takes enough strips to fill this much with sums before it waits for the rest.
+const span_bytes = 256 << 10
 
 // A stream asks for at most a megabyte of a shard at a time, which is plenty for a disk.
 const longest_piece = 8192
 
 pub type Domain = Int where 1 <= it <= field.point_count
 
-// How many rows a worker holds: at most two blocks of scratch space, and a sum for each target.
-pub type Rows = Int where 1 <= it <= 3 * field.point_count
-
-// Each worker solves a strip that's `frames` wide.
-pub data Layout { workers: Size, frames: Size }
-
-pub fn Layout.round_frames(self) -> Int { @workers * @frames }
-
 pub fn table_bytes(domain: Domain) -> Int { fixed_bytes + table_bytes_per_position * domain }
 
+// A solver keeps `sums` running sums, and absorbs the sources `block` positions at a time, which a
+// stream has to hold. It finishes in two blocks of `home` rows.
+pub data Needs { sums: Size, block: Size, home: Size, is_streamed: Bool }
+
+// `piece` and `strip` are numbers of frames.
+pub data Layout { needs: Needs, workers: Size, piece: Size, strip: Size }
+
+// These two are for each worker.
+pub fn Layout.sum_bytes(self) -> Size { @piece.ceil_div(@workers) * @needs.sums * largest_frame }
+
+pub fn Layout.absorb_bytes(self) -> Size { blocks.bytes(@needs.block, @strip * row_bytes) }
+
+// A slot holds a piece of one shard, and starts on a line of the cache.
+pub fn Layout.slot_bytes(self) -> Size { (@piece * largest_frame).round_up(vectors.bytes) }
+
+pub fn Layout.batch_bytes(self) -> Size {
+  if @needs.is_streamed { @needs.block * @slot_bytes() } else { 0 }
+}
+
+// The same scratch space serves for absorbing, for finishing, and for a stream's finished pieces.
+pub fn Layout.scratch_bytes(self) -> Size {
+  finishing = 2 * blocks.bytes(@needs.home, row_bytes)
+  max(@batch_bytes() + @workers * @absorb_bytes(), @workers * finishing)
+}
+
+// To finish, each worker takes an equal share of the scratch space.
+pub fn Layout.finish_bytes(self) -> Size { (@scratch_bytes() / @workers).round_down(vectors.bytes) }
+
+// Each worker also has a flag.
+pub fn Layout.bytes(self) -> Size { @scratch_bytes() + @workers * (@sum_bytes() + 1) }
+
 // What it takes for one worker to solve one frame at a time.
-pub fn least_work_bytes(rows: Rows) -> Int { worker_bytes + rows * row_bytes_per_frame }
-
-pub fn Layout.bytes(self, rows: Rows) -> Int {
-  @workers * (worker_bytes + @frames * rows * row_bytes_per_frame)
+pub fn least_bytes(needs: Needs) -> Size {
+  Layout { needs, workers: 1, piece: 1, strip: 1 }.bytes()
 }
 
-// Uses as many threads as there's room for, and then makes their strips as wide as will help.
-pub fn lay_out(room: Int, rows: Rows, threads: Int, frame_count: Size) -> Layout {
-  require room >= least_work_bytes(rows), threads >= 1, frame_count >= 1
-  claim result.bytes(rows) <= room
-  claim 1 <= result.workers <= threads and result.frames >= 1
+// Uses as many threads as there's room for, then makes their strips as wide as will help, and then
+// makes the pieces as long.
+pub fn lay_out(room: Int, needs: Needs, threads: Int, frame_count: Size) -> Layout {
+  require room >= least_bytes(needs), threads >= 1, frame_count >= 1
+  tested claim result.bytes() <= room and result.needs == needs
+  tested claim 1 <= result.workers <= threads and result.piece >= 1 and result.strip >= 1
 
-  affordable_frames = room / least_work_bytes(rows)
-  workers = min(min(threads, frame_count), affordable_frames)
-  cached_frames = (cache_bytes / (rows * row_bytes_per_frame)).clamp(1, widest_strip)
-  wanted_frames = min(cached_frames, frame_count.ceil_div(workers))
-  Layout { workers, frames: min(wanted_frames, affordable_frames / workers) }
+  least = Layout { needs, workers: 1, piece: 1, strip: 1 }
+  staffed = largest(least, min(min(threads, frame_count), longest_piece), room, workers => {
+    Layout { ..least, workers, piece: workers }
+  })
+
+  widened = largest(
+    staffed,
+    best_strip(needs, frame_count.ceil_div(staffed.workers)),
+    room,
+    width => {
+      // Rows that are a multiple of 4 KB apart would compete for the same lines of the cache.
+      strip = if width % 16 == 0 { width - 1 } else { width }
+      Layout { ..staffed, strip, piece: min(strip * staffed.workers, frame_count) }
+    },
+  )
+
+  largest(widened, min(best_piece(widened), frame_count), room, length => {
+    Layout { ..widened, piece: frame_count.ceil_div(frame_count.ceil_div(length)) }
+  })
 }
 
-// A streamed job keeps a piece of each shard that it reads or writes, of this many frames.
-pub fn piece_bytes(shards: Domain, piece_frames: Size) -> Int {
-  shards * piece_frames * frames.largest_frame
+fn best_strip(needs: Needs, span: Size) -> Size {
+  cache = if needs.is_streamed { stream_cache_bytes } else { memory_cache_bytes }
+  cached = cache / (needs.block * row_bytes + needs.sums * largest_frame)
+  min(cached, span).clamp(1, widest_strip)
 }
 
-// Returns the workers' layout and the frames in a piece. The workers may have half of the room
-// that's to spare, and the pieces get what they leave.
-pub fn lay_out_stream(
+fn best_piece(layout: Layout) -> Size {
+  if layout.needs.is_streamed { return longest_piece }
+  strips = span_bytes.ceil_div(layout.strip * layout.needs.sums * largest_frame)
+  layout.workers * strips * layout.strip
+}
+
+// Returns the layout for the largest size from 1 to `most` that fits, or else `fallback`.
+inline fn largest(
+  fallback: Layout,
+  most: Size,
   room: Int,
-  rows: Rows,
-  shards: Domain,
-  threads: Int,
-  frame_count: Size,
-) -> (Layout, Size) {
-  require room >= least_work_bytes(rows) + piece_bytes(shards, 1), threads >= 1, frame_count >= 1
-  claim result.0.bytes(rows) + piece_bytes(shards, result.1) <= room
-  claim 1 <= result.0.workers <= threads and result.0.frames >= 1 and result.1 >= 1
+  layout_for: pure fn(Size) -> Layout,
+) -> Layout {
+  var best = fallback, low = 1, high = most
+  while low <= high {
+    middle = (low + high) / 2
+    candidate = layout_for(middle)
+    if candidate.bytes() <= room {
+      (best, low) = (candidate, middle + 1)
+    } else {
+      high = middle - 1
+    }
+  }
 
-  spare = room - least_work_bytes(rows) - piece_bytes(shards, 1)
-  layout = lay_out(least_work_bytes(rows) + spare / 2, rows, threads, frame_count)
-  affordable_frames = (room - layout.bytes(rows)) / piece_bytes(shards, 1)
-  (layout, min(min(affordable_frames, longest_piece), frame_count))
+  best
 }

@@ -1,21 +1,31 @@
+const narrow = Needs { sums: 30, block: 16, home: 0, is_streamed: false }
+const wide = Needs { sums: 5000, block: 2048, home: 8192, is_streamed: true }
+
+fn shape(room: Int, needs: Needs, threads: Int, frame_count: Size) -> (Int, Int, Int) {
+  layout = lay_out(room, needs, threads, frame_count)
+  (layout.workers, layout.strip, layout.piece)
+}
+
 test "a tight limit gets one worker and one frame" {
-  expect lay_out(least_work_bytes(3000), 3000, 8, 1000) == Layout { workers: 1, frames: 1 }
+  needs = each(narrow, wide)
+  expect shape(least_bytes(needs), needs, 8, 1000) == (1, 1, 1)
 }
 
 test "room goes to threads before it goes to wider strips" {
-  expect lay_out(4 * least_work_bytes(30), 30, 4, 1000) == Layout { workers: 4, frames: 1 }
-  expect lay_out(9 * least_work_bytes(30), 30, 4, 1000) == Layout { workers: 4, frames: 2 }
+  expect shape(4 * least_bytes(narrow), narrow, 4, 1000) == (4, 1, 4)
+  expect shape(8 * least_bytes(narrow), narrow, 4, 1000) == (4, 2, 8)
 }
 
 test "room that wouldn't help isn't used" {
-  expect lay_out(1 << 40, 30, 4, 1000) == Layout { workers: 4, frames: 16 }
-  expect lay_out(1 << 40, 30, 4, 3) == Layout { workers: 3, frames: 1 }
-  expect lay_out(1 << 40, 98_304, 4, 1000) == Layout { workers: 4, frames: 1 }
+  expect shape(1 << 40, narrow, 4, 3720) == (4, 31, 372)
+  expect shape(1 << 40, narrow, 4, 3) == (3, 1, 3)
+
+  widest = Needs { sums: 65_535, block: 32_768, home: 65_536, is_streamed: false }
+  expect shape(1 << 40, widest, 4, 1000) == (4, 1, 4)
 }
 
-test "a stream's pieces get the room that the workers leave" {
-  least = least_work_bytes(30) + piece_bytes(100, 1)
-  expect lay_out_stream(least, 30, 100, 4, 1000) == (Layout { workers: 1, frames: 1 }, 1)
-  expect lay_out_stream(10_000_000, 30, 100, 4, 1000) == (Layout { workers: 4, frames: 16 }, 737)
-  expect lay_out_stream(1 << 40, 30, 100, 4, 1 << 30).1 == 8192
+test "a stream's pieces get the room that the workers leave, and are of even length" {
+  expect shape(64 << 20, wide, 4, 512) == (4, 2, 64)
+  expect shape(1 << 40, wide, 4, 512) == (4, 2, 512)
+  expect shape(1 << 40, wide, 4, 1 << 30).2 == 8192
 }

@@ -6,6 +6,9 @@
 import hint
 import ./vectors { Factor, Lanes, LongMultiplier, Multiplier, Terms, bias, count, scaled }
 
+// Each row is asked for this many bytes early. That runs on into the next butterfly's rows.
+const lookahead = 256
+
 // Row k becomes the sum of row c * factors[c] * point(c)^k. There's a row for each factor. Each has
 // `size` bytes, and they start `stride` bytes apart.
 pub simd fn join(edit rows: [u8], stride: Size, size: Size, factors: [Factor]) {
@@ -24,6 +27,51 @@ pub simd fn split(edit rows: [u8], stride: Size, size: Size, factors: [Factor]) 
     reversed,
     (radix, k) => reversed(radix, (radix - k) % radix),
   )
+}
+
+// A `join` whose 16 inputs are the words of whole frames of data. It asks the cache for as much of
+// each of `later` as it goes, since a burst of such requests would hold up the arithmetic.
+pub simd fn join_words(
+  words: [[u8]; 16],
+  later: [[u8]; 16],
+  factors: [Factor],
+  edit rows: [u8],
+  size: Size,
+) {
+  require factors.size == 16, rows.size == 16 * size
+  require every c in 0..16 { 2 * words[c].size >= size }
+
+  hint.no_inline()
+
+  // Each of these is in another page. Asking for them together lets their lookups overlap.
+  for c in 0..16 { later[c].prefetch(0) }
+  for line in 0..size / (2 * vectors.bytes) {
+    at = line * vectors.bytes
+    join_half(words, later, factors, edit rows, size, at, 0)
+    join_half(words, later, factors, edit rows, size, at, 1)
+  }
+}
+
+// Half 0 is the even words of the vector at `at`, and half 1 the odd ones.
+inline fn join_half(
+  words: [[u8]; 16],
+  later: [[u8]; 16],
+  factors: [Factor],
+  edit rows: [u8],
+  size: Size,
+  at: Size,
+  half: Int,
+) {
+  var inputs: [Terms; 16] = [[0; count]; 16]
+  for c in 0..16 {
+    if c % 2 == half { later[c].prefetch(at) }
+    inputs[c] = vectors.times(vectors.words_of(vectors.load(words[c], at), half), factors[c])
+  }
+
+  outputs = sixteen(inputs)
+  for k in 0..16 {
+    vectors.store(edit rows, k * size + 2 * at + half * vectors.bytes, outputs[k])
+  }
 }
 
 inline fn reversed(radix: Int, index: Int) -> Int {
@@ -64,6 +112,7 @@ inline fn pass<radix>(
     var inputs: [Terms; radix] = [[0; count]; radix]
     for c in 0..radix {
       row = source(radix, c)
+      rows.prefetch(row * stride + at + lookahead)
       inputs[c] = vectors.times(vectors.load(rows, row * stride + at), factors[row])
     }
 

@@ -1,57 +1,118 @@
-// Workers that solve a job's strips, a round at a time. A strip is the same few frames of every
-// shard, and the strips of a round lie side by side.
+// Workers that solve a job a piece at a time. A piece is the same run of frames in every shard.
+// Each worker has a span of those frames, and goes through it in strips.
 
+import parallel
 import ./budget { Layout }
-import ./frames
-import ./job { Job }
-import ./lanes { Factor, Vector }
+import ./frames { largest_frame }
+import ./job { Batch, Job }
+import ./packing
 import ./solver { Solver }
 
-// `first` and `count` are the frames that it solved in the latest round.
-type Worker { scratch: List<Vector>, sums: List<Vector>, first: Int = 0, count: Int = 0 }
-
-pub type Crew { solver: Solver, layout: Layout, workers: List<Worker> }
-
-pub fn Crew.new(job: Job, take solver: Solver, layout: Layout) -> Crew {
-  width = layout.frames * frames.vectors
-  workers = List.filled_by(layout.workers, _ => Worker {
-    scratch: lanes.zeros(solver.scratch_rows() * width),
-    sums: lanes.zeros(job.targets.size() * width),
-  })
-
-  Crew { solver, layout, workers }
+// `sums` has each worker's strips in turn, and a strip has all its frames of each sum in turn.
+// The current piece has `data_size` bytes of each data shard. Each worker has a flag in `fits`,
+// since a parallel loop that could fail would allocate each time.
+pub type Crew {
+  solver: Solver,
+  pub readonly layout: Layout,
+  sums: List<u8>,
+  fits: List<Bool>,
+  data_size: Size = 0,
 }
 
-// Solves a round's worth of frames from `first`, or those up to `end` if there are fewer.
-pub fn Crew.solve_round(edit self, job: Job, first: Int, end: Int, shard_at: pure fn(Int) -> [u8]) {
-  @workers.parallel_each((number, edit worker) => {
-    start = first + number * @layout.frames
-    worker.first = start
-    worker.count = (end - start).clamp(0, @layout.frames)
-    if worker.count == 0 { return }
-
-    width = worker.count * frames.vectors
-    @solver.solve(
-      job,
-      source => shard_at(source)[start * job.kind(source).frame_size()..],
-      edit worker.scratch[..@solver.scratch_rows() * width],
-      edit worker.sums[..job.targets.size() * width],
-    )
-  })
-}
-
-// Writes the latest round's frames of one target to their place in its shard. Returns false if they
-// stand for data that can't exist.
-pub fn Crew.store(self, job: Job, index: Int, edit shard: [u8]) -> Bool {
-  target = job.targets.members[index]
-  kind = job.kind(target)
-  weight = Factor(job.target_weight(target))
-  for worker in @workers {
-    if worker.count == 0 { break }
-    sum = worker.sums.chunk(index, worker.count * frames.vectors)
-    edit strip = shard[worker.first * kind.frame_size()..]
-    if not frames.store(sum, weight, kind, edit strip) { return false }
+pub fn Crew.new(take solver: Solver, layout: Layout) -> Crew {
+  Crew {
+    solver,
+    layout,
+    sums: List<u8>.filled(layout.workers * layout.sum_bytes(), 0),
+    fits: List.filled(layout.workers, true),
   }
+}
 
-  true
+pub fn Crew.start_piece(edit self, data_size: Size) { @data_size = data_size }
+
+// `first` is a frame of the piece, and `start..end` is where the strip is among its worker's sums.
+data Strip { first: Size, frame_count: Size, start: Size, end: Size }
+
+inline fn each_strip(layout: Layout, data_size: Size, worker: Int, visit: fn(Strip)) {
+  frame_count = frames.count_in(data_size)
+  (from, to) = (frame_count * worker / layout.workers, frame_count * (worker + 1) / layout.workers)
+  size = layout.needs.sums * largest_frame
+  for first in from..to by layout.strip {
+    last = min(first + layout.strip, to)
+    visit(Strip {
+      first,
+      frame_count: last - first,
+      start: (first - from) * size,
+      end: (last - from) * size,
+    })
+  }
+}
+
+// Adds a batch of sources to the sums, which begin anew with the batch at position 0. `piece_of`
+// gives the bytes of the source at an index, from the start of the piece.
+pub fn Crew.absorb(
+  edit self,
+  job: Job,
+  batch: Batch,
+  piece_of: pure fn(Int) -> [u8],
+  edit scratch: [u8],
+) {
+  edit sums = @sums[..]
+  (scratch_size, sum_size) = (@layout.absorb_bytes(), @layout.sum_bytes())
+  parallel.each_index(@layout.workers, worker => {
+    edit own_scratch = scratch.chunk(worker, scratch_size)
+    edit own_sums = sums.chunk(worker, sum_size)
+    each_strip(@layout, @data_size, worker, strip => {
+      edit strip_sums = own_sums[strip.start..strip.end]
+      if batch.start == 0 { packing.clear(edit strip_sums) }
+      @solver.absorb(
+        job,
+        batch,
+        @layout.needs.block,
+        strip.frame_count,
+        source => piece_of(source)[strip.first * job.kind(source).frame_size()..],
+        edit own_scratch,
+        edit strip_sums,
+      )
+    })
+  })
+}
+
+// Works out the targets, once every source has been absorbed. Returns false if one of them is data
+// that can't exist, which means that a source is damaged.
+pub fn Crew.finish(edit self, job: Job, edit scratch: [u8]) -> Bool {
+  edit sums = @sums[..]
+  edit fits = @fits[..]
+  (scratch_size, sum_size) = (@layout.finish_bytes(), @layout.sum_bytes())
+  parallel.each_index(@layout.workers, worker => {
+    edit own_scratch = scratch.chunk(worker, scratch_size)
+    edit own_sums = sums.chunk(worker, sum_size)
+    var all_fit = true
+    each_strip(@layout, @data_size, worker, strip => {
+      edit strip_sums = own_sums[strip.start..strip.end]
+      @solver.finish(job, strip.frame_count, edit own_scratch, edit strip_sums)
+      for index in 0..job.data_targets() {
+        sum = strip_sums.chunk(index, strip.frame_count * largest_frame)
+        if not packing.can_be_data(sum, @data_size - strip.first * 2 * frames.words) {
+          all_fit = false
+        }
+      }
+    })
+
+    fits[worker] = all_fit
+  })
+
+  not @fits.has(false)
+}
+
+// Writes the finished piece of one target to the start of `bytes`.
+pub simd fn Crew.write(self, job: Job, index: Int, edit bytes: [u8]) {
+  kind = job.target_kind(index)
+  for worker in 0..@layout.workers {
+    own_sums = @sums.chunk(worker, @layout.sum_bytes())
+    each_strip(@layout, @data_size, worker, strip => {
+      sum = own_sums[strip.start..].chunk(index, strip.frame_count * largest_frame)
+      packing.write(sum, kind, edit bytes[strip.first * kind.frame_size()..])
+    })
+  }
 }

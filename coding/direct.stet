@@ -1,24 +1,45 @@
-// Works out a job's sums term by term. That's the quicker way if it has few sources or few targets.
+// Works out a job's targets term by term. That's the quicker way if it has few sources or targets.
 
 import ./field
-import ./job { Job }
-import ./lanes { Factor, Vector }
+import ./frames
+import ./job { Batch, Job }
+import ./packing { row_bytes }
+import ./vectors { Factor }
 
-// A sum is reduced after this many terms, so that its lanes stay in range.
-const terms_per_reduction = lanes.max_lane / lanes.max_reduced - 1
+pub const largest_block = 16
 
-// Leaves a row in `sums` for each target. `strip_of` gives a source's bytes, from the start of the
-// strip, and `row` is scratch space of one row.
-pub fn solve(job: Job, strip_of: pure fn(Int) -> [u8], edit row: [Vector], edit sums: [Vector]) {
-  require sums.size == job.targets.size() * row.size
+// Adds a batch's terms to the targets' sums, for a strip of this many frames. It takes the sources
+// `block` at a time, and `rows` needs room for that many.
+pub simd fn absorb(
+  job: Job,
+  batch: Batch,
+  block: Size,
+  frame_count: Size,
+  strip_of: pure fn(Int) -> [u8],
+  edit rows: [u8],
+  edit sums: [u8],
+) {
+  require 1 <= block <= largest_block
 
-  lanes.clear(edit sums)
-  for done, source in job.sources.members {
-    if done > 0 and done % terms_per_reduction == 0 { lanes.scale(edit sums, Factor(1)) }
-    job.load(done, Factor(job.source_weight(source)), strip_of, edit row)
+  width = frame_count * row_bytes
+  end = job.sources.rank(batch.end)
+  for first in job.sources.rank(batch.start)..end by block {
+    sources = job.sources.members[first..min(first + block, end)]
+    var weights = [u32(0); largest_block], factors = [Factor(0); largest_block]
+    for i, source in sources {
+      job.load(source, batch, strip_of, edit rows.chunk(i, width))
+      weights[i] = job.source_weight(source)
+    }
+
     for index, target in job.targets.members {
-      distance = field.subtract(field.point(target), field.point(source))
-      lanes.add_multiple(edit sums.chunk(index, row.size), row, Factor(field.inverse(distance)))
+      (point, weight) = (field.point(target), job.target_weight(target))
+      for i, source in sources {
+        distance = field.subtract(point, field.point(source))
+        factors[i] = Factor(field.divide(field.multiply(weights[i], weight), distance))
+      }
+
+      edit sum = sums.chunk(index, frame_count * frames.largest_frame)
+      packing.add_multiples(edit sum, rows, factors[..sources.size])
     }
   }
 }

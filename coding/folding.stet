@@ -1,160 +1,268 @@
-// Works out a job's sums by transforms, in about n log m steps for n shards and m targets.
+// Works out a job's targets by transforms, in about n log m steps for n shards and m targets.
 //
-// The positions are cut into blocks of M, and the first block is called home. Its points are the
-// roots of x^M - 1. If every source is at home, the sum at x is r(x) / (x^M - 1), where r is one
-// polynomial of degree below M. One transform finds r, and one more for each block evaluates it.
+// The sources are first folded into power sums: for each j, the sum of weight * y * x^j. Each block
+// of sources adds its part with one transform, and isn't needed again. The targets are then found
+// from those sums alone.
 //
-// Sources in other blocks are first folded onto home. Let T be the targets' locator. Then
-// 1 / (x[t] - x[s]) is -q(x[s]) / T(x[s]), where q is T without its root x[t]. If there are at most
-// M targets, q's degree is below M, so M weighted values at home can stand for all of those
-// sources. So a strip needs two blocks of rows, however many sources there are.
+// The first M positions are called home. Their points are the roots of x^M - 1. If every source is
+// at home, the job's sum at x is r(x) / (x * (1 - x^-M)), where r(x) adds up the first M power
+// sums, each divided by x^j. One transform for each block of targets evaluates r.
+//
+// Other sources are first replaced by stand-ins at home. Let T be the targets' locator. Then
+// 1 / (x[t] - x[s]) is -q(x[s]) / T(x[s]), where q is T without its root x[t]. Since q's degree is
+// below m, any values with the same first m power sums give the same answers.
 
+import ./blocks { BlockSize, row_of }
+import ./butterflies
 import ./field { Element }
-import ./job { Job }
-import ./lanes { Factor, Vector }
+import ./frames { largest_frame }
+import ./job { Batch, Job }
 import ./locator
-import ./positions { Positions }
-import ./transform
+import ./packing { row_bytes }
+import ./vectors { Factor }
 
-// `source_factors` has one for each source. `fold_factors` has T's value over M for each position
-// at home, and is empty if there's nothing to fold.
+// A block is never smaller than the number of power sums over this.
+const most_repeats = 8
+
+pub fn smallest_block(home: BlockSize) -> BlockSize { max(2, home / most_repeats) }
+
+// `weights` has a factor for each position, which is zero unless it's a source's. `stand_ins` has
+// one for each position at home, and is empty if every source is there. A target that's at home
+// keeps its own stand-in, times its factor in `own_shares`.
 pub type Folding {
-  pub readonly size: Int,
-  source_factors: List<Factor>,
-  fold_factors: List<Factor>,
+  pub readonly home: BlockSize,
+  pub readonly power_count: Size,
+  weights: List<Factor>,
+  stand_ins: List<Factor>,
+  own_shares: List<Factor>,
+  target_factors: List<Factor>,
 }
 
 // Home has to be as large as the number of targets, unless it has all the sources.
-pub fn block_size(job: Job) -> Int {
-  field.block_size_for(min(job.targets.size(), job.sources.end()))
+pub fn home_size(job: Job) -> BlockSize {
+  field.block_size_for(max(2, min(job.targets.size(), job.sources.end())))
+}
+
+pub fn has_stand_ins(job: Job) -> Bool { job.sources.end() > home_size(job) }
+
+pub fn power_count(job: Job) -> Size {
+  if has_stand_ins(job) { job.targets.size() } else { home_size(job) }
 }
 
 pub fn Folding.new(job: Job) -> Folding {
-  size = block_size(job)
-  values = if job.sources.end() > size { locator.values(job.targets) } else { List<Element>() }
-  source_factors = job.sources.members.map(source => {
-    // An interpolation multiplies each value by x / point(block), and this undoes that.
-    weight = field.divide(job.source_weight(source), field.point(source))
-    if source < size { return Factor(weight) }
-    Factor(field.divide(field.multiply(weight, field.point(source / size)), values[source]))
+  home = home_size(job)
+  values = if has_stand_ins(job) { locator.values(job.targets) } else { List<Element>() }
+  var weights = List.filled(job.sources.domain(), Factor(0))
+  for source in job.sources.members {
+    weight = job.source_weight(source)
+    weights[source] =
+      Factor(if values.is_empty() { weight } else { field.divide(weight, values[source]) })
+  }
+
+  stand_ins = List.filled_by(min(home, values.size), position => {
+    Factor(if job.targets.has(position) { 0 } else { field.divide(values[position], u32(home)) })
   })
 
-  fold_factors = values.first_items(size).map(value => Factor(field.divide(value, u32(size))))
-  Folding { size, source_factors, fold_factors }
+  own_shares = job.targets.members[..job.targets.rank(stand_ins.size)].map(target => {
+    Factor(field.multiply(values[target], target_factor(job, home, target)))
+  })
+
+  target_factors = job.targets.members.map(target => Factor(target_factor(job, home, target)))
+  Folding { home, power_count: power_count(job), weights, stand_ins, own_shares, target_factors }
 }
 
-// Leaves a row in `sums` for each target. `strip_of` gives a source's bytes, from the start of the
-// strip. `home` and `spare` are scratch space, of one block each.
-pub simd fn Folding.solve(
-  self,
-  job: Job,
-  strip_of: pure fn(Int) -> [u8],
-  edit home: [Vector],
-  edit spare: [Vector],
-  edit sums: [Vector],
-) {
-  width = home.size / @size
-  has_folded = not @fold_factors.is_empty()
-  if has_folded { @fold(job, strip_of, edit spare, edit home) }
-
-  lanes.clear(edit sums)
-  transform.interpolate(
-    edit home,
-    0,
-    @size,
-    (start, end) => has_folded or job.sources.has_any(start, end),
-    (position, edit row) => {
-      if job.sources.has(position) {
-        @load(job, position, strip_of, edit row)
-      } else {
-        lanes.clear(edit row)
-      }
-
-      if not has_folded { return }
-
-      // What's folded onto a target counts only toward that target's own sum.
-      folded = spare.chunk(position, width)
-      if job.targets.has(position) {
-        edit sum = sums.chunk(job.targets.rank(position), width)
-        lanes.add_multiple(edit sum, folded, @fold_factors[position].negated())
-      } else {
-        lanes.add_multiple(edit row, folded, @fold_factors[position])
-      }
-    },
-  )
-
-  // Now `home` holds r. The first block with a target is done last, since it can use r up.
-  first_block = job.targets.members[0] / @size
-  for block in first_block + 1..job.targets.end().ceil_div(@size) {
-    if job.targets.has_any(block * @size, (block + 1) * @size) {
-      spare.copy_from(home)
-      @add_values(job.targets, block, edit spare, edit sums)
-    }
+// At home, both r(x) and 1 - x^-M are zero. The ratio of their derivatives is r with each term
+// multiplied by its j, over -M.
+fn target_factor(job: Job, home: BlockSize, target: Int) -> Element {
+  divisor = if target < home {
+    field.subtract(0, u32(home))
+  } else {
+    field.subtract(1, field.point_power(target, -home))
   }
 
-  @add_values(job.targets, first_block, edit home, edit sums)
+  field.divide(job.target_weight(target), field.multiply(field.point(target), divisor))
 }
 
-// Leaves a row in `folded` for each position at home, which together stand for the other sources.
-simd fn Folding.fold(
+// Adds a batch's part to the power sums, for a strip of this many frames. The batch starts at a
+// multiple of `block`, and `rows` needs room for one block.
+pub simd fn Folding.absorb(
   self,
   job: Job,
+  batch: Batch,
+  block: BlockSize,
+  frame_count: Size,
   strip_of: pure fn(Int) -> [u8],
-  edit folded: [Vector],
-  edit scratch: [Vector],
+  edit rows: [u8],
+  edit sums: [u8],
 ) {
-  var is_first = true
-  for start in @size..job.sources.end() by @size {
-    if not job.sources.has_any(start, start + @size) { continue }
-    edit rows = if is_first { folded } else { scratch }
-    transform.interpolate(
+  require @power_count <= most_repeats * block
+
+  (width, sum_size) = (frame_count * row_bytes, frame_count * largest_frame)
+  part = blocks.part_size(block)
+  (radix, stride) = (block / part, blocks.place(part, width))
+  var factors = [Factor(1); 16 * most_repeats]
+  for start in batch.start..batch.end by block {
+    if not job.sources.has_any(start, start + block) { continue }
+    for k in 1..@power_count.ceil_div(part) {
+      factors[k] = Factor(field.point_power(start / part, k))
+    }
+
+    blocks.sum_powers(
       edit rows,
+      width,
       start,
-      @size,
+      block,
       (from, to) => job.sources.has_any(from, to),
-      (position, edit row) => @load(job, position, strip_of, edit row),
+      (first, edit leaf) => @join_leaf(job, first, width, batch, strip_of, edit leaf),
+      (row, finished) => {
+        column = finished[blocks.place(row, width)..]
+        var k = 0
+        for degree in row..@power_count by part {
+          frames.prefetch(sums[min((degree + 2) * sum_size, sums.size)..], frame_count)
+          packing.add_multiple(
+            edit sums.chunk(degree, sum_size),
+            column[(k & (radix - 1)) * stride..][..width],
+            factors[k],
+          )
+          k += 1
+        }
+      },
     )
-    if not is_first { lanes.add_and_reduce(edit folded, scratch) }
-    is_first = false
   }
-
-  transform.evaluate(edit folded, 0, @size, (_, _) => true)
 }
 
-inline fn Folding.load(
+// Does the first butterfly for the positions from `first`, with a row for each.
+simd fn Folding.join_leaf(
   self,
   job: Job,
-  source: Int,
+  first: Size,
+  width: Size,
+  batch: Batch,
   strip_of: pure fn(Int) -> [u8],
-  edit row: [Vector],
+  edit rows: [u8],
 ) {
-  index = job.sources.rank(source)
-  job.load(index, @source_factors[index], strip_of, edit row)
+  weights = @weights[first..first + rows.size / width]
+  stand_by = strip_of(job.sources.members[job.sources.rank(first)])
+  if weights.size == 16 and job.kind(first + 15) is :data and 2 * stand_by.size >= width {
+    var strips = [stand_by; 16], later = [stand_by; 16]
+    for c in 0..16 {
+      if job.sources.has(first + c) { strips[c] = strip_of(first + c) }
+      if first + 16 + c < batch.end and job.sources.has(first + 16 + c) {
+        later[c] = strip_of(first + 16 + c)
+      }
+    }
+
+    butterflies.join_words(strips, later, weights, edit rows, width)
+  } else {
+    for position in first..first + weights.size {
+      if job.sources.has(position) {
+        job.load(position, batch, strip_of, edit rows.chunk(position - first, width))
+      }
+    }
+
+    butterflies.join(edit rows, width, width, weights)
+  }
 }
 
-// Adds r(x) / (x^M - 1) to the sum of each target in a block, given r's coefficients.
-simd fn Folding.add_values(
-  self,
-  targets: Positions,
-  block: Int,
-  edit rows: [Vector],
-  edit sums: [Vector],
-) {
-  width = rows.size / @size
+// Replaces a strip's power sums with its targets. `scratch` needs room for two blocks of home's
+// size, and it takes as many frames at a time as fit there.
+pub fn Folding.finish(self, job: Job, frame_count: Size, edit scratch: [u8], edit sums: [u8]) {
+  var step = frame_count
+  while 2 * blocks.bytes(@home, step * row_bytes) > scratch.size { step -= 1 }
+  half = blocks.bytes(@home, step * row_bytes)
+  for first in 0..frame_count by step {
+    @finish_frames(
+      job,
+      Window { first, count: min(step, frame_count - first), strip: frame_count },
+      edit scratch[..half],
+      edit scratch[half..],
+      edit sums,
+    )
+  }
+}
 
-  // At home both sides of that are zero, and the ratio of their derivatives is x * r'(x) / M.
-  if block == 0 {
-    for degree in 0..@size {
-      lanes.scale(edit rows.chunk(degree, width), Factor(u32(degree)))
+// Some of the frames of a strip, which has `strip` in all.
+data Window { first: Size, count: Size, strip: Size }
+
+inline fn Window.width(self) -> Size { @count * row_bytes }
+
+inline fn sum_at(sums: [u8], index: Int, window: Window) -> edit [u8] {
+  sums[(index * window.strip + window.first) * largest_frame..][..window.count * largest_frame]
+}
+
+// `terms` gets r's coefficients, and `values` gets r's values at one block after another.
+fn Folding.finish_frames(
+  self,
+  job: Job,
+  window: Window,
+  edit terms: [u8],
+  edit values: [u8],
+  edit sums: [u8],
+) {
+  (targets, width) = (job.targets, window.width())
+  if @stand_ins.is_empty() {
+    for degree in 0..@home {
+      packing.unpack(sum_at(sums, degree, window), :parity, edit row_of(edit terms, degree, width))
     }
+  } else {
+    blocks.evaluate(
+      edit terms,
+      width,
+      0,
+      @home,
+      (_, _) => true,
+      (degree, edit row) => {
+        // The higher power sums make no difference, so whatever is in their rows will do.
+        if degree < @power_count {
+          packing.unpack(sum_at(sums, degree, window), :parity, edit row)
+        }
+      },
+    )
   }
 
-  divisor = if block == 0 { u32(@size) } else { field.subtract(field.point(block), 1) }
-  factor = Factor(field.inverse(divisor))
-  start = block * @size
-  transform.evaluate(edit rows, start, @size, (from, to) => targets.has_any(from, to))
-  for index in targets.rank(start)..targets.rank(start + @size) {
-    row = rows.chunk(targets.members[index] - start, width)
-    lanes.add_multiple(edit sums.chunk(index, width), row, factor)
+  for index in 0..targets.size() { packing.clear(edit sum_at(edit sums, index, window)) }
+  for index, share in @own_shares {
+    packing.add_multiple(
+      edit sum_at(edit sums, index, window),
+      row_of(terms, targets.members[index], width),
+      share,
+    )
+  }
+
+  if not @stand_ins.is_empty() {
+    blocks.sum_powers(
+      edit terms,
+      width,
+      0,
+      @home,
+      (_, _) => true,
+      (first, edit leaf) => {
+        butterflies.join(edit leaf, width, width, @stand_ins[first..first + min(@home, 16)])
+      },
+      (_, _) => {},
+    )
+  }
+
+  for start in 0..targets.end() by @home {
+    if not targets.has_any(start, start + @home) { continue }
+    blocks.evaluate(
+      edit values,
+      width,
+      start,
+      @home,
+      (from, to) => targets.has_any(from, to),
+      (degree, edit row) => {
+        if start == 0 {
+          vectors.multiply(row_of(terms, degree, width), Factor(u32(degree)), edit row)
+        } else {
+          row.copy_from(row_of(terms, degree, width))
+        }
+      },
+    )
+
+    for index in targets.rank(start)..targets.rank(start + @home) {
+      row = row_of(values, targets.members[index] - start, width)
+      packing.add_multiple(edit sum_at(edit sums, index, window), row, @target_factors[index])
+    }
   }
 }

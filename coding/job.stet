@@ -10,13 +10,16 @@
 
 import ./field { Element }
 import ./frames { Kind }
-import ./lanes { Factor, Vector }
 import ./locator
+import ./packing
 import ./positions { Positions }
 
 // Each source's strip is in a different page, where the processor can't guess that it'll be wanted.
 // So it's asked for this many sources early.
-const prefetch_distance = 6
+const prefetch_distance = 16
+
+// The sources whose positions are in `start..end`, which are all at hand together.
+pub data Batch { start: Size, end: Size }
 
 // `locator` has the values for all the positions that aren't sources.
 pub type Job {
@@ -42,25 +45,26 @@ pub fn Job.kind(self, position: Int) -> Kind {
   if position < @data_shards { :data } else { :parity }
 }
 
-// The size of the shard that's at this index among the targets.
-pub fn Job.target_size(self, index: Int, data_size: Size) -> Int {
-  @kind(@targets.members[index]).shard_size(data_size)
-}
+pub fn Job.target_kind(self, index: Int) -> Kind { @kind(@targets.members[index]) }
 
-// Fills a row with the strip of the source at this index, multiplied by the factor.
+// How many of the targets are data. Those come first.
+pub fn Job.data_targets(self) -> Int { @targets.rank(@data_shards) }
+
+// Fills a row with a source's strip. `strip_of` gives the bytes of any source in the batch, from
+// the start of the strip.
 pub inline fn Job.load(
   self,
-  index: Int,
-  factor: Factor,
+  source: Int,
+  batch: Batch,
   strip_of: pure fn(Int) -> [u8],
-  edit row: [Vector],
+  edit row: [u8],
 ) {
-  if @sources.members.get(index + prefetch_distance) is some(later) {
-    frames.prefetch(strip_of(later), row.size / frames.vectors)
+  later = source + prefetch_distance
+  if later < batch.end and @sources.has(later) {
+    frames.prefetch(strip_of(later), row.size / packing.row_bytes)
   }
 
-  source = @sources.members[index]
-  frames.load(strip_of(source), @kind(source), factor, edit row)
+  packing.unpack(strip_of(source), @kind(source), edit row)
 }
 
 // If A has a root at each source, then A * L = x^n - 1, where n is the size of the domain. So

@@ -10,7 +10,7 @@ import hint
 import masks
 import ./field
 import ./frames { Kind, largest_frame, words }
-import ./vectors { Factor, Lanes, count }
+import ./vectors { Factor, Terms, count }
 
 // A frame's lanes are four vectors: the even words of its first half, the odd ones, and then the
 // same for its second half.
@@ -78,29 +78,41 @@ pub simd fn add_multiple(edit sums: [u8], row: [u8], factor: Factor) {
 
   for frame in 0..row.size / row_bytes {
     lanes = row.chunk(frame, row_bytes)
-    add(edit sums.chunk(frame, largest_frame), (at, edit totals) => {
-      terms = vectors.times(vectors.load(lanes, at), factor)
-      for k in 0..count { totals[k] = terms[k] }
-    })
+    add(edit sums.chunk(frame, largest_frame), index => product(lanes, index, factor))
   }
 }
 
-// What's added at once can be the total of this many terms.
-pub const most_terms = 16
-pub type Total = i32 where -(most_terms << 17) <= it <= most_terms << 17
-pub type Totals = [Total; count]
+// The same for several rows that lie side by side, with a factor for each.
+pub simd fn add_multiples(edit sums: [u8], rows: [u8], factors: [Factor]) {
+  frame_count = sums.size / largest_frame
+  for frame in 0..frame_count {
+    var totals: [Terms; 4] = [[0; count]; 4]
+    for i, factor in factors {
+      lanes = rows.chunk(i * frame_count + frame, row_bytes)
+      for index in 0..4 {
+        totals[index] =
+          vectors.plus_times(totals[index], vectors.load(lanes, index * vectors.bytes), factor)
+      }
+    }
 
-// Adds to one frame of sums. `find` is given the place of each vector in the frame's lanes, and
-// writes what's to be added there.
-pub inline fn add(edit sum: [u8], find: pure fn(Int, edit Totals)) {
+    add(edit sums.chunk(frame, largest_frame), index => totals[index])
+  }
+}
+
+inline fn product(lanes: [u8], index: Int, factor: Factor) -> Terms {
+  vectors.times(vectors.load(lanes, index * vectors.bytes), factor)
+}
+
+// Adds to one frame of sums. `terms_at` gives what's to be added to each of its four vectors.
+inline fn add(edit sum: [u8], terms_at: pure fn(Int) -> Terms) {
   require sum.size == largest_frame
 
-  var results: [vectors.Terms; 4] = [[0; count]; 4], all_bits = [u32(0); count]
+  var results: [Terms; 4] = [[0; count]; 4], all_bits = [u32(0); count]
   for index in 0..4 {
-    var totals: Totals = [0; count], lanes = vectors.load(sum, 1 + index / 2 * vectors.bytes)
-    find(index * vectors.bytes, edit totals)
+    terms = terms_at(index)
+    var lanes = vectors.load(sum, 1 + index / 2 * vectors.bytes)
     for k in 0..count {
-      lanes[k] = totals[k] + if index % 2 == 0 { even_word(lanes[k]) } else { odd_word(lanes[k]) }
+      lanes[k] = terms[k] + if index % 2 == 0 { even_word(lanes[k]) } else { odd_word(lanes[k]) }
     }
 
     results[index] = vectors.shortened(lanes)
@@ -143,28 +155,33 @@ fn pack_exactly(row: [u8; row_bytes], edit sum: [u8]) {
   frames.store_shifted(elements, edit sum)
 }
 
-// Writes finished sums to the first frames of `bytes`, the last of which may be short. Returns
-// false if they're meant to be data, and have an element that no data could have held.
-pub inline fn write(sums: [u8], kind: Kind, edit bytes: [u8]) -> Bool {
+// Returns whether data could have held these sums' elements. The data ends after `size` bytes,
+// which is in their last frame or beyond it.
+pub inline fn can_be_data(sums: [u8], size: Size) -> Bool {
+  frame_count = sums.size / largest_frame
+  for frame in 0..frame_count {
+    if sums[frame * largest_frame] != 0 { return false }
+  }
+
+  // An odd last byte of data has no upper half.
+  size >= frame_count * 2 * words or sums[size + frame_count] == 0
+}
+
+// Writes finished sums to the first frames of `bytes`, the last of which may be short.
+pub inline fn write(sums: [u8], kind: Kind, edit bytes: [u8]) {
   if kind is :parity {
     size = min(sums.size, bytes.size)
     bytes[..size].copy_from(sums[..size])
-    return true
+    return
   }
 
   for frame in 0..sums.size / largest_frame {
-    sum = sums.chunk(frame, largest_frame)
-    if sum[0] != 0 { return false }
+    body = sums.chunk(frame, largest_frame)[1..]
     edit rest = bytes[frame * 2 * words..]
-    if rest.size >= 2 * words {
-      rest[..2 * words].copy_from(sum[1..])
+    if rest.size >= body.size {
+      rest[..2 * words].copy_from(body)
     } else {
-      rest.copy_from(sum[1..1 + rest.size])
-
-      // An odd last byte of data has no upper half.
-      if sum[1 + rest.size] != 0 { return false }
+      rest.copy_from(body[..rest.size])
     }
   }
-
-  true
 }

@@ -27,7 +27,8 @@ fn sums_of(values: [u32]) -> List<u8> {
 
 fn stored(values: [u32], kind: Kind, data_size: Size) -> List<u8>? {
   var bytes = List<u8>.filled(kind.shard_size(data_size), 0xee)
-  if write(sums_of(values), kind, edit bytes) { bytes } else { none }
+  write(sums_of(values), kind, edit bytes)
+  if kind is :parity or can_be_data(sums_of(values), data_size) { bytes } else { none }
 }
 
 fn loaded(bytes: [u8], kind: Kind, size: Size) -> List<u32> {

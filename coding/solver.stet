@@ -1,10 +1,11 @@
-// The two ways to work out a job's sums, behind one call.
+// The two ways to work out a job's targets, behind one set of calls.
+//
+// Both keep some running sums for each strip. They absorb the sources into those a batch at a time,
+// and then finish, which leaves the targets in the first of them.
 
 import ./direct
-import ./field
 import ./folding { Folding }
-import ./job { Job }
-import ./lanes { Vector }
+import ./job { Batch, Job }
 import ./plan { Method }
 
 pub type Solver = direct | transforms(Folding)
@@ -16,34 +17,27 @@ pub fn Solver.new(job: Job, method: Method) -> Solver {
   }
 }
 
-// The most scratch space that any job with up to this many targets can need.
-pub fn most_scratch_rows(targets: Int, method: Method?) -> Int {
-  if targets == 0 or method is some(:direct) { 1 } else { 2 * field.block_size_for(targets) }
-}
-
-pub fn Solver.scratch_rows(self) -> Int {
+// `strip_of` gives the bytes of the source at an index, from the start of the strip.
+pub fn Solver.absorb(
+  self,
+  job: Job,
+  batch: Batch,
+  block: Size,
+  frame_count: Size,
+  strip_of: pure fn(Int) -> [u8],
+  edit scratch: [u8],
+  edit sums: [u8],
+) {
   match self {
-    :direct => 1
-    :transforms(blocks) => 2 * blocks.size
+    :direct => direct.absorb(job, batch, block, frame_count, strip_of, edit scratch, edit sums)
+    :transforms(folder) =>
+      folder.absorb(job, batch, block, frame_count, strip_of, edit scratch, edit sums)
   }
 }
 
-// All the rows that a worker needs: its scratch space, and a sum for each target.
-pub fn Solver.rows(self, job: Job) -> Int { @scratch_rows() + job.targets.size() }
-
-// Leaves a row in `sums` for each target. `strip_of` gives a source's bytes, from the start of the
-// strip.
-pub fn Solver.solve(
-  self,
-  job: Job,
-  strip_of: pure fn(Int) -> [u8],
-  edit scratch: [Vector],
-  edit sums: [Vector],
-) {
-  half = scratch.size / 2
+pub fn Solver.finish(self, job: Job, frame_count: Size, edit scratch: [u8], edit sums: [u8]) {
   match self {
-    :direct => direct.solve(job, strip_of, edit scratch, edit sums)
-    :transforms(blocks) =>
-      blocks.solve(job, strip_of, edit scratch[..half], edit scratch[half..], edit sums)
+    :direct => {}
+    :transforms(folder) => folder.finish(job, frame_count, edit scratch, edit sums)
   }
 }

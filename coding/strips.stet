@@ -1,19 +1,12 @@
-// Runs a job in strips, so that its working memory doesn't grow with the shards.
-//
-// A target can come out as data that can't exist, which means that a source is damaged. Each thread
-// that packs a share of the targets has a flag for that, since a parallel loop that could fail
-// would allocate in every round.
+// Runs a job a piece at a time, so that its working memory doesn't grow with the shards.
 
 import parallel
-import ./budget
+import ./budget { Layout }
 import ./crew { Crew }
 import ./frames { Kind }
-import ./job { Job }
-import ./plan { Method }
+import ./job { Batch, Job }
+import ./plan { Plan, Resources }
 import ./solver { Solver }
-
-// What a call may use. `memory` doesn't include the job's tables.
-pub data Resources { memory: Int, threads: Int, method: Method? }
 
 // Returns the targets' shards, in order, or none if a source shows itself to be damaged. `shard_at`
 // gives the shard at a source's position.
@@ -27,24 +20,27 @@ pub fn solve(
   frame_count = frames.count_in(data_size)
   if frame_count == 0 or shards.is_empty() { return shards }
 
-  chosen = pick_solver(job, frame_count, resources.method)
-  layout = budget.lay_out(resources.memory, chosen.rows(job), resources.threads, frame_count)
+  Plan { method, layout } = plan.choose(job, frame_count, resources, is_streamed: false)
+  var workers = Crew(Solver(job, method), layout)
+  var scratch = List<u8>.filled(layout.scratch_bytes(), 0)
   share_size = shards.size.ceil_div(layout.workers)
-  var workers = Crew(job, chosen, layout), fits = List.filled(layout.workers, true)
-  for first in 0..frame_count by layout.round_frames() {
-    workers.solve_round(job, first, frame_count, shard_at)
+  for first in 0..frame_count by layout.piece {
+    workers.start_piece(piece_at(first, layout, data_size).data_size)
+    workers.absorb(
+      job,
+      Batch { start: 0, end: job.sources.end() },
+      source => shard_at(source)[first * job.kind(source).frame_size()..],
+      edit scratch,
+    )
+    if not workers.finish(job, edit scratch) { return none }
     parallel.each_index(shards.size.ceil_div(share_size), share => {
       for offset, edit shard in shards.chunk_up_to(share, share_size) {
         index = share * share_size + offset
-        if first == 0 {
-          shard = List<u8>.filled(job.target_size(index, data_size), 0)
-        }
-
-        if not workers.store(job, index, edit shard) { fits[share] = false }
+        kind = job.target_kind(index)
+        if first == 0 { shard = List<u8>.filled(kind.shard_size(data_size), 0) }
+        workers.write(job, index, edit shard[first * kind.frame_size()..])
       }
     })
-
-    if fits.has(false) { return none }
   }
 
   shards
@@ -53,6 +49,8 @@ pub fn solve(
 // Reads the sources and writes the targets a piece at a time, each from its start to its end. The
 // closures are given a position and an offset in that shard. Stops and returns false if a source
 // shows itself to be damaged.
+//
+// Only a batch of the sources is held at once, which leaves room for long pieces, and so few reads.
 pub fn stream<E>(
   job: Job,
   data_size: Size,
@@ -63,86 +61,85 @@ pub fn stream<E>(
   frame_count = frames.count_in(data_size)
   if frame_count == 0 or job.targets.size() == 0 { return true }
 
-  // A piece starts at a frame, so the pieces of a group make a group of shorter shards.
-  var pieces = Pieces(job, frame_count, resources)
-  data_frame = Kind.data.frame_size()
-  for first in 0..frame_count by pieces.frames {
-    size = min(pieces.frames * data_frame, data_size - first * data_frame)
-    for index, source in job.sources.members {
-      kind = job.kind(source)
-      edit input = pieces.inputs.chunk(index, pieces.slot)[..kind.shard_size(size)]
-      fetch(source, first * kind.frame_size(), edit input)
-    }
-
-    if not pieces.solve(job, size) { return false }
-
-    for index, target in job.targets.members {
-      output = pieces.outputs.chunk(index, pieces.slot)[..job.target_size(index, size)]
-      deliver(target, first * job.kind(target).frame_size(), output)
-    }
+  Plan { method, layout } = plan.choose(job, frame_count, resources, is_streamed: true)
+  var workers = Crew(Solver(job, method), layout)
+  var scratch = List<u8>.filled(layout.scratch_bytes(), 0)
+  for first in 0..frame_count by layout.piece {
+    piece = piece_at(first, layout, data_size)
+    workers.start_piece(piece.data_size)
+    fetch_sources(job, piece, edit workers, edit scratch, fetch)
+    if not workers.finish(job, edit scratch) { return false }
+    deliver_targets(job, piece, workers, edit scratch, deliver)
   }
 
   true
 }
 
-// `inputs` has a slot for each source, and `outputs` for each target. A slot holds `frames` frames.
-type Pieces {
-  frames: Int,
-  slot: Int,
-  inputs: List<u8>,
-  outputs: List<u8>,
-  layout: budget.Layout,
+// A piece starts at the frame `first`, so the pieces of a group make a group of shorter shards.
+data Piece { first: Size, data_size: Size }
+
+fn piece_at(first: Size, layout: Layout, data_size: Size) -> Piece {
+  frame = Kind.data.frame_size()
+  Piece { first, data_size: min(layout.piece * frame, data_size - first * frame) }
+}
+
+fn fetch_sources<E>(
+  job: Job,
+  piece: Piece,
+  edit workers: Crew,
+  edit scratch: [u8],
+  fetch: fn(Int, Int, edit [u8]) fails E,
+) fails E {
+  layout = workers.layout
+  (slot, held) = (layout.slot_bytes(), layout.batch_bytes())
+  for start in 0..job.sources.end() by layout.needs.block {
+    batch = Batch { start, end: min(start + layout.needs.block, job.sources.end()) }
+    for source in job.sources.members[job.sources.rank(start)..job.sources.rank(batch.end)] {
+      kind = job.kind(source)
+      edit input = scratch.chunk(source - start, slot)[..kind.shard_size(piece.data_size)]
+      fetch(source, piece.first * kind.frame_size(), edit input)
+    }
+
+    (data_bytes, parity_bytes) = (piece.data_size, Kind.parity.shard_size(piece.data_size))
+    scratch.edit_split(held, (edit inputs, edit rest) => {
+      workers.absorb(
+        job,
+        batch,
+        source => inputs[(source - start) * slot..][
+          ..if job.kind(source) is :data { data_bytes } else { parity_bytes }
+        ],
+        edit rest,
+      )
+    })
+  }
+}
+
+fn deliver_targets<E>(
+  job: Job,
+  piece: Piece,
   workers: Crew,
-  fits: List<Bool>,
-}
+  edit scratch: [u8],
+  deliver: fn(Int, Int, [u8]) fails E,
+) fails E {
+  layout = workers.layout
+  slot = layout.slot_bytes()
+  for first in 0..job.targets.size() by scratch.size / slot {
+    count = min(scratch.size / slot, job.targets.size() - first)
+    scratch[..count * slot].parallel_chunks(
+      count.ceil_div(layout.workers) * slot,
+      (at, edit share) => {
+        for offset in 0..share.size / slot {
+          index = first + at / slot + offset
+          size = job.target_kind(index).shard_size(piece.data_size)
+          workers.write(job, index, edit share.chunk(offset, slot)[..size])
+        }
+      },
+    )
 
-fn Pieces.new(job: Job, frame_count: Size, resources: Resources) -> Pieces {
-  chosen = pick_solver(job, frame_count, resources.method)
-  shards = job.sources.size() + job.targets.size()
-  (layout, piece_frames) = budget.lay_out_stream(
-    resources.memory,
-    chosen.rows(job),
-    shards,
-    resources.threads,
-    frame_count,
-  )
-  slot = piece_frames * frames.largest_frame
-  Pieces {
-    frames: piece_frames,
-    slot,
-    inputs: List<u8>.filled(job.sources.size() * slot, 0),
-    outputs: List<u8>.filled(job.targets.size() * slot, 0),
-    layout,
-    workers: Crew(job, chosen, layout),
-    fits: List.filled(layout.workers, true),
+    for index in first..first + count {
+      kind = job.target_kind(index)
+      output = scratch.chunk(index - first, slot)[..kind.shard_size(piece.data_size)]
+      deliver(job.targets.members[index], piece.first * kind.frame_size(), output)
+    }
   }
-}
-
-// Works out the outputs from the inputs, for a piece that has this many bytes of each data shard.
-fn Pieces.solve(edit self, job: Job, data_size: Size) -> Bool {
-  share_size = job.targets.size().ceil_div(@layout.workers)
-  share_bytes = share_size * @slot
-  frame_count = frames.count_in(data_size)
-  for first in 0..frame_count by @layout.round_frames() {
-    @workers.solve_round(job, first, frame_count, source => {
-      @inputs.chunk(job.sources.rank(source), @slot)[..job.kind(source).shard_size(data_size)]
-    })
-
-    edit outputs = @outputs[..]
-    edit fits = @fits[..]
-    parallel.each_index(outputs.size.ceil_div(share_bytes), share => {
-      edit slots = outputs.chunk_up_to(share, share_bytes)
-      for offset in 0..slots.size / @slot {
-        index = share * share_size + offset
-        edit output = slots.chunk(offset, @slot)[..job.target_size(index, data_size)]
-        if not @workers.store(job, index, edit output) { fits[share] = false }
-      }
-    })
-  }
-
-  not @fits.has(false)
-}
-
-fn pick_solver(job: Job, frame_count: Size, method: Method?) -> Solver {
-  Solver(job, method else plan.cheaper_method(job, frame_count * frames.vectors))
 }

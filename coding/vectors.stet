@@ -36,6 +36,16 @@ pub inline fn store(edit row: [u8], at: Int, lanes: Lanes) {
   for k in 0..count { stored.store_le32(4 * k, u32.wrap(lanes[k])) }
 }
 
+// The low 16 bits of each number if `half` is 0, and otherwise the high ones.
+pub inline fn words_of(pairs: Lanes, half: Int) -> Lanes {
+  var words = [i32(0); count]
+  for k in 0..count {
+    words[k] = i32(if half == 0 { u32.wrap(pairs[k]) & 0xffff } else { u32.wrap(pairs[k]) >> 16 })
+  }
+
+  words
+}
+
 pub simd fn clear(edit row: [u8]) {
   for vector in 0..row.size / bytes { store(edit row, vector * bytes, [bias; count]) }
 }
@@ -64,6 +74,25 @@ pub inline fn times(lanes: Lanes, factor: Factor) -> Terms {
   }
 
   times_small(products, factor.small)
+}
+
+pub simd fn multiply(row: [u8], factor: Factor, edit product: [u8]) {
+  require product.size == row.size
+
+  for vector in 0..row.size / bytes {
+    terms = times(load(row, vector * bytes), factor)
+    var lanes = [i32(0); count]
+    for k in 0..count { lanes[k] = terms[k] + bias }
+    store(edit product, vector * bytes, lanes)
+  }
+}
+
+// The result is as small as any other term, so this can be repeated without limit.
+pub inline fn plus_times(terms: Terms, lanes: Lanes, factor: Factor) -> Terms {
+  products = times(lanes, factor)
+  var sums = [i32(0); count]
+  for k in 0..count { sums[k] = terms[k] + bias + products[k] }
+  shortened(sums)
 }
 
 // A term for each lane's element. It's within 32,768 of zero, give or take the lane's high half.
