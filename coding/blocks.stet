@@ -132,6 +132,8 @@ fn evaluate_parts(
     if not is_needed(first, first + part) { continue }
     edit part_rows = rows[place(first - start, width)..]
     if part == 16 {
+      split_factors.prefetch(first + 32)
+      split_factors.prefetch(first + 40)
       butterflies.split(edit part_rows, width, width, split_factors[first..first + 16])
     } else {
       split_block(edit part_rows, width, first, part, (_, edit _) => {})
@@ -140,7 +142,7 @@ fn evaluate_parts(
   }
 }
 
-fn split_block(
+simd fn split_block(
   edit rows: [u8],
   width: Size,
   start: Size,

@@ -28,7 +28,7 @@ pub type Domain = Int where 1 <= it <= field.point_count
 pub fn table_bytes(domain: Domain) -> Int { fixed_bytes + table_bytes_per_position * domain }
 
 // A solver keeps `sums` running sums, and absorbs the sources `block` positions at a time, which a
-// stream has to hold. It finishes in two blocks of `home` rows.
+// stream has to hold. It finishes in a block of `home` rows, and one of half that.
 pub data Needs { sums: Size, block: Size, home: Size, is_streamed: Bool }
 
 // `piece` and `strip` are numbers of frames.
@@ -46,9 +46,13 @@ pub fn Layout.batch_bytes(self) -> Size {
   if @needs.is_streamed { @needs.block * @slot_bytes() } else { 0 }
 }
 
+pub fn finishing_bytes(home: Size, frame_count: Size) -> Size {
+  blocks.bytes(home, frame_count * row_bytes) + blocks.bytes(home / 2, frame_count * row_bytes)
+}
+
 // The same scratch space serves for absorbing, for finishing, and for a stream's finished pieces.
 pub fn Layout.scratch_bytes(self) -> Size {
-  finishing = 2 * blocks.bytes(@needs.home, row_bytes)
+  finishing = finishing_bytes(@needs.home, 1)
   max(@batch_bytes() + @workers * @absorb_bytes(), @workers * finishing)
 }
 

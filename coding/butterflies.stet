@@ -6,9 +6,6 @@
 import hint
 import ./vectors { Factor, Lanes, LongMultiplier, Multiplier, Terms, bias, count, scaled }
 
-// Each row is asked for this many bytes early. That runs on into the next butterfly's rows.
-const lookahead = 256
-
 // Row k becomes the sum of row c * factors[c] * point(c)^k. There's a row for each factor. Each has
 // `size` bytes, and they start `stride` bytes apart.
 pub simd fn join(edit rows: [u8], stride: Size, size: Size, factors: [Factor]) {
@@ -65,7 +62,9 @@ inline fn join_half(
   var inputs: [Terms; 16] = [[0; count]; 16]
   for c in 0..16 {
     if c % 2 == half { later[c].prefetch(at) }
-    inputs[c] = vectors.times(vectors.words_of(vectors.load(words[c], at), half), factors[c])
+    var lanes = vectors.load(words[c], at)
+    for k in 0..count { lanes[k] = vectors.word_of(lanes[k], half) }
+    inputs[c] = vectors.times(lanes, factors[c])
   }
 
   outputs = sixteen(inputs)
@@ -112,7 +111,7 @@ inline fn pass<radix>(
     var inputs: [Terms; radix] = [[0; count]; radix]
     for c in 0..radix {
       row = source(radix, c)
-      rows.prefetch(row * stride + at + lookahead)
+      rows.prefetch(row * stride + at + vectors.lookahead)
       inputs[c] = vectors.times(vectors.load(rows, row * stride + at), factors[row])
     }
 

@@ -64,7 +64,6 @@ pub fn Crew.absorb(
     edit own_sums = sums.chunk(worker, sum_size)
     each_strip(@layout, @data_size, worker, strip => {
       edit strip_sums = own_sums[strip.start..strip.end]
-      if batch.start == 0 { packing.clear(edit strip_sums) }
       @solver.absorb(
         job,
         batch,

@@ -21,6 +21,7 @@ pub simd fn absorb(
 ) {
   require 1 <= block <= largest_block
 
+  if batch.start == 0 { packing.clear(edit sums) }
   width = frame_count * row_bytes
   end = job.sources.rank(batch.end)
   for first in job.sources.rank(batch.start)..end by block {

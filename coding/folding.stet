@@ -13,6 +13,7 @@
 // below m, any values with the same first m power sums give the same answers.
 
 import ./blocks { BlockSize, row_of }
+import ./budget
 import ./butterflies
 import ./field { Element }
 import ./frames { largest_frame }
@@ -38,9 +39,12 @@ pub type Folding {
   target_factors: List<Factor>,
 }
 
+// r is evaluated on half as many points at a time, and a transform needs at least two.
+pub const smallest_home = 4
+
 // Home has to be as large as the number of targets, unless it has all the sources.
 pub fn home_size(job: Job) -> BlockSize {
-  field.block_size_for(max(2, min(job.targets.size(), job.sources.end())))
+  field.block_size_for(max(smallest_home, min(job.targets.size(), job.sources.end())))
 }
 
 pub fn has_stand_ins(job: Job) -> Bool { job.sources.end() > home_size(job) }
@@ -100,6 +104,8 @@ pub simd fn Folding.absorb(
   (width, sum_size) = (frame_count * row_bytes, frame_count * largest_frame)
   part = blocks.part_size(block)
   (radix, stride) = (block / part, blocks.place(part, width))
+  if batch.start == 0 { packing.clear(edit sums[..@power_count * sum_size]) }
+
   var factors = [Factor(1); 16 * most_repeats]
   for start in batch.start..batch.end by block {
     if not job.sources.has_any(start, start + block) { continue }
@@ -118,7 +124,7 @@ pub simd fn Folding.absorb(
         column = finished[blocks.place(row, width)..]
         var k = 0
         for degree in row..@power_count by part {
-          frames.prefetch(sums[min((degree + 2) * sum_size, sums.size)..], frame_count)
+          frames.prefetch(sums, (degree + 2) * sum_size, frame_count)
           packing.add_multiple(
             edit sums.chunk(degree, sum_size),
             column[(k & (radix - 1)) * stride..][..width],
@@ -164,20 +170,17 @@ simd fn Folding.join_leaf(
   }
 }
 
-// Replaces a strip's power sums with its targets. `scratch` needs room for two blocks of home's
-// size, and it takes as many frames at a time as fit there.
+// Replaces a strip's power sums with its targets, as many frames at a time as fit in `scratch`.
 pub fn Folding.finish(self, job: Job, frame_count: Size, edit scratch: [u8], edit sums: [u8]) {
+  require scratch.size >= budget.finishing_bytes(@home, 1)
+
   var step = frame_count
-  while 2 * blocks.bytes(@home, step * row_bytes) > scratch.size { step -= 1 }
-  half = blocks.bytes(@home, step * row_bytes)
+  while budget.finishing_bytes(@home, step) > scratch.size { step -= 1 }
+  middle = blocks.bytes(@home, step * row_bytes)
   for first in 0..frame_count by step {
-    @finish_frames(
-      job,
-      Window { first, count: min(step, frame_count - first), strip: frame_count },
-      edit scratch[..half],
-      edit scratch[half..],
-      edit sums,
-    )
+    window = Window { first, count: min(step, frame_count - first), strip: frame_count }
+    @find_terms(job, window, edit sums, edit scratch[..middle])
+    @find_targets(job, window, edit scratch[..middle], edit scratch[middle..], edit sums)
   }
 }
 
@@ -186,12 +189,57 @@ data Window { first: Size, count: Size, strip: Size }
 
 inline fn Window.width(self) -> Size { @count * row_bytes }
 
+// A window's part of each sum is far from the next, so this also asks the cache for a later one.
 inline fn sum_at(sums: [u8], index: Int, window: Window) -> edit [u8] {
-  sums[(index * window.strip + window.first) * largest_frame..][..window.count * largest_frame]
+  (at, step) = ((index * window.strip + window.first) * largest_frame, window.strip * largest_frame)
+  frames.prefetch(sums, at + 4 * step, window.count)
+  sums[at..][..window.count * largest_frame]
 }
 
-// `terms` gets r's coefficients, and `values` gets r's values at one block after another.
-fn Folding.finish_frames(
+// Leaves r's coefficients in `terms`, and the own share of each target that has one in its sum.
+simd fn Folding.find_terms(self, job: Job, window: Window, edit sums: [u8], edit terms: [u8]) {
+  width = window.width()
+  if @stand_ins.is_empty() {
+    for degree in 0..@home {
+      packing.unpack_sums(sum_at(sums, degree, window), edit row_of(edit terms, degree, width))
+    }
+
+    return
+  }
+
+  blocks.evaluate(
+    edit terms,
+    width,
+    0,
+    @home,
+    (_, _) => true,
+    (degree, edit row) => {
+      // The higher power sums make no difference, so whatever is in their rows will do.
+      if degree < @power_count { packing.unpack_sums(sum_at(sums, degree, window), edit row) }
+    },
+  )
+
+  for index, share in @own_shares {
+    row = row_of(terms, job.targets.members[index], width)
+    packing.set_multiple(edit sum_at(edit sums, index, window), row, share)
+  }
+
+  blocks.sum_powers(
+    edit terms,
+    width,
+    0,
+    @home,
+    (_, _) => true,
+    (first, edit leaf) => {
+      butterflies.join(edit leaf, width, width, @stand_ins[first..first + min(@home, 16)])
+    },
+    (_, _) => {},
+  )
+}
+
+// Evaluates r on each half-sized block that has a target. There x^(-M / 2) is a constant, so the
+// upper half of r's coefficients can be added to the lower.
+simd fn Folding.find_targets(
   self,
   job: Job,
   window: Window,
@@ -199,70 +247,42 @@ fn Folding.finish_frames(
   edit values: [u8],
   edit sums: [u8],
 ) {
-  (targets, width) = (job.targets, window.width())
-  if @stand_ins.is_empty() {
-    for degree in 0..@home {
-      packing.unpack(sum_at(sums, degree, window), :parity, edit row_of(edit terms, degree, width))
+  (targets, width, half) = (job.targets, window.width(), @home / 2)
+  for block in reverse 0..max(2, targets.end().ceil_div(half)) {
+    // Home comes last, since it needs r's derivative.
+    if block == 1 and targets.members[0] < @home {
+      for degree in 0..@home {
+        vectors.multiply(edit row_of(edit terms, degree, width), Factor(u32(degree)))
+      }
     }
-  } else {
-    blocks.evaluate(
-      edit terms,
-      width,
-      0,
-      @home,
-      (_, _) => true,
-      (degree, edit row) => {
-        // The higher power sums make no difference, so whatever is in their rows will do.
-        if degree < @power_count {
-          packing.unpack(sum_at(sums, degree, window), :parity, edit row)
-        }
-      },
-    )
-  }
 
-  for index in 0..targets.size() { packing.clear(edit sum_at(edit sums, index, window)) }
-  for index, share in @own_shares {
-    packing.add_multiple(
-      edit sum_at(edit sums, index, window),
-      row_of(terms, targets.members[index], width),
-      share,
-    )
-  }
-
-  if not @stand_ins.is_empty() {
-    blocks.sum_powers(
-      edit terms,
-      width,
-      0,
-      @home,
-      (_, _) => true,
-      (first, edit leaf) => {
-        butterflies.join(edit leaf, width, width, @stand_ins[first..first + min(@home, 16)])
-      },
-      (_, _) => {},
-    )
-  }
-
-  for start in 0..targets.end() by @home {
-    if not targets.has_any(start, start + @home) { continue }
+    start = block * half
+    if start >= targets.end() or not targets.has_any(start, start + half) { continue }
+    (factor, upper) = (Factor(field.point_power(block, -1)), terms[blocks.place(half, width)..])
     blocks.evaluate(
       edit values,
       width,
       start,
-      @home,
+      half,
       (from, to) => targets.has_any(from, to),
       (degree, edit row) => {
-        if start == 0 {
-          vectors.multiply(row_of(terms, degree, width), Factor(u32(degree)), edit row)
-        } else {
-          row.copy_from(row_of(terms, degree, width))
-        }
+        vectors.combine(
+          row_of(terms, degree, width),
+          row_of(upper, degree, width),
+          factor,
+          edit row,
+        )
       },
     )
 
-    for index in targets.rank(start)..targets.rank(start + @home) {
+    for index in targets.rank(start)..targets.rank(start + half) {
       row = row_of(values, targets.members[index] - start, width)
-      packing.add_multiple(edit sum_at(edit sums, index, window), row, @target_factors[index])
+      edit sum = sum_at(edit sums, index, window)
+      if index < @own_shares.size {
+        packing.add_multiple(edit sum, row, @target_factors[index])
+      } else {
+        packing.set_multiple(edit sum, row, @target_factors[index])
+      }
     }
   }
 }

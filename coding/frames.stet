@@ -31,9 +31,9 @@ pub fn Kind.shard_size(self, data_size: Size) -> Int {
 
 pub fn count_in(data_size: Size) -> Size { data_size.ceil_div(2 * words) }
 
-// Asks the cache for the first frames of `bytes`.
-pub inline fn prefetch(bytes: [u8], frame_count: Int) {
-  for line in 0..=frame_count * largest_frame / 64 { bytes.prefetch(64 * line) }
+// Asks the cache for the frames that start at `at`, which may be past the end.
+pub inline fn prefetch(bytes: [u8], at: Int, frame_count: Int) {
+  for line in 0..=frame_count * largest_frame / 64 { bytes.prefetch(at + 64 * line) }
 }
 
 // Writes one whole frame of parity.

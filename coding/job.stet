@@ -61,7 +61,7 @@ pub inline fn Job.load(
 ) {
   later = source + prefetch_distance
   if later < batch.end and @sources.has(later) {
-    frames.prefetch(strip_of(later), row.size / packing.row_bytes)
+    frames.prefetch(strip_of(later), 0, row.size / packing.row_bytes)
   }
 
   packing.unpack(strip_of(source), @kind(source), edit row)

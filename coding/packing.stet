@@ -16,19 +16,29 @@ import ./vectors { Factor, Terms, count }
 // same for its second half.
 pub const row_bytes = 4 * words
 
-// Fills a row from the first frames of `bytes`. A frame that's short is padded with zeros.
-pub inline fn unpack(bytes: [u8], kind: Kind, edit row: [u8]) {
-  frame_count = row.size / row_bytes
-  if kind is :data and bytes.size >= frame_count * 2 * words {
-    for frame in 0..frame_count {
-      unpack_frame(bytes.chunk(frame, 2 * words), 0, edit row.chunk(frame, row_bytes))
-    }
-  } else {
-    unpack_any(bytes, kind, edit row)
+// Fills a row from whole frames of sums.
+pub inline fn unpack_sums(sums: [u8], edit row: [u8]) {
+  for frame in 0..row.size / row_bytes {
+    sum = sums.chunk(frame, largest_frame)
+    unpack_frame(sum[1..], sum[0], edit row.chunk(frame, row_bytes))
   }
 }
 
-simd fn unpack_any(bytes: [u8], kind: Kind, edit row: [u8]) {
+// Fills a row from the first frames of `bytes`. A frame that's short is padded with zeros.
+pub inline fn unpack(bytes: [u8], kind: Kind, edit row: [u8]) {
+  frame_count = row.size / row_bytes
+  if bytes.size < frame_count * kind.frame_size() {
+    unpack_short(bytes, kind, edit row)
+  } else if kind is :parity {
+    unpack_sums(bytes, edit row)
+  } else {
+    for frame in 0..frame_count {
+      unpack_frame(bytes.chunk(frame, 2 * words), 0, edit row.chunk(frame, row_bytes))
+    }
+  }
+}
+
+simd fn unpack_short(bytes: [u8], kind: Kind, edit row: [u8]) {
   for frame in 0..row.size / row_bytes {
     rest = bytes[frame * kind.frame_size()..]
     shift = if kind is :parity { rest[0] } else { 0 }
@@ -51,17 +61,14 @@ inline fn unpack_frame(body: [u8], shift: u8, edit row: [u8]) {
     pairs = vectors.load(body, half * vectors.bytes)
     var even = [i32(0); count], odd = [i32(0); count]
     for k in 0..count {
-      (even[k], odd[k]) = (even_word(pairs[k]) - shift, odd_word(pairs[k]) - shift)
+      (even[k], odd[k]) =
+        (vectors.word_of(pairs[k], 0) - shift, vectors.word_of(pairs[k], 1) - shift)
     }
 
     vectors.store(edit row, 2 * half * vectors.bytes, even)
     vectors.store(edit row, (2 * half + 1) * vectors.bytes, odd)
   }
 }
-
-inline fn even_word(pair: i32) -> i32 { i32(u32.wrap(pair) & 0xffff) }
-
-inline fn odd_word(pair: i32) -> i32 { i32(u32.wrap(pair) >> 16) }
 
 // Sets sums to the element zero.
 pub simd fn clear(edit sums: [u8]) {
@@ -79,6 +86,20 @@ pub simd fn add_multiple(edit sums: [u8], row: [u8], factor: Factor) {
   for frame in 0..row.size / row_bytes {
     lanes = row.chunk(frame, row_bytes)
     add(edit sums.chunk(frame, largest_frame), index => product(lanes, index, factor))
+  }
+}
+
+// The same, for sums that are taken to be zero, whatever they hold.
+pub simd fn set_multiple(edit sums: [u8], row: [u8], factor: Factor) {
+  require sums.size == row.size / row_bytes * largest_frame
+
+  for frame in 0..row.size / row_bytes {
+    lanes = row.chunk(frame, row_bytes)
+    pack(
+      edit sums.chunk(frame, largest_frame),
+      0,
+      (_, index) => vectors.lanes_of(product(lanes, index, factor)),
+    )
   }
 }
 
@@ -105,21 +126,27 @@ inline fn product(lanes: [u8], index: Int, factor: Factor) -> Terms {
 
 // Adds to one frame of sums. `terms_at` gives what's to be added to each of its four vectors.
 inline fn add(edit sum: [u8], terms_at: pure fn(Int) -> Terms) {
+  pack(edit sum, sum[0], (before, index) => {
+    (pairs, terms) = (vectors.load(before, 1 + index / 2 * vectors.bytes), terms_at(index))
+    var lanes = [i32(0); count]
+    for k in 0..count { lanes[k] = terms[k] + vectors.word_of(pairs[k], index % 2) }
+    lanes
+  })
+}
+
+// Replaces one frame of sums. `lanes_at` is given the frame as it was, and returns each of the four
+// vectors, with `shift` added to it.
+inline fn pack(edit sum: [u8], shift: u8, lanes_at: pure fn([u8], Int) -> vectors.Lanes) {
   require sum.size == largest_frame
 
   var results: [Terms; 4] = [[0; count]; 4], all_bits = [u32(0); count]
   for index in 0..4 {
-    terms = terms_at(index)
-    var lanes = vectors.load(sum, 1 + index / 2 * vectors.bytes)
-    for k in 0..count {
-      lanes[k] = terms[k] + if index % 2 == 0 { even_word(lanes[k]) } else { odd_word(lanes[k]) }
-    }
-
-    results[index] = vectors.shortened(lanes)
+    results[index] = vectors.shortened(lanes_at(sum, index))
     for k in 0..count { all_bits[k] |= u32.wrap(results[index][k] + 32_768) }
   }
 
-  if sum[0] == 0 and masks.bitmask_x16(k => all_bits[k] > 0xffff) == 0 {
+  if shift == 0 and masks.bitmask_x16(k => all_bits[k] > 0xffff) == 0 {
+    sum[0] = 0
     for half in 0..2 {
       var pairs = [i32(0); count]
       for k in 0..count {
@@ -134,7 +161,7 @@ inline fn add(edit sum: [u8], terms_at: pure fn(Int) -> Terms) {
     var row = [u8(0); row_bytes]
     for index in 0..4 {
       var lanes = [i32(0); count]
-      for k in 0..count { lanes[k] = results[index][k] + 32_768 - sum[0] }
+      for k in 0..count { lanes[k] = results[index][k] + 32_768 - shift }
       vectors.store(edit row, index * vectors.bytes, lanes)
     }
 
@@ -143,12 +170,15 @@ inline fn add(edit sum: [u8], terms_at: pure fn(Int) -> Terms) {
 }
 
 // A few frames in a thousand come here: those that had a shift, or that may need one now.
-fn pack_exactly(row: [u8; row_bytes], edit sum: [u8]) {
+simd fn pack_exactly(row: [u8; row_bytes], edit sum: [u8]) {
   hint.no_inline()
   var elements = [u32(0); words]
-  for index in 0..4 {
-    for k, lane in vectors.load(row, index * vectors.bytes) {
-      elements[index / 2 * 2 * count + 2 * k + index % 2] = u32(Int(lane).floor_mod(field.prime))
+  for half in 0..2 {
+    even = vectors.load(row, 2 * half * vectors.bytes)
+    odd = vectors.load(row, (2 * half + 1) * vectors.bytes)
+    for k in 0..count {
+      elements[2 * (half * count + k)] = u32(even[k].floor_mod(field.prime))
+      elements[2 * (half * count + k) + 1] = u32(odd[k].floor_mod(field.prime))
     }
   }
 

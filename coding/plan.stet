@@ -39,7 +39,7 @@ pub fn least_bytes(targets: Size, method: Method?) -> Size {
     return budget.least_bytes(Needs { sums: targets, block: 1, home: 0, is_streamed: true })
   }
 
-  home = field.block_size_for(max(2, targets))
+  home = field.block_size_for(max(folding.smallest_home, targets))
   block = folding.smallest_block(home)
   budget.least_bytes(Needs { sums: home, block, home, is_streamed: true })
 }

@@ -24,6 +24,9 @@ pub const bias: i32 = -32_769
 // rows and for pieces of shards.
 pub const bytes = 4 * count
 
+// A pass asks the cache for each row this many bytes early, which runs on into the next row.
+pub const lookahead = 256
+
 pub inline fn load(row: [u8], at: Int) -> Lanes {
   stored = row[at..at + bytes]
   var lanes = [i32(0); count]
@@ -36,14 +39,17 @@ pub inline fn store(edit row: [u8], at: Int, lanes: Lanes) {
   for k in 0..count { stored.store_le32(4 * k, u32.wrap(lanes[k])) }
 }
 
-// The low 16 bits of each number if `half` is 0, and otherwise the high ones.
-pub inline fn words_of(pairs: Lanes, half: Int) -> Lanes {
-  var words = [i32(0); count]
-  for k in 0..count {
-    words[k] = i32(if half == 0 { u32.wrap(pairs[k]) & 0xffff } else { u32.wrap(pairs[k]) >> 16 })
-  }
+// The first of two words that were loaded together if `half` is 0, and otherwise the second.
+pub inline fn word_of(pair: i32, half: Int) -> i32 {
+  claim 0 <= result <= 0xffff
 
-  words
+  i32(if half == 0 { u32.wrap(pair) & 0xffff } else { u32.wrap(pair) >> 16 })
+}
+
+pub inline fn lanes_of(terms: Terms) -> Lanes {
+  var lanes = [i32(0); count]
+  for k in 0..count { lanes[k] = terms[k] + bias }
+  lanes
 }
 
 pub simd fn clear(edit row: [u8]) {
@@ -76,14 +82,24 @@ pub inline fn times(lanes: Lanes, factor: Factor) -> Terms {
   times_small(products, factor.small)
 }
 
-pub simd fn multiply(row: [u8], factor: Factor, edit product: [u8]) {
-  require product.size == row.size
-
+pub inline fn multiply(edit row: [u8], factor: Factor) {
   for vector in 0..row.size / bytes {
-    terms = times(load(row, vector * bytes), factor)
+    store(edit row, vector * bytes, lanes_of(times(load(row, vector * bytes), factor)))
+  }
+}
+
+// Sets `sum` to low + high * factor.
+pub inline fn combine(low: [u8], high: [u8], factor: Factor, edit sum: [u8]) {
+  require low.size == sum.size, high.size == sum.size
+
+  for vector in 0..sum.size / bytes {
+    at = vector * bytes
+    low.prefetch(at + lookahead)
+    high.prefetch(at + lookahead)
+    (terms, products) = (shortened(load(low, at)), times(load(high, at), factor))
     var lanes = [i32(0); count]
-    for k in 0..count { lanes[k] = terms[k] + bias }
-    store(edit product, vector * bytes, lanes)
+    for k in 0..count { lanes[k] = terms[k] + bias + products[k] }
+    store(edit sum, at, lanes)
   }
 }
 
