@@ -23,9 +23,11 @@ pub fn subtract(a: Element, b: Element) -> Element {
 }
 
 pub fn multiply(a: Element, b: Element) -> Element {
-  claim Int(result) == Int(a) * b % prime
+  tested claim Int(result) == Int(a) * b % prime
 
-  u32(u64(a) * b % prime)
+  // 65,536 is -1 here. Unlike a remainder, this works in vectors.
+  product = u64(a) * b
+  subtract(u32(product % 65_536), u32(product / 65_536))
 }
 
 pub fn inverse(a: Element) -> Element {

@@ -1,6 +1,6 @@
 // Transforms and products of single polynomials, whose coefficients are listed from the lowest up.
 //
-// These set a job up. The shards' own bytes go through the vector code in transform.stet.
+// These set a job up. The shards' own bytes go through the vector code in blocks.stet.
 
 import ./field { Element }
 
@@ -8,21 +8,38 @@ import ./field { Element }
 const short_factor = 32
 
 // Replaces the coefficients with the polynomial's values at the first `items.size` points.
-pub fn evaluate(edit items: [Element]) {
+pub simd fn evaluate(edit items: [Element]) {
   require items.size.is_power_of_two()
 
-  var half = items.size / 2
-  while half >= 1 {
-    for block in 0..items.size / (2 * half) {
-      root = field.point(2 * block)
-      for low in 2 * block * half..(2 * block + 1) * half {
-        product = field.multiply(items[low + half], root)
-        items[low + half] = field.subtract(items[low], product)
-        items[low] = field.add(items[low], product)
-      }
-    }
+  // Until the blocks are shorter than the polynomial, each is just a copy of it.
+  size = field.block_size_for((items.find_last_where(item => item != 0) else 0) + 1)
+  for start in size..items.size by size { items.copy_items(0, start, size) }
 
+  var half = size / 2
+  while half >= 8 {
+    split_blocks(edit items, half)
     half /= 2
+  }
+
+  // The compiler does far better with short blocks if it knows their size.
+  if half >= 4 { split_blocks(edit items, 4) }
+  if half >= 2 { split_blocks(edit items, 2) }
+  if half >= 1 { split_blocks(edit items, 1) }
+}
+
+inline fn split_blocks(edit items: [Element], half: Size) {
+  for block in 0..items.size / (2 * half) {
+    edit both = items.chunk(block, 2 * half)
+    split(edit both[..half], edit both[half..], field.point(2 * block))
+  }
+}
+
+inline fn split(edit low: [Element], edit high: [Element], root: Element) {
+  require low.size == high.size
+
+  for i in 0..low.size {
+    product = field.multiply(high[i], root)
+    (low[i], high[i]) = (field.add(low[i], product), field.subtract(low[i], product))
   }
 }
 

@@ -36,3 +36,10 @@ test "a product matches the sum of its terms, for short and long factors" {
   multiply_monic(edit both, split, edit left, edit right)
   expect both.map(item => Int(item)) + [1] == expected
 }
+
+test "a polynomial of any lower degree is evaluated at every point" {
+  coefficients = random_elements(each(0..=64), 3)
+  var items = coefficients + List<Element>.filled(64 - coefficients.size, 0)
+  evaluate(edit items)
+  for position, item in items { expect item == value_at(coefficients, field.point(position)) }
+}
