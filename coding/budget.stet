@@ -15,9 +15,11 @@ const fixed_bytes = 2048
 // to look up its page, so there it pays to go wider.
 const stream_cache_bytes = 3 << 20
 const memory_cache_bytes = 14 << 20
-const widest_strip = 31
+const widest_strip = 63
 
-// In memory, a worker takes enough strips to fill this much with sums before it waits for the rest.
+// In memory, a worker does this many strips before it waits for the rest, or enough to fill this
+// much with sums.
+const least_strips = 2
 const span_bytes = 256 << 10
 
 // A stream asks for at most a megabyte of a shard at a time, which is plenty for a disk.
@@ -104,7 +106,7 @@ fn best_strip(needs: Needs, span: Size) -> Size {
 fn best_piece(layout: Layout) -> Size {
   if layout.needs.is_streamed { return longest_piece }
   strips = span_bytes.ceil_div(layout.strip * layout.needs.sums * largest_frame)
-  layout.workers * strips * layout.strip
+  layout.workers * max(strips, least_strips) * layout.strip
 }
 
 // Returns the layout for the largest size from 1 to `most` that fits, or else `fallback`.

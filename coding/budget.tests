@@ -17,11 +17,11 @@ test "room goes to threads before it goes to wider strips" {
 }
 
 test "room that wouldn't help isn't used" {
-  expect shape(1 << 40, narrow, 4, 3720) == (4, 31, 372)
+  expect shape(1 << 40, narrow, 4, 5040) == (4, 63, 504)
   expect shape(1 << 40, narrow, 4, 3) == (3, 1, 3)
 
   widest = Needs { sums: 65_535, block: 32_768, home: 65_536, is_streamed: false }
-  expect shape(1 << 40, widest, 4, 1000) == (4, 1, 4)
+  expect shape(1 << 40, widest, 4, 1000) == (4, 1, 8)
 }
 
 test "a stream's pieces get the room that the workers leave, and are of even length" {

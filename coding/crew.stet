@@ -49,7 +49,7 @@ inline fn each_strip(layout: Layout, data_size: Size, worker: Int, visit: fn(Str
 }
 
 // Adds a batch of sources to the sums, which begin anew with the batch at position 0. `piece_of`
-// gives the bytes of the source at an index, from the start of the piece.
+// gives the bytes of the source at a position, from the start of the piece.
 pub fn Crew.absorb(
   edit self,
   job: Job,

@@ -17,7 +17,7 @@ pub fn Solver.new(job: Job, method: Method) -> Solver {
   }
 }
 
-// `strip_of` gives the bytes of the source at an index, from the start of the strip.
+// `strip_of` gives the bytes of the source at a position, from the start of the strip.
 pub fn Solver.absorb(
   self,
   job: Job,

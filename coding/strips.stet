@@ -25,7 +25,8 @@ pub fn solve(
   var scratch = List<u8>.filled(layout.scratch_bytes(), 0)
   share_size = shards.size.ceil_div(layout.workers)
   for first in 0..frame_count by layout.piece {
-    workers.start_piece(piece_at(first, layout, data_size).data_size)
+    piece = piece_at(first, layout, data_size)
+    workers.start_piece(piece.data_size)
     workers.absorb(
       job,
       Batch { start: 0, end: job.sources.end() },
@@ -37,7 +38,10 @@ pub fn solve(
       for offset, edit shard in shards.chunk_up_to(share, share_size) {
         index = share * share_size + offset
         kind = job.target_kind(index)
-        if first == 0 { shard = List<u8>.filled(kind.shard_size(data_size), 0) }
+        if first == 0 { shard.reserve_exact(kind.shard_size(data_size)) }
+
+        // Growing by a piece at a time brings each byte into the cache only once.
+        shard.grow_by(kind.shard_size(piece.data_size), 0)
         workers.write(job, index, edit shard[first * kind.frame_size()..])
       }
     })
