@@ -108,11 +108,20 @@ pub simd fn add_multiples(edit sums: [u8], rows: [u8], factors: [Factor]) {
   frame_count = sums.size / largest_frame
   for frame in 0..frame_count {
     var totals: [Terms; 4] = [[0; count]; 4]
-    for i, factor in factors {
-      lanes = rows.chunk(i * frame_count + frame, row_bytes)
+    if factors.size % 2 == 1 {
+      lanes = rows.chunk(frame, row_bytes)
+      for index in 0..4 { totals[index] = product(lanes, index, factors[0]) }
+    }
+
+    for i in factors.size % 2..factors.size by 2 {
+      first = rows.chunk(i * frame_count + frame, row_bytes)
+      second = rows.chunk((i + 1) * frame_count + frame, row_bytes)
       for index in 0..4 {
-        totals[index] =
-          vectors.plus_times(totals[index], vectors.load(lanes, index * vectors.bytes), factor)
+        totals[index] = vectors.total(
+          totals[index],
+          product(first, index, factors[i]),
+          product(second, index, factors[i + 1]),
+        )
       }
     }
 

@@ -1,3 +1,4 @@
+import random
 import ./field { Element }
 
 // Small offsets from the top of the field are the values that rule shifts out.
@@ -77,4 +78,15 @@ test "an element that data couldn't have held is refused" {
   expect stored(List<u32>.filled(63, 1) + [65_536], :data, 128) is none
   expect stored([1, 256], :data, 3) is none
   expect stored([1, 255], :data, 3) == [1, 0, 255]
+}
+
+test "adding several rows at once is the same as adding each" (elements: List<Element>, seed: u64) {
+  var rng = random.new(seed)
+  var together = sums_of(List<u32>.filled(128, 65_536))
+  var apart = copy together
+  rows = rng.bytes(elements.size * 512)
+  factors = elements.map(element => Factor(element))
+  add_multiples(edit together, rows, factors)
+  for i, factor in factors { add_multiple(edit apart, rows.chunk(i, 512), factor) }
+  expect together == apart
 }

@@ -103,12 +103,11 @@ pub inline fn combine(low: [u8], high: [u8], factor: Factor, edit sum: [u8]) {
   }
 }
 
-// The result is as small as any other term, so this can be repeated without limit.
-pub inline fn plus_times(terms: Terms, lanes: Lanes, factor: Factor) -> Terms {
-  products = times(lanes, factor)
-  var sums = [i32(0); count]
-  for k in 0..count { sums[k] = terms[k] + bias + products[k] }
-  shortened(sums)
+// The result is as small as any other term, so a sum can go on without limit.
+pub inline fn total(a: Terms, b: Terms, c: Terms) -> Terms {
+  var lanes = [i32(0); count]
+  for k in 0..count { lanes[k] = b[k] + bias + c[k] + a[k] }
+  shortened(lanes)
 }
 
 // A term for each lane's element. It's within 32,768 of zero, give or take the lane's high half.
