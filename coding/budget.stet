@@ -73,8 +73,8 @@ pub fn least_bytes(needs: Needs) -> Size {
 // makes the pieces as long.
 pub fn lay_out(room: Int, needs: Needs, threads: Int, frame_count: Size) -> Layout {
   require room >= least_bytes(needs), threads >= 1, frame_count >= 1
-  tested claim result.bytes() <= room and result.needs == needs
-  tested claim 1 <= result.workers <= threads and result.piece >= 1 and result.strip >= 1
+  claim result.bytes() <= room and result.needs == needs
+  claim 1 <= result.workers <= threads and result.piece >= 1 and result.strip >= 1
 
   least = Layout { needs, workers: 1, piece: 1, strip: 1 }
   staffed = largest(least, min(min(threads, frame_count), longest_piece), room, workers => {

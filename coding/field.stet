@@ -23,7 +23,7 @@ pub fn subtract(a: Element, b: Element) -> Element {
 }
 
 pub fn multiply(a: Element, b: Element) -> Element {
-  tested claim Int(result) == Int(a) * b % prime
+  claim Int(result) == Int(a) * b % prime
 
   // 65,536 is -1 here. Unlike a remainder, this works in vectors.
   product = u64(a) * b

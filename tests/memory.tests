@@ -68,3 +68,38 @@ test "all that a call allocates, but for the shards that it makes, fits in the l
   expect repairing - lost.sum(number => if number < count { size } else { coder.parity_size() })
     <= memory_limit
 }
+
+// This is the least limit that the first version asked for.
+fn first_least_memory(count: Int, spare: Int, method: Method?) -> Int {
+  total = count + spare
+  scratch_rows = if spare == 0 or method is some(:direct) {
+    1
+  } else {
+    2 << (spare - 1).bit_width()
+  }
+
+  4224 + (80 << (total - 1).bit_width()) + 256 * (scratch_rows + spare) + 129 * total
+}
+
+test "a limit that the first version accepted is still accepted" {
+  methods: List<Method?> = [none, :direct, :transforms]
+  method = each(methods)
+  for bits in 0..=15 {
+    for spare in [(1 << bits) - 1, 1 << bits, (1 << bits) + 1] {
+      for count in [1, 2, 3, 1000, 65_536 - spare] {
+        expect least_memory(count, spare, method) <= first_least_memory(count, spare, method)
+      }
+    }
+  }
+}
+
+test "the largest limit and number of threads are no trouble" {
+  options = Options {
+    memory_limit: Int.max_value(),
+    threads: Int.max_value(),
+    method: each(Method.all),
+  }
+
+  data = make_data(20, 1000)
+  expect Coder(20, 5, 1000, options).encode(data) == model.parity(data, 5)
+}

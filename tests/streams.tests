@@ -137,3 +137,29 @@ test "the least limit is enough for a stream, whatever is lost" (
 
   expect allocated <= memory_limit
 }
+
+// Each limit leads to other sizes of batch, strip and piece.
+test "a stream of many batches matches the plain encoder, under any limit" {
+  (count, spare) = each((300, 3), (290, 70), (40, 150))
+  data = make_data(count, 1101)
+  group = data + model.parity(data, spare)
+  losses = [
+    List.filled_by(spare, index => count + index),
+    List.filled_by(spare, index => index),
+    pick_losses(count + spare, spare, 5),
+  ]
+
+  for extra in [0, 30_000, 100_000, 400_000, 10_000_000] {
+    memory_limit = least_memory(count, spare, :transforms) + extra
+    coder = Coder(count, spare, 1101, Options { memory_limit, threads: 2, method: :transforms })
+    for lost in losses {
+      var rebuilt = List.filled(group.size, List<u8>())
+      coder.repair_streamed(
+        lost,
+        (number, offset, edit piece) => piece.copy_from(group[number][offset..offset + piece.size]),
+        (number, _, piece) => rebuilt[number].extend(piece),
+      )
+      for number in lost { expect rebuilt[number] == group[number] }
+    }
+  }
+}
