@@ -3,19 +3,16 @@
 // The first 16 points are powers of two or their negatives, which are cheap to multiply by. So a
 // row takes one full multiplication, for as many as four levels of a transform.
 
-import hint
 import ./vectors { Factor, Lanes, LongMultiplier, Multiplier, Terms, bias, count, scaled }
 
 // Row k becomes the sum of row c * factors[c] * point(c)^k. There's a row for each factor. Each has
 // `size` bytes, and they start `stride` bytes apart.
 pub simd fn join(edit rows: [u8], stride: Size, size: Size, factors: [Factor]) {
-  hint.no_inline()
   transform(edit rows, stride, size, factors, (_, c) => c, (_, k) => k)
 }
 
 // Row c becomes the sum of row k * factors[k] / point(c)^k. That's a `join` in another order.
 pub simd fn split(edit rows: [u8], stride: Size, size: Size, factors: [Factor]) {
-  hint.no_inline()
   transform(
     edit rows,
     stride,
@@ -37,8 +34,6 @@ pub simd fn join_words(
 ) {
   require factors.size == 16, rows.size == 16 * size
   require every c in 0..16 { 2 * words[c].size >= size }
-
-  hint.no_inline()
 
   // Each of these is in another page. Asking for them together lets their lookups overlap.
   for c in 0..16 { later[c].prefetch(0) }
@@ -189,14 +184,14 @@ inline fn quartet(a: Terms, b: Terms, c: Terms, d: Terms) -> (Narrows, Wides, Wi
   (first, second, third, fourth)
 }
 
-inline fn lanes_of(wides: Wides) -> Lanes {
+inline fn as_lanes(wides: Wides) -> Lanes {
   var lanes = [i32(0); count]
   for k in 0..count { lanes[k] = wides[k] }
   lanes
 }
 
 inline fn pair(a: Wides, b: Wides, root: Multiplier) -> (Lanes, Lanes) {
-  (plus, minus) = (scaled(lanes_of(b), root), scaled(lanes_of(b), -root))
+  (plus, minus) = (scaled(as_lanes(b), root), scaled(as_lanes(b), -root))
   var sum = [i32(0); count], gap = [i32(0); count]
   for k in 0..count { (sum[k], gap[k]) = (a[k] + plus[k], a[k] + minus[k]) }
   (sum, gap)
@@ -227,9 +222,9 @@ inline fn column(
   sums: (Multiplier, Multiplier),
   gaps: (Multiplier, LongMultiplier),
 ) -> [Lanes; 4] {
-  (plus, minus) = (scaled(lanes_of(b), root), scaled(lanes_of(b), -root))
-  (c_sum, d_sum) = (scaled(lanes_of(c), sums.0), scaled(lanes_of(d), sums.1))
-  (c_gap, d_gap) = (scaled(lanes_of(c), gaps.0), vectors.scaled_long(lanes_of(d), gaps.1))
+  (plus, minus) = (scaled(as_lanes(b), root), scaled(as_lanes(b), -root))
+  (c_sum, d_sum) = (scaled(as_lanes(c), sums.0), scaled(as_lanes(d), sums.1))
+  (c_gap, d_gap) = (scaled(as_lanes(c), gaps.0), vectors.scaled_long(as_lanes(d), gaps.1))
   var first = [i32(0); count], second = first, third = first, fourth = first
   for k in 0..count {
     (sum, gap) = (a[k] + plus[k], a[k] + minus[k])

@@ -6,7 +6,7 @@
 //
 //     y[t] = target_weight(t) * (the sum over sources s of source_weight(s) * y[s] / (x[t] - x[s]))
 //
-// The weights are the same for every word. A solver's part is the sum.
+// The weights are the same for every word, so they're found once.
 
 import ./field { Element }
 import ./frames { Kind }

@@ -6,7 +6,6 @@
 // Running sums are kept as frames of parity. That's half the size of their lanes, and a finished
 // sum is then a piece of its shard.
 
-import hint
 import masks
 import ./field
 import ./frames { Kind, largest_frame, words }
@@ -166,7 +165,6 @@ inline fn pack(edit sum: [u8], shift: u8, lanes_at: pure fn([u8], Int) -> vector
       vectors.store(edit sum, 1 + half * vectors.bytes, pairs)
     }
   } else {
-    hint.cold_path()
     var row = [u8(0); row_bytes]
     for index in 0..4 {
       var lanes = [i32(0); count]
@@ -180,7 +178,6 @@ inline fn pack(edit sum: [u8], shift: u8, lanes_at: pure fn([u8], Int) -> vector
 
 // A few frames in a thousand come here: those that had a shift, or that may need one now.
 simd fn pack_exactly(row: [u8; row_bytes], edit sum: [u8]) {
-  hint.no_inline()
   var elements = [u32(0); words]
   for half in 0..2 {
     even = vectors.load(row, 2 * half * vectors.bytes)
