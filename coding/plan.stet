@@ -46,6 +46,8 @@ pub fn least_bytes(targets: Size, method: Method?) -> Size {
 
 // Tries each method with each size of block that there's room for, and picks the least work.
 pub fn choose(job: Job, frame_count: Size, resources: Resources, is_streamed: Bool) -> Plan {
+  claim result.layout.bytes() <= resources.memory and result.layout.workers <= resources.threads
+
   var best: Plan? = none, least_work = F64.infinity()
   for method in Method.all {
     if (resources.method else method) != method { continue }
