@@ -20,6 +20,7 @@
 - A parity shard doesn't depend on how many others there are, so more can be added to a group later.
 - A repair uses the first shards that survive, as many as there are data shards. A streamed repair doesn't fetch the rest.
 - A repair fails with `:damaged` if it comes to a value that no data could have held. Most damage doesn't show in that way.
+- A streamed call picks the length of its pieces, which depends on the limit and on how many shards it has to make.
 - A streamed call that fails may already have delivered some pieces, which should be discarded.
 - A shard that's listed twice as lost counts once.
 - The least memory limit is the same for all four calls, and doesn't depend on the shards' size. It's lower if the method is `:direct`.

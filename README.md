@@ -36,11 +36,11 @@ Shards are numbered from 0, with the data first. Each call fails with a `Problem
 
 | Option | Default | Meaning |
 |-|-|-|
-| `memory_limit` | 256 MiB | The most that one call allocates, apart from the shards that it hands back. If it's too small, `Coder` fails and says what's needed. That's 18 MB for 50,000 + 5,000 shards, and never over 65 MB. |
+| `memory_limit` | 256 MiB | The most that one call allocates, apart from the shards that it hands back. If it's too small, `Coder` fails and says what's needed. That's 10 MB for 50,000 + 5,000 shards, and never over 41 MB. |
 | `threads` | 4 | The most threads that one call uses. |
 | `method` | none | `:direct` or `:transforms`. With none, each call picks by estimated work. |
 
-This protects a file of 3.3 GB as 50,000 shards, in 64 MiB. Its program has to be allowed to read `collection` and edit `parity`. More memory means longer pieces, and so fewer reads.
+This protects a file of 3.3 GB as 50,000 shards, in 64 MiB. Its program has to be allowed to read `collection` and edit `parity`. It reads 8 KiB of a shard at a time. More memory, or fewer shards to make, means longer pieces and so fewer reads.
 ```stet
 import io
 import library/erasure { Coder, Options }
@@ -66,35 +66,50 @@ fn main() {
 ```
 
 ## Speed
-These are GB of data a second, for shards of 64 KiB in memory, on a 2.7 GHz Xeon with AVX-512. Each repair loses as many shards as it can restore, at random.
+All of these were measured on four shared cores of an AMD EPYC with AVX-512, where times vary by a quarter from run to run.
+
+This is a collection of 3.3 GB, as 50,000 + 5,000 shards of 64 KiB, on 4 threads. The files are in the system's cache, and their times include a sync. About half of a stream's time goes to `fetch` and `deliver`, which run on one thread.
+
+| | In memory | On files, in 64 MiB |
+|-|-:|-:|
+| Encode | 0.41 s | 1.3 s |
+| Repair 5,000 scattered shards | 0.59 s | 1.5 s |
+| Repair 2,000 neighbors | 0.27 s | 0.8 s |
+| Repair 3 shards | 0.07 s | 0.4 s |
+
+To repeat that, run `stet build bench/collection.stet -o tmp/collection`, and then `tmp/collection memory` or `tmp/collection files`. With only AVX2, the times in memory are about 1.6 times as long.
+
+These are GB of data a second, for shards of 64 KiB in memory. Each repair loses as many shards as it can restore, at random.
 
 | Data + parity | Encode, 1 thread | Encode, 4 | Repair, 1 thread | Repair, 4 |
 |-|-:|-:|-:|-:|
-| 60,000 + 256 | 2.6 | 10.0 | 2.1 | 8.1 |
-| 50,000 + 5,000 | 1.1 | 2.9 | 0.65 | 1.8 |
-| 32,768 + 32,768 | 0.5 | 1.9 | 0.19 | 0.66 |
+| 60,000 + 256 | 7.3 | 21 | 5.7 | 11 |
+| 50,000 + 5,000 | 2.7 | 8.9 | 1.8 | 5.7 |
+| 32,768 + 32,768 | 0.7 | 2.4 | 0.3 | 1.1 |
 
-At 50,000 + 5,000, direct solving is over 100 times slower. To time your own shape, run `stet build bench/main.stet -o tmp/bench`, and then `tmp/bench 50000 5000 65536 4`. The inner loops rely on fused multiply-adds, so expect far less from a target that has none.
+At 50,000 + 5,000, direct solving is over 100 times slower. To time your own shape, run `stet build bench/main.stet -o tmp/bench`, and then `tmp/bench 50000 5000 65536 4`.
+
+The inner loops are only fast once the compiler has proved that they can't overflow. So if your program's build says that it keeps every guard, expect them to be many times slower until that's mended.
 
 ## The format
 Shards are little-endian 16-bit words, and an odd last byte is a word by itself. At each word, the group is the values of one polynomial modulo 65,537, of degree below the number of data shards. Shard i is at the point 3^r, where r is i's 16 bits in reverse order.
 
 A value of parity can be 65,536, which overflows a word. So parity is stored in frames of up to 64 values. A frame is one byte, its shift, and then each value plus that shift, modulo 65,537. The shift is the smallest that leaves no 65,536.
 
-coding/job.stet and coding/folding.stet explain the algebra, and coding/lanes.stet the arithmetic.
+coding/job.stet and coding/folding.stet explain the algebra, and coding/vectors.stet the arithmetic.
 
 ## What's proved and what's tested
 Proved:
 - `repair` never changes a shard that survived, and changes nothing if it fails.
 - `repair` fails if more shards are lost than there are parity shards. Its count of losses never refuses a smaller number.
 - Any 64 values have a shift that fits them all in words, the smallest is found, and taking it off a word gives the value back. The vector code that reads and writes frames is only tested.
-- The widths that are picked for strips and pieces fit the memory that's left for them, by the package's own formulas. That those formulas cover what's really allocated is only tested, by counting every allocation.
+- The plan that a call picks has no more threads than it may use, and its batches, strips and pieces fit the memory that's left for them, by the package's own formulas. That those formulas cover what's really allocated is only tested, by counting every allocation.
 - Adding, subtracting and multiplying single elements are right. The vector versions are only tested.
 
 Only tested:
 - That losses are restored byte for byte. The tests try every set of losses in small groups, generated groups, data that overflows in every frame, and groups of 65,536 shards in an optimized build.
 - That both methods give the same bytes, under any limit and threads, in memory or streamed. They're compared with a plain encoder that shares no code with the package, and with fixed bytes.
-- That the vector arithmetic is exact. slow/every_product.stet tries all 2^40 products that it allows.
+- That the vector arithmetic is right. The tests multiply extreme and random lanes by every element, and compare each size of butterfly with plain sums.
 - That a limit which `Coder` accepts is enough for any losses. It's also checked on every call.
 
 Most indexes and sums are checked as the code runs.
