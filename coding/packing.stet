@@ -23,8 +23,10 @@ pub inline fn unpack_sums(sums: [u8], edit row: [u8]) {
   }
 }
 
-// Fills a row from the first frames of `bytes`. A frame that's short is padded with zeros.
+// Fills a row from the first frames of `bytes`. The last may be short, and is padded with zeros.
 pub inline fn unpack(bytes: [u8], kind: Kind, edit row: [u8]) {
+  require bytes.size > (row.size / row_bytes - 1) * kind.frame_size()
+
   frame_count = row.size / row_bytes
   if bytes.size < frame_count * kind.frame_size() {
     unpack_short(bytes, kind, edit row)
