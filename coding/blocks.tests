@@ -3,6 +3,8 @@ import random
 const width = 64
 
 fn element_in(row: [u8], lane: Int) -> Int {
+  require row.size == width
+
   (Int(vectors.load(row, 0)[lane]) - 32_768).floor_mod(65_537)
 }
 

@@ -2,6 +2,8 @@ import random
 import ./field
 
 fn element_at(rows: [u8], at: Int, lane: Int) -> Int {
+  require at + vectors.bytes <= rows.size
+
   (Int(vectors.load(rows, at)[lane]) - 32_768).floor_mod(65_537)
 }
 
