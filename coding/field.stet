@@ -10,6 +10,9 @@ pub const point_count = 65_536
 
 pub type Element = u32 where it < prime
 
+// Whether two numbers stand for the same element.
+pub spec fn congruent(a: Int, b: Int) -> Bool { (a - b).floor_mod(65_537) == 0 }
+
 pub fn add(a: Element, b: Element) -> Element {
   claim Int(result) == (Int(a) + b) % prime
 
