@@ -3,7 +3,44 @@
 // The first 16 points are powers of two or their negatives, which are cheap to multiply by. So a
 // row takes one full multiplication, for as many as four levels of a transform.
 
-import ./vectors { Factor, Lanes, LongMultiplier, Multiplier, Terms, bias, count, scaled }
+import ./field { congruent }
+import ./vectors { Factor, Lanes, LongMultiplier, Multiplier, Terms, bias, count, scaled, unbiased }
+
+// The powers of point(8), which are the first 16 points in another order.
+const roots: [Int; 16] = [
+  1, 64, 4096, -4, -256, -16_384, 16, 1024, -1, -64, -4096, 4, 256, 16_384, -16, -1024,
+]
+
+// A small number that's congruent to point(c)^k.
+fn small_power(c: Int, k: Int) -> Int {
+  require 0 <= c < 16, 0 <= k < 16
+
+  roots[reversed(16, c) * k % 16]
+}
+
+const has_right_powers: Bool = every c in 0..16 {
+  every k in 0..16 {
+    small_power(c, k).floor_mod(65_537) == field.point_power(c, k)
+  }
+}
+
+claim has_right_powers
+
+// The sum of input c * point(c)^k in one lane, over the first `end` inputs.
+spec fn power_sum(inputs: [Terms], lane: Int, k: Int, end: Int) -> Int {
+  require 0 <= lane < count, 0 <= k < 16, end <= inputs.size <= 16
+
+  if end <= 0 { return 0 }
+  power_sum(inputs, lane, k, end - 1) + inputs[end - 1][lane] * small_power(end - 1, k)
+}
+
+spec fn is_output(inputs: [Terms], k: Int, output: Lanes) -> Bool {
+  require 0 <= k < inputs.size <= 16
+
+  every lane in 0..count {
+    congruent(unbiased(output[lane]), power_sum(inputs, lane, k, inputs.size))
+  }
+}
 
 // Row k becomes the sum of row c * factors[c] * point(c)^k. There's a row for each factor. Each has
 // `size` bytes, and they start `stride` bytes apart.
@@ -118,6 +155,8 @@ inline fn pass<radix>(
 }
 
 inline fn two(inputs: [Terms; 2]) -> [Lanes; 2] {
+  claim every k in 0..2 { is_output(inputs, k, result[k]) } by { cases k }
+
   var sum = [i32(0); count], gap = [i32(0); count]
   for k in 0..count {
     lane = inputs[0][k] + bias
@@ -128,6 +167,8 @@ inline fn two(inputs: [Terms; 2]) -> [Lanes; 2] {
 }
 
 inline fn four(inputs: [Terms; 4]) -> [Lanes; 4] {
+  claim every k in 0..4 { is_output(inputs, k, result[k]) } by { cases k }
+
   a = quartet(inputs[0], inputs[1], inputs[2], inputs[3])
   var outputs = [[i32(0); count]; 4]
   for k in 0..count {
@@ -139,6 +180,8 @@ inline fn four(inputs: [Terms; 4]) -> [Lanes; 4] {
 
 // point(4) is 4,096.
 inline fn eight(inputs: [Terms; 8]) -> [Lanes; 8] {
+  claim every k in 0..8 { is_output(inputs, k, result[k]) } by { cases k }
+
   a = quartet(inputs[0], inputs[1], inputs[2], inputs[3])
   b = quartet(inputs[4], inputs[5], inputs[6], inputs[7])
   var sum = [i32(0); count], gap = [i32(0); count]
@@ -153,6 +196,8 @@ inline fn eight(inputs: [Terms; 8]) -> [Lanes; 8] {
 
 // point(4), point(8) and point(12) are 4,096, 64 and -4.
 inline fn sixteen(inputs: [Terms; 16]) -> [Lanes; 16] {
+  claim every k in 0..16 { is_output(inputs, k, result[k]) } by { cases k }
+
   a = quartet(inputs[0], inputs[1], inputs[2], inputs[3])
   b = quartet(inputs[4], inputs[5], inputs[6], inputs[7])
   c = quartet(inputs[8], inputs[9], inputs[10], inputs[11])
@@ -172,6 +217,13 @@ type Wides = [Wide; count]
 
 // A transform of four. point(2) is -256.
 inline fn quartet(a: Terms, b: Terms, c: Terms, d: Terms) -> (Narrows, Wides, Wides, Wides) {
+  claim every k in 0..count {
+    result.0[k] == bias + a[k] + b[k] + c[k] + d[k]
+      and result.1[k] == bias + a[k] - b[k] - 256 * c[k] + 256 * d[k]
+      and result.2[k] == bias + a[k] + b[k] - c[k] - d[k]
+      and result.3[k] == bias + a[k] - b[k] + 256 * c[k] - 256 * d[k]
+  }
+
   var first: Narrows = [0; count], second: Wides = [0; count], third = second, fourth = second
   for k in 0..count {
     lane = a[k] + bias
@@ -185,12 +237,19 @@ inline fn quartet(a: Terms, b: Terms, c: Terms, d: Terms) -> (Narrows, Wides, Wi
 }
 
 inline fn as_lanes(wides: Wides) -> Lanes {
+  claim every k in 0..count { result[k] == wides[k] }
+
   var lanes = [i32(0); count]
   for k in 0..count { lanes[k] = wides[k] }
   lanes
 }
 
 inline fn pair(a: Wides, b: Wides, root: Multiplier) -> (Lanes, Lanes) {
+  claim every k in 0..count {
+    term = unbiased(b[k]) * root
+    congruent(result.0[k], a[k] + term) and congruent(result.1[k], a[k] - term)
+  }
+
   (plus, minus) = (scaled(as_lanes(b), root), scaled(as_lanes(b), -root))
   var sum = [i32(0); count], gap = [i32(0); count]
   for k in 0..count { (sum[k], gap[k]) = (a[k] + plus[k], a[k] + minus[k]) }
@@ -199,6 +258,13 @@ inline fn pair(a: Wides, b: Wides, root: Multiplier) -> (Lanes, Lanes) {
 
 // A transform of four lanes, each of which has a bias to take off.
 inline fn first_column(a: Narrows, b: Narrows, c: Narrows, d: Narrows) -> [Lanes; 4] {
+  claim every k in 0..count {
+    result[0][k] == a[k] + b[k] + c[k] + d[k] - 3 * bias
+      and result[1][k] == a[k] - b[k] - 256 * c[k] + 256 * d[k] + bias
+      and result[2][k] == a[k] + b[k] - c[k] - d[k] + bias
+      and result[3][k] == a[k] - b[k] + 256 * c[k] - 256 * d[k] + bias
+  }
+
   var first = [i32(0); count], second = first, third = first, fourth = first
   for k in 0..count {
     term = b[k] - bias
@@ -222,6 +288,16 @@ inline fn column(
   sums: (Multiplier, Multiplier),
   gaps: (Multiplier, LongMultiplier),
 ) -> [Lanes; 4] {
+  claim every k in 0..count {
+    term = unbiased(b[k]) * root
+    even = unbiased(c[k]) * sums.0 + unbiased(d[k]) * sums.1
+    odd = unbiased(c[k]) * gaps.0 + unbiased(d[k]) * gaps.1
+    congruent(result[0][k], a[k] + term + even)
+      and congruent(result[1][k], a[k] - term + odd)
+      and congruent(result[2][k], a[k] + term - even)
+      and congruent(result[3][k], a[k] - term - odd)
+  }
+
   (plus, minus) = (scaled(as_lanes(b), root), scaled(as_lanes(b), -root))
   (c_sum, d_sum) = (scaled(as_lanes(c), sums.0), scaled(as_lanes(d), sums.1))
   (c_gap, d_gap) = (scaled(as_lanes(c), gaps.0), vectors.scaled_long(as_lanes(d), gaps.1))
