@@ -36,11 +36,48 @@ pub inline fn prefetch(bytes: [u8], at: Int, frame_count: Int) {
   for line in 0..=frame_count * largest_frame / 64 { bytes.prefetch(at + 64 * line) }
 }
 
+spec fn byte_at(bytes: [u8], at: Int) -> Int {
+  if 0 <= at < bytes.size { bytes[at] } else { 0 }
+}
+
+// The element that a word of a frame of data stands for.
+pub spec fn data_at(bytes: [u8], frame: Int, word: Int) -> Int {
+  byte_at(bytes, 128 * frame + 2 * word) + 256 * byte_at(bytes, 128 * frame + 2 * word + 1)
+}
+
+pub spec fn shift_at(bytes: [u8], frame: Int) -> Int { byte_at(bytes, 129 * frame) }
+
+// The same for parity. Both are zero past the end of a short frame.
+pub spec fn parity_at(bytes: [u8], frame: Int, word: Int) -> Int {
+  at = 129 * frame + 1 + 2 * word
+  if at >= bytes.size { return 0 }
+  (byte_at(bytes, at) + 256 * byte_at(bytes, at + 1) - shift_at(bytes, frame)).floor_mod(65_537)
+}
+
+pub spec fn Kind.element_at(self, bytes: [u8], frame: Int, word: Int) -> Int {
+  if self is :data { data_at(bytes, frame, word) } else { parity_at(bytes, frame, word) }
+}
+
+// Whether this shift would make a word of the frame overflow.
+pub spec fn rules_out(bytes: [u8], frame: Int, shift: Int) -> Bool {
+  any word in 0..64 { parity_at(bytes, frame, word) + shift == 65_536 }
+}
+
+pub spec fn has_least_shift(bytes: [u8], frame: Int) -> Bool {
+  every smaller in 0..shift_at(bytes, frame) { rules_out(bytes, frame, smaller) }
+}
+
 // Writes one whole frame of parity.
 pub fn store_shifted(elements: [u32; words], edit bytes: [u8]) {
+  claim every word in 0..words { parity_at(bytes, 0, word) == elements[word] }
+  claim has_least_shift(bytes, 0)
+
   shift = free_shift(elements)
   bytes[0] = shift
   for k in 0..words {
+    invariant bytes[0] == shift
+    invariant every word in 0..k { parity_at(bytes, 0, word) == elements[word] }
+
     bytes.store_le16(1 + 2 * k, shifted_word(elements[k], shift))
   }
 }

@@ -7,17 +7,39 @@
 // sum is then a piece of its shard.
 
 import masks
-import ./field
-import ./frames { Kind, largest_frame, words }
-import ./vectors { Factor, Terms, count }
+import ./field { congruent }
+import ./frames { Kind, data_at, has_least_shift, largest_frame, parity_at, words }
+import ./vectors { Factor, Terms, count, lane_at, unbiased }
 
 // A frame's lanes are four vectors: the even words of its first half, the odd ones, and then the
 // same for its second half.
 pub const row_bytes = 4 * words
 
+spec fn vector_of(word: Int) -> Int { word / 32 * 2 + word % 2 }
+
+spec fn slot_of(word: Int) -> Int { word % 32 / 2 }
+
+// The lane that a row has for a word of a frame.
+pub spec fn lane_for(row: [u8], frame: Int, word: Int) -> Int {
+  lane_at(row, frame * row_bytes + vector_of(word) * vectors.bytes + 4 * slot_of(word))
+}
+
+// The row's first frames have a lane that's congruent to each element of `bytes`.
+pub spec fn is_unpacked(row: [u8], bytes: [u8], kind: Kind, frame_count: Int) -> Bool {
+  every frame in 0..frame_count {
+    every word in 0..words {
+      congruent(lane_for(row, frame, word), kind.element_at(bytes, frame, word))
+    }
+  }
+}
+
 // Fills a row from whole frames of sums.
 pub inline fn unpack_sums(sums: [u8], edit row: [u8]) {
+  claim is_unpacked(row, sums, :parity, row.size / row_bytes)
+
   for frame in 0..row.size / row_bytes {
+    invariant is_unpacked(row, sums, :parity, frame)
+
     sum = sums.chunk(frame, largest_frame)
     unpack_frame(sum[1..], sum[0], edit row.chunk(frame, row_bytes))
   }
@@ -26,6 +48,7 @@ pub inline fn unpack_sums(sums: [u8], edit row: [u8]) {
 // Fills a row from the first frames of `bytes`. The last may be short, and is padded with zeros.
 pub inline fn unpack(bytes: [u8], kind: Kind, edit row: [u8]) {
   require bytes.size > (row.size / row_bytes - 1) * kind.frame_size()
+  claim is_unpacked(row, bytes, kind, row.size / row_bytes)
 
   frame_count = row.size / row_bytes
   if bytes.size < frame_count * kind.frame_size() {
@@ -34,13 +57,19 @@ pub inline fn unpack(bytes: [u8], kind: Kind, edit row: [u8]) {
     unpack_sums(bytes, edit row)
   } else {
     for frame in 0..frame_count {
+      invariant is_unpacked(row, bytes, kind, frame)
+
       unpack_frame(bytes.chunk(frame, 2 * words), 0, edit row.chunk(frame, row_bytes))
     }
   }
 }
 
 simd fn unpack_short(bytes: [u8], kind: Kind, edit row: [u8]) {
+  claim is_unpacked(row, bytes, kind, row.size / row_bytes)
+
   for frame in 0..row.size / row_bytes {
+    invariant is_unpacked(row, bytes, kind, frame)
+
     rest = bytes[frame * kind.frame_size()..]
     shift = if kind is :parity { rest[0] } else { 0 }
     body = rest[kind.header_size..]
@@ -57,6 +86,7 @@ simd fn unpack_short(bytes: [u8], kind: Kind, edit row: [u8]) {
 
 inline fn unpack_frame(body: [u8], shift: u8, edit row: [u8]) {
   require body.size == 2 * words, row.size == row_bytes
+  claim every word in 0..words { lane_for(row, 0, word) == data_at(body, 0, word) - shift }
 
   for half in 0..2 {
     pairs = vectors.load(body, half * vectors.bytes)
@@ -136,41 +166,79 @@ inline fn product(lanes: [u8], index: Int, factor: Factor) -> Terms {
 
 // Adds to one frame of sums. `terms_at` gives what's to be added to each of its four vectors.
 inline fn add(edit sum: [u8], terms_at: pure fn(Int) -> Terms) {
-  pack(edit sum, sum[0], (before, index) => {
-    (pairs, terms) = (vectors.load(before, 1 + index / 2 * vectors.bytes), terms_at(index))
-    var lanes = [i32(0); count]
-    for k in 0..count { lanes[k] = terms[k] + vectors.word_of(pairs[k], index % 2) }
-    lanes
-  })
+  require sum.size == largest_frame
+  claim has_least_shift(sum, 0)
+  claim every word in 0..words {
+    term = terms_at(vector_of(word))[slot_of(word)]
+    congruent(parity_at(sum, 0, word), parity_at(old sum, 0, word) + term)
+  }
+
+  pack(edit sum, sum[0], (before, index) => plus_words(terms_at(index), before, index))
+}
+
+// Adds the words that a frame has for one of its four vectors. They still have its shift.
+inline fn plus_words(terms: Terms, sum: [u8], index: Int) -> vectors.Lanes {
+  require sum.size == largest_frame, 0 <= index < 4
+  claim every word in 0..words {
+    if vector_of(word) == index {
+      congruent(result[slot_of(word)] - sum[0], parity_at(sum, 0, word) + terms[slot_of(word)])
+    }
+  }
+
+  proof words_are_halves_of_lanes(sum)
+  pairs = vectors.load(sum, 1 + index / 2 * vectors.bytes)
+  var lanes = [i32(0); count]
+  for k in 0..count { lanes[k] = terms[k] + vectors.word_of(pairs[k], index % 2) }
+  lanes
 }
 
 // Replaces one frame of sums. `lanes_at` is given the frame as it was, and returns each of the four
 // vectors, with `shift` added to it.
 inline fn pack(edit sum: [u8], shift: u8, lanes_at: pure fn([u8], Int) -> vectors.Lanes) {
   require sum.size == largest_frame
-
-  var results: [Terms; 4] = [[0; count]; 4], all_bits = [u32(0); count]
-  for index in 0..4 {
-    results[index] = vectors.shortened(lanes_at(sum, index))
-    for k in 0..count { all_bits[k] |= u32.wrap(results[index][k] + 32_768) }
+  claim has_least_shift(sum, 0)
+  claim every word in 0..words {
+    congruent(parity_at(sum, 0, word), lanes_at(old sum, vector_of(word))[slot_of(word)] - shift)
   }
 
-  if shift == 0 and masks.bitmask_x16(k => all_bits[k] > 0xffff) == 0 {
-    sum[0] = 0
-    for half in 0..2 {
-      var pairs = [i32(0); count]
-      for k in 0..count {
-        (even, odd) = (results[2 * half][k] + 32_768, results[2 * half + 1][k] + 32_768)
-        pairs[k] = i32.wrap(u32.wrap(even) | u32.wrap(odd).rotate_left(16))
-      }
-
-      vectors.store(edit sum, 1 + half * vectors.bytes, pairs)
+  var results: [Terms; 4] = [[0; count]; 4]
+  for index in 0..4 {
+    invariant every done in 0..index {
+      every k in 0..count { congruent(results[done][k] + 32_768, lanes_at(sum, done)[k]) }
     }
+
+    results[index] = vectors.shortened(lanes_at(sum, index))
+  }
+
+  pack_terms(results, shift, edit sum)
+}
+
+spec fn term_for(terms: [Terms; 4], word: Int) -> Int {
+  require 0 <= word < words
+
+  terms[vector_of(word)][slot_of(word)]
+}
+
+inline fn pack_terms(terms: [Terms; 4], shift: u8, edit sum: [u8]) {
+  require sum.size == largest_frame
+  claim has_least_shift(sum, 0)
+  claim every word in 0..words {
+    congruent(parity_at(sum, 0, word), term_for(terms, word) + 32_768 - shift)
+  }
+
+  if shift == 0 and fit_in_words(terms) {
+    pack_unshifted(terms, edit sum)
   } else {
     var row = [u8(0); row_bytes]
     for index in 0..4 {
+      invariant every done in 0..index {
+        every k in 0..count {
+          lane_at(row, done * vectors.bytes + 4 * k) == terms[done][k] + 32_768 - shift
+        }
+      }
+
       var lanes = [i32(0); count]
-      for k in 0..count { lanes[k] = results[index][k] + 32_768 - shift }
+      for k in 0..count { lanes[k] = terms[index][k] + 32_768 - shift }
       vectors.store(edit row, index * vectors.bytes, lanes)
     }
 
@@ -178,8 +246,69 @@ inline fn pack(edit sum: [u8], shift: u8, lanes_at: pure fn([u8], Int) -> vector
   }
 }
 
+inline fn fit_in_words(terms: [Terms; 4]) -> Bool {
+  claim if result {
+    every index in 0..4 {
+      every k in 0..count { -32_768 <= terms[index][k] < 32_768 }
+    }
+  }
+
+  var all_bits = [u32(0); count]
+  for index in 0..4 {
+    invariant every done in 0..index {
+      every k in 0..count { all_bits[k] > 0xffff or -32_768 <= terms[done][k] < 32_768 }
+    }
+
+    for k in 0..count { all_bits[k] |= u32.wrap(terms[index][k] + 32_768) }
+  }
+
+  masks.bitmask_x16(k => all_bits[k] > 0xffff) == 0
+}
+
+// Writes a frame whose elements all fit in words. Each is 32,768 more than its term.
+inline fn pack_unshifted(terms: [Terms; 4], edit sum: [u8]) {
+  require sum.size == largest_frame
+  proved require every index in 0..4 {
+    every k in 0..count { -32_768 <= terms[index][k] < 32_768 }
+  }
+
+  claim sum[0] == 0
+  claim every word in 0..words { parity_at(sum, 0, word) == term_for(terms, word) + 32_768 }
+
+  sum[0] = 0
+  for half in 0..2 {
+    var pairs = [i32(0); count]
+    for k in 0..count {
+      pairs[k] = paired(terms[2 * half][k] + 32_768, terms[2 * half + 1][k] + 32_768)
+    }
+
+    vectors.store(edit sum, 1 + half * vectors.bytes, pairs)
+  }
+
+  proof words_are_halves_of_lanes(sum)
+}
+
+inline fn paired(even: i32, odd: i32) -> i32 {
+  claim if 0 <= even <= 0xffff and 0 <= odd <= 0xffff {
+    vectors.word_of(result, 0) == even and vectors.word_of(result, 1) == odd
+  }
+
+  i32.wrap(u32.wrap(even) | u32.wrap(odd).rotate_left(16))
+}
+
+proof fn words_are_halves_of_lanes(sum: [u8]) {
+  require sum.size == largest_frame
+  claim every word in 0..words {
+    pair = lane_at(sum, 1 + word / 32 * vectors.bytes + 4 * slot_of(word))
+    parity_at(sum, 0, word) == (vectors.word_of(i32(pair), word % 2) - sum[0]).floor_mod(65_537)
+  }
+}
+
 // A few frames in a thousand come here: those that had a shift, or that may need one now.
 simd fn pack_exactly(row: [u8; row_bytes], edit sum: [u8]) {
+  claim has_least_shift(sum, 0)
+  claim every word in 0..words { congruent(parity_at(sum, 0, word), lane_for(row, 0, word)) }
+
   var elements = [u32(0); words]
   for half in 0..2 {
     even = vectors.load(row, 2 * half * vectors.bytes)
