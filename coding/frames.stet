@@ -8,7 +8,7 @@
 // rules out at most one shift, so one of the first 65 always works, and the smallest is used. A
 // frame needs nothing from its neighbors, so a strip can start at any frame.
 
-import ./field { Element }
+import ./field { Element, congruent }
 
 pub const words = 64
 
@@ -65,6 +65,48 @@ pub spec fn rules_out(bytes: [u8], frame: Int, shift: Int) -> Bool {
 
 pub spec fn has_least_shift(bytes: [u8], frame: Int) -> Bool {
   every smaller in 0..shift_at(bytes, frame) { rules_out(bytes, frame, smaller) }
+}
+
+// The first frames are in the format of parity, with an element that's congruent to each value.
+pub spec fn holds(bytes: [u8], frame_count: Int, value_at: fn(Int, Int) -> Int) -> Bool {
+  every frame in 0..frame_count {
+    has_least_shift(bytes, frame) and every word in 0..64 {
+      congruent(parity_at(bytes, frame, word), value_at(frame, word))
+    }
+  }
+}
+
+// A whole frame means the same, wherever it is.
+pub proof fn same_frame(a: [u8], i: Int, b: [u8], j: Int) {
+  require 0 <= i < a.size / largest_frame, 0 <= j < b.size / largest_frame
+  require every at in 0..largest_frame { a[i * largest_frame + at] == b[j * largest_frame + at] }
+  claim every word in 0..words { parity_at(a, i, word) == parity_at(b, j, word) }
+  claim if has_least_shift(a, i) { has_least_shift(b, j) }
+
+  prove shift_at(a, i) == shift_at(b, j)
+  prove every word in 0..words { parity_at(a, i, word) == parity_at(b, j, word) }
+}
+
+// This is one pass of a loop that writes the frames in turn.
+pub proof fn holds_one_more(before: [u8], after: [u8], frame: Int, value_at: fn(Int, Int) -> Int) {
+  require 0 <= frame < after.size / largest_frame, before.size == after.size
+  require holds(before, frame, value_at)
+  require every at in 0..frame * largest_frame { after[at] == before[at] }
+  require holds(
+    after[frame * largest_frame..(frame + 1) * largest_frame],
+    1,
+    (_, word) => value_at(frame, word),
+  )
+  claim holds(after, frame + 1, value_at)
+
+  same_frame(after[frame * largest_frame..(frame + 1) * largest_frame], 0, after, frame)
+  prove every done in 0..frame {
+    has_least_shift(after, done) and every word in 0..words {
+      parity_at(after, done, word) == parity_at(before, done, word)
+    }
+  } by {
+    same_frame(before, done, after, done)
+  }
 }
 
 // Writes one whole frame of parity.

@@ -8,7 +8,7 @@
 
 import masks
 import ./field { congruent }
-import ./frames { Kind, data_at, has_least_shift, largest_frame, parity_at, words }
+import ./frames { Kind, data_at, has_least_shift, holds, largest_frame, parity_at, words }
 import ./vectors { Factor, Terms, count, lane_at, unbiased }
 
 // A frame's lanes are four vectors: the even words of its first half, the odd ones, and then the
@@ -22,6 +22,11 @@ spec fn slot_of(word: Int) -> Int { word % 32 / 2 }
 // The lane that a row has for a word of a frame.
 pub spec fn lane_for(row: [u8], frame: Int, word: Int) -> Int {
   lane_at(row, frame * row_bytes + vector_of(word) * vectors.bytes + 4 * slot_of(word))
+}
+
+// A number that's congruent to the element which that lane stands for.
+pub spec fn value_for(row: [u8], frame: Int, word: Int) -> Int {
+  unbiased(lane_for(row, frame, word))
 }
 
 // The row's first frames have a lane that's congruent to each element of `bytes`.
@@ -103,7 +108,11 @@ inline fn unpack_frame(body: [u8], shift: u8, edit row: [u8]) {
 
 // Sets sums to the element zero.
 pub simd fn clear(edit sums: [u8]) {
+  claim holds(sums, sums.size / largest_frame, (_, _) => 32_768)
+
   for frame in 0..sums.size / largest_frame {
+    invariant holds(sums, frame, (_, _) => 32_768)
+
     edit sum = sums.chunk(frame, largest_frame)
     sum[0] = 0
     for k in 0..words { sum.store_le16(1 + 2 * k, 32_768) }
@@ -113,54 +122,160 @@ pub simd fn clear(edit sums: [u8]) {
 // Adds a row, multiplied by the factor, to the sums for the same number of frames.
 pub simd fn add_multiple(edit sums: [u8], row: [u8], factor: Factor) {
   require sums.size == row.size / row_bytes * largest_frame
+  claim holds(sums, row.size / row_bytes, (frame, word) => {
+    parity_at(old sums, frame, word) + value_for(row, frame, word) * factor.value()
+  })
 
   for frame in 0..row.size / row_bytes {
+    invariant every at in frame * largest_frame..sums.size { sums[at] == (old sums)[at] }
+    invariant holds(sums, frame, (done, word) => {
+      parity_at(old sums, done, word) + value_for(row, done, word) * factor.value()
+    })
+
     lanes = row.chunk(frame, row_bytes)
+    spec before = sums
+    prove every word in 0..words { value_for(lanes, 0, word) == value_for(row, frame, word) }
+    proof frames.same_frame(old sums, frame, sums.chunk(frame, largest_frame), 0)
     add(edit sums.chunk(frame, largest_frame), index => product(lanes, index, factor))
+    proof frames.holds_one_more(before, sums, frame, (done, word) => {
+      parity_at(old sums, done, word) + value_for(row, done, word) * factor.value()
+    })
   }
 }
 
 // The same, for sums that are taken to be zero, whatever they hold.
 pub simd fn set_multiple(edit sums: [u8], row: [u8], factor: Factor) {
   require sums.size == row.size / row_bytes * largest_frame
+  claim holds(sums, row.size / row_bytes, (frame, word) => {
+    32_768 + value_for(row, frame, word) * factor.value()
+  })
 
   for frame in 0..row.size / row_bytes {
+    invariant holds(
+      sums,
+      frame,
+      (done, word) => 32_768 + value_for(row, done, word) * factor.value(),
+    )
+
     lanes = row.chunk(frame, row_bytes)
+    spec before = sums
+    prove every word in 0..words { value_for(lanes, 0, word) == value_for(row, frame, word) }
     pack(
       edit sums.chunk(frame, largest_frame),
       0,
       (_, index) => vectors.lanes_of(product(lanes, index, factor)),
     )
+    proof frames.holds_one_more(before, sums, frame, (done, word) => {
+      32_768 + value_for(row, done, word) * factor.value()
+    })
   }
+}
+
+// The sum of the first `end` rows' values at a word, each times its factor.
+pub spec fn combination(
+  rows: [u8],
+  frame_count: Int,
+  factors: [Factor],
+  frame: Int,
+  word: Int,
+  end: Int,
+) -> Int {
+  require end <= factors.size
+
+  if end <= 0 { return 0 }
+  combination(rows, frame_count, factors, frame, word, end - 1)
+    + value_for(rows, (end - 1) * frame_count + frame, word) * factors[end - 1].value()
 }
 
 // The same for several rows that lie side by side, with a factor for each.
 pub simd fn add_multiples(edit sums: [u8], rows: [u8], factors: [Factor]) {
+  claim holds(sums, sums.size / largest_frame, (frame, word) => {
+    parity_at(old sums, frame, word)
+      + combination(rows, sums.size / largest_frame, factors, frame, word, factors.size)
+  })
+
   frame_count = sums.size / largest_frame
   for frame in 0..frame_count {
-    var totals: [Terms; 4] = [[0; count]; 4]
-    if factors.size % 2 == 1 {
-      lanes = rows.chunk(frame, row_bytes)
-      for index in 0..4 { totals[index] = product(lanes, index, factors[0]) }
-    }
+    invariant every at in frame * largest_frame..sums.size { sums[at] == (old sums)[at] }
+    invariant holds(sums, frame, (done, word) => {
+      parity_at(old sums, done, word)
+        + combination(rows, frame_count, factors, done, word, factors.size)
+    })
 
-    for i in factors.size % 2..factors.size by 2 {
-      first = rows.chunk(i * frame_count + frame, row_bytes)
-      second = rows.chunk((i + 1) * frame_count + frame, row_bytes)
-      for index in 0..4 {
-        totals[index] = vectors.total(
-          totals[index],
-          product(first, index, factors[i]),
-          product(second, index, factors[i + 1]),
-        )
-      }
-    }
-
+    totals = combine(rows, frame_count, factors, frame)
     add(edit sums.chunk(frame, largest_frame), index => totals[index])
   }
 }
 
+inline fn combine(rows: [u8], frame_count: Size, factors: [Factor], frame: Size) -> [Terms; 4] {
+  claim every word in 0..words {
+    congruent(
+      term_for(result, word),
+      combination(rows, frame_count, factors, frame, word, factors.size),
+    )
+  }
+
+  var totals: [Terms; 4] = [[0; count]; 4]
+  if factors.size % 2 == 1 {
+    lanes = rows.chunk(frame, row_bytes)
+    prove every word in 0..words { value_for(lanes, 0, word) == value_for(rows, frame, word) }
+    for index in 0..4 {
+      invariant every word in 0..words {
+        if vector_of(word) < index {
+          congruent(term_for(totals, word), value_for(rows, frame, word) * factors[0].value())
+        }
+      }
+
+      totals[index] = product(lanes, index, factors[0])
+    }
+  }
+
+  for i in factors.size % 2..factors.size by 2 {
+    invariant every word in 0..words {
+      congruent(term_for(totals, word), combination(rows, frame_count, factors, frame, word, i))
+    }
+
+    first = rows.chunk(i * frame_count + frame, row_bytes)
+    second = rows.chunk((i + 1) * frame_count + frame, row_bytes)
+    spec before = totals
+    prove every word in 0..words {
+      value_for(first, 0, word) == value_for(rows, i * frame_count + frame, word)
+        and value_for(second, 0, word) == value_for(rows, (i + 1) * frame_count + frame, word)
+    }
+
+    for index in 0..4 {
+      invariant every later in index..4 { totals[later] == before[later] }
+      invariant every word in 0..words {
+        if vector_of(word) < index {
+          congruent(
+            term_for(totals, word),
+            term_for(before, word)
+              + value_for(first, 0, word) * factors[i].value()
+              + value_for(second, 0, word) * factors[i + 1].value(),
+          )
+        }
+      }
+
+      totals[index] = vectors.total(
+        totals[index],
+        product(first, index, factors[i]),
+        product(second, index, factors[i + 1]),
+      )
+    }
+  }
+
+  totals
+}
+
 inline fn product(lanes: [u8], index: Int, factor: Factor) -> Terms {
+  require lanes.size == row_bytes, 0 <= index < 4
+  claim never panics
+  claim every word in 0..words {
+    if vector_of(word) == index {
+      congruent(result[slot_of(word)], value_for(lanes, 0, word) * factor.value())
+    }
+  }
+
   vectors.times(vectors.load(lanes, index * vectors.bytes), factor)
 }
 
@@ -325,6 +440,25 @@ simd fn pack_exactly(row: [u8; row_bytes], edit sum: [u8]) {
 // Returns whether data could have held these sums' elements. The data ends after `size` bytes,
 // which is in their last frame or beyond it.
 pub inline fn can_be_data(sums: [u8], size: Size) -> Bool {
+  require size > (sums.size / largest_frame - 1) * 2 * words
+
+  // Nothing is lost by leaving off the shifts, or the upper half of an odd last byte's word.
+  claim if result {
+    every frame in 0..sums.size / largest_frame { frames.shift_at(sums, frame) == 0 }
+  }
+
+  claim if result and size % 2 == 1 and size / 128 < sums.size / largest_frame {
+    parity_at(sums, size / 128, size % 128 / 2) < 256
+  }
+
+  // Real data is never refused.
+  claim every data: List<u8> {
+    if data.size == size
+        and holds(sums, sums.size / largest_frame, (frame, word) => data_at(data, frame, word)) {
+      result
+    }
+  }
+
   frame_count = sums.size / largest_frame
   for frame in 0..frame_count {
     if sums[frame * largest_frame] != 0 { return false }
@@ -336,6 +470,18 @@ pub inline fn can_be_data(sums: [u8], size: Size) -> Bool {
 
 // Writes finished sums to the first frames of `bytes`, the last of which may be short.
 pub inline fn write(sums: [u8], kind: Kind, edit bytes: [u8]) {
+  spec end = if kind is :parity { sums.size } else { sums.size / largest_frame * 2 * words }
+
+  // Parity is copied whole, and data without each frame's shift. Nothing after that is changed.
+  claim every at, byte in bytes {
+    byte
+      == if at >= end {
+        (old bytes)[at]
+      } else {
+        sums[if kind is :parity { at } else { at + at / 128 + 1 }]
+      }
+  }
+
   if kind is :parity {
     size = min(sums.size, bytes.size)
     bytes[..size].copy_from(sums[..size])
@@ -343,6 +489,10 @@ pub inline fn write(sums: [u8], kind: Kind, edit bytes: [u8]) {
   }
 
   for frame in 0..sums.size / largest_frame {
+    invariant every at, byte in bytes {
+      byte == if at >= frame * 2 * words { (old bytes)[at] } else { sums[at + at / 128 + 1] }
+    }
+
     body = sums.chunk(frame, largest_frame)[1..]
     edit rest = bytes[frame * 2 * words..]
     if rest.size >= body.size {
