@@ -13,6 +13,39 @@ pub type Element = u32 where it < prime
 // Whether two numbers stand for the same element.
 pub spec fn congruent(a: Int, b: Int) -> Bool { (a - b).floor_mod(65_537) == 0 }
 
+pub proof fn congruent_products(a: Int, b: Int, c: Int, d: Int) {
+  require congruent(a, b), congruent(c, d)
+  claim congruent(a * c, b * d)
+
+  prove a * c - b * d == 65_537 * ((a - b) / 65_537 * c + (c - d) / 65_537 * b)
+}
+
+// These two are `inverse` and `point` for claims, which need a value for every number.
+pub spec fn reciprocal(a: Int) -> Int {
+  opaque
+
+  claim congruent(a, 0) or congruent(a * result, 1)
+
+  element = a.floor_mod(prime)
+  if element != 0 { inverse_is_listed(element) }
+  congruent_products(a, element, inverses[element], inverses[element])
+  inverses[element]
+}
+
+pub spec fn point_at(position: Int) -> Int {
+  opaque
+
+  points.get(position) else 0
+}
+
+pub proof fn points_differ(a: Int, b: Int) {
+  require 0 <= a < b < point_count
+  claim not congruent(point_at(a), point_at(b))
+
+  position_is_listed(a)
+  position_is_listed(b)
+}
+
 pub fn add(a: Element, b: Element) -> Element {
   claim Int(result) == (Int(a) + b) % prime
 
@@ -35,6 +68,7 @@ pub fn multiply(a: Element, b: Element) -> Element {
 
 pub fn inverse(a: Element) -> Element {
   require a != 0
+  claim result == reciprocal(a)
 
   inverses[a]
 }
@@ -46,6 +80,7 @@ pub fn divide(a: Element, b: Element) -> Element { multiply(a, inverse(b)) }
 // lets a transform work on any such block. Stored parity depends on this order.
 pub fn point(position: Int) -> Element {
   require 0 <= position < point_count
+  claim result == point_at(position)
 
   points[position]
 }
@@ -66,6 +101,33 @@ pub fn block_size_for(count: Int) -> Int {
 
 const points: List<Element> = list_points()
 const inverses: List<Element> = list_inverses()
+
+const has_every_inverse: Bool = every a in 1..prime { a * inverses[a] % prime == 1 }
+
+proof fn inverse_is_listed(a: Int) {
+  require 1 <= a < prime
+  claim a * inverses[a] % prime == 1
+
+  prove has_every_inverse
+}
+
+// Only the proof that no two shards share a point uses these.
+const positions: List<Int> = list_positions()
+const has_distinct_points: Bool = every at in 0..point_count { positions[points[at]] == at }
+
+proof fn position_is_listed(at: Int) {
+  require 0 <= at < point_count
+  claim 0 <= point_at(at) < prime and positions[point_at(at)] == at
+
+  prove has_distinct_points
+  prove positions[points[at]] == at
+}
+
+fn list_positions() -> List<Int> {
+  var list = List.filled(prime, 0)
+  for position, element in points { list[element] = position }
+  list
+}
 
 fn list_points() -> List<Element> {
   var list = List<Element>.filled(point_count, 0), power: Element = 1
