@@ -88,24 +88,35 @@ pub proof fn same_frame(a: [u8], i: Int, b: [u8], j: Int) {
 }
 
 // This is one pass of a loop that writes the frames in turn.
-pub proof fn holds_one_more(before: [u8], after: [u8], frame: Int, value_at: fn(Int, Int) -> Int) {
-  require 0 <= frame < after.size / largest_frame, before.size == after.size
-  require holds(before, frame, value_at)
-  require every at in 0..frame * largest_frame { after[at] == before[at] }
-  require holds(
-    after[frame * largest_frame..(frame + 1) * largest_frame],
-    1,
-    (_, word) => value_at(frame, word),
-  )
-  claim holds(after, frame + 1, value_at)
+pub proof fn holds_more(
+  before: [u8],
+  after: [u8],
+  done: Int,
+  more: Int,
+  value_at: fn(Int, Int) -> Int,
+) {
+  spec written = after[done * largest_frame..(done + more) * largest_frame]
 
-  same_frame(after[frame * largest_frame..(frame + 1) * largest_frame], 0, after, frame)
-  prove every done in 0..frame {
-    has_least_shift(after, done) and every word in 0..words {
-      parity_at(after, done, word) == parity_at(before, done, word)
+  require done >= 0,
+    more >= 0,
+    (done + more) * largest_frame <= after.size,
+    before.size == after.size
+  require holds(before, done, value_at)
+  require every at in 0..done * largest_frame { after[at] == before[at] }
+  require holds(written, more, (frame, word) => value_at(done + frame, word))
+
+  claim holds(after, done + more, value_at)
+
+  prove every frame in 0..done + more {
+    has_least_shift(after, frame) and every word in 0..words {
+      congruent(parity_at(after, frame, word), value_at(frame, word))
     }
   } by {
-    same_frame(before, done, after, done)
+    if frame < done {
+      same_frame(before, frame, after, frame)
+    } else {
+      same_frame(written, frame - done, after, frame)
+    }
   }
 }
 

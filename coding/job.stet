@@ -8,7 +8,7 @@
 //
 // The weights are the same for every word, so they're found once.
 
-import ./field { Element }
+import ./field { Element, point_at, reciprocal }
 import ./frames { Kind }
 import ./locator
 import ./packing
@@ -50,6 +50,16 @@ pub fn Job.target_kind(self, index: Int) -> Kind { @kind(@targets.members[index]
 // How many of the targets are data. Those come first.
 pub fn Job.data_targets(self) -> Int { @targets.rank(@data_shards) }
 
+pub fn Job.sources_in(self, batch: Batch) -> [u32] {
+  @sources.members[@sources.rank(batch.start)..@sources.rank(batch.end)]
+}
+
+// The source to ask the cache for while this one is read.
+pub fn Job.upcoming(self, source: Int, batch: Batch) -> Int? {
+  later = source + prefetch_distance
+  if later < batch.end and @sources.has(later) { later } else { none }
+}
+
 // Fills a row with a source's strip. `strip_of` gives the bytes of any source in the batch, from
 // the start of the strip.
 pub inline fn Job.load(
@@ -59,8 +69,7 @@ pub inline fn Job.load(
   strip_of: pure fn(Int) -> [u8],
   edit row: [u8],
 ) {
-  later = source + prefetch_distance
-  if later < batch.end and @sources.has(later) {
+  if @upcoming(source, batch) is some(later) {
     frames.prefetch(strip_of(later), 0, row.size / packing.row_bytes)
   }
 
@@ -71,7 +80,26 @@ pub inline fn Job.load(
 // Lagrange's 1 / A'(x) is x * L(x) / n at a source, and his A(x) is n / (x * L'(x)) at a target.
 // The n cancels.
 pub fn Job.source_weight(self, position: Int) -> Element {
+  claim result == @weight_from(position)
+
   field.multiply(field.point(position), @locator[position])
 }
 
-pub fn Job.target_weight(self, position: Int) -> Element { field.inverse(@locator[position]) }
+pub fn Job.target_weight(self, position: Int) -> Element {
+  claim result == @weight_to(position)
+
+  field.inverse(@locator[position])
+}
+
+// The next three are the weights and the formula above, for claims.
+pub spec fn Job.weight_from(self, source: Int) -> Int {
+  point_at(source) * (@locator.get(source) else 0) % field.prime
+}
+
+pub spec fn Job.weight_to(self, target: Int) -> Int { reciprocal(@locator.get(target) else 0) }
+
+// How much of a source goes into a target.
+pub spec fn Job.share(self, source: Int, target: Int) -> Int {
+  distance = (point_at(target) - point_at(source)).floor_mod(field.prime)
+  @weight_from(source) * @weight_to(target) % field.prime * reciprocal(distance) % field.prime
+}

@@ -137,7 +137,7 @@ pub simd fn add_multiple(edit sums: [u8], row: [u8], factor: Factor) {
     prove every word in 0..words { value_for(lanes, 0, word) == value_for(row, frame, word) }
     proof frames.same_frame(old sums, frame, sums.chunk(frame, largest_frame), 0)
     add(edit sums.chunk(frame, largest_frame), index => product(lanes, index, factor))
-    proof frames.holds_one_more(before, sums, frame, (done, word) => {
+    proof frames.holds_more(before, sums, frame, 1, (done, word) => {
       parity_at(old sums, done, word) + value_for(row, done, word) * factor.value()
     })
   }
@@ -165,7 +165,7 @@ pub simd fn set_multiple(edit sums: [u8], row: [u8], factor: Factor) {
       0,
       (_, index) => vectors.lanes_of(product(lanes, index, factor)),
     )
-    proof frames.holds_one_more(before, sums, frame, (done, word) => {
+    proof frames.holds_more(before, sums, frame, 1, (done, word) => {
       32_768 + value_for(row, done, word) * factor.value()
     })
   }
@@ -499,6 +499,26 @@ pub inline fn write(sums: [u8], kind: Kind, edit bytes: [u8]) {
       rest[..2 * words].copy_from(body)
     } else {
       rest.copy_from(body[..rest.size])
+    }
+  }
+}
+
+// What's known of some rows, once `more` frames have been written after the first `done`.
+pub proof fn lanes_after(before: [u8], after: [u8], done: Int, more: Int) {
+  spec written = after[done * row_bytes..(done + more) * row_bytes]
+
+  require done >= 0, more >= 0, (done + more) * row_bytes <= after.size, before.size == after.size
+  require every at in 0..done * row_bytes { after[at] == before[at] }
+
+  claim every frame in 0..done {
+    every word in 0..words {
+      lane_for(after, frame, word) == lane_for(before, frame, word)
+    }
+  }
+
+  claim every frame in 0..more {
+    every word in 0..words {
+      lane_for(after, done + frame, word) == lane_for(written, frame, word)
     }
   }
 }

@@ -98,7 +98,7 @@ fn fetch_sources<E>(
   (slot, held) = (layout.slot_bytes(), layout.batch_bytes())
   for start in 0..job.sources.end() by layout.needs.block {
     batch = Batch { start, end: min(start + layout.needs.block, job.sources.end()) }
-    for source in job.sources.members[job.sources.rank(start)..job.sources.rank(batch.end)] {
+    for source in job.sources_in(batch) {
       kind = job.kind(source)
       edit input = scratch.chunk(source - start, slot)[..kind.shard_size(piece.data_size)]
       fetch(source, piece.first * kind.frame_size(), edit input)
