@@ -64,6 +64,10 @@ pub type Coder {
   pub readonly shard_size: Size,
   resources: Resources,
 } where 1 <= data_shards and data_shards + parity_shards <= max_shards
+  // The limit is enough for any losses that the parity can replace.
+  claim every lost in 1..=@parity_shards {
+    plan.has_room(@resources.memory, @resources.method, lost)
+  }
 
 // `shard_size` is the size of each data shard, in bytes. The memory limit is checked against the
 // worst losses that the group could have, so no later call fails for want of memory.
@@ -73,6 +77,12 @@ pub fn Coder.new(
   shard_size: Int,
   options: Options = Options {},
 ) -> Coder fails Problem {
+  // No group needs more than 41 MB.
+  claim if options.memory_limit >= 41_000_000 { never fails :memory_too_small(_) }
+
+  // What a call's plan may use, together with its tables, is within the options.
+  claim if succeeds { result.keeps_to(options) }
+
   if not (1 <= data_shards <= max_shards and 0 <= parity_shards <= max_shards - data_shards) {
     fail :invalid_group
   }
@@ -92,6 +102,13 @@ pub fn Coder.new(
   }
 
   Coder { data_shards, parity_shards, shard_size: size, resources }
+}
+
+spec fn Coder.keeps_to(self, options: Options) -> Bool {
+  tables = budget.table_bytes(field.block_size_for(@total_shards()))
+  @resources.memory + tables <= options.memory_limit
+    and @resources.threads <= options.threads
+    and @resources.method == options.method
 }
 
 pub fn Coder.total_shards(self) -> Int { @data_shards + @parity_shards }
@@ -168,12 +185,19 @@ fn Coder.check_size(self, number: Int, shard: [u8]) fails Problem {
 }
 
 fn Coder.encoding_job(self) -> Job {
+  claim result.targets.size() == @parity_shards
+
+  prove every end in 0..=@total_shards() {
+    range_list(0, end).count(number => number >= @data_shards) == max(0, end - @data_shards)
+  }
+
   Job(@data_shards, Positions(@total_shards(), number => number >= @data_shards))
 }
 
 fn Coder.repair_job(self, is_lost: pure fn(Int) -> Bool) -> Job fails Problem {
   claim if succeeds {
-    every target in result.targets.members { is_lost(target) }
+    result.targets.size() <= @parity_shards
+      and every target in result.targets.members { is_lost(target) }
   }
 
   claim fails == (range_list(0, @total_shards()).count(number => is_lost(number)) > @parity_shards)

@@ -13,7 +13,7 @@ pub type BlockSize = Int where 2 <= it <= field.point_count
 // A butterfly's rows would compete for the same few lines of the cache if they were a power of two
 // apart. So there's a gap of this many bytes after every 16 rows, another after every 256, and so
 // on.
-const gap = 256
+pub const gap = 256
 
 // Where a row starts among the bytes of its block, if each row has `width` bytes.
 pub inline fn place(row: Size, width: Size) -> Size {

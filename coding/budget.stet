@@ -66,7 +66,22 @@ pub fn Layout.bytes(self) -> Size { @scratch_bytes() + @workers * (@sum_bytes() 
 
 // What it takes for one worker to solve one frame at a time.
 pub fn least_bytes(needs: Needs) -> Size {
+  claim result <= streamed_least(needs.sums, needs.block, needs.home)
+  claim if needs.is_streamed {
+    result == streamed_least(needs.sums, needs.block, needs.home)
+  }
+
   Layout { needs, workers: 1, piece: 1, strip: 1 }.bytes()
+}
+
+// That's this much for a stream, which grows with each of its needs.
+pub spec fn streamed_least(sums: Int, block: Int, home: Int) -> Int {
+  absorbing = block * largest_frame.round_up(vectors.bytes) + narrow_bytes(block)
+  max(absorbing, narrow_bytes(home) + narrow_bytes(home / 2)) + sums * largest_frame + 1
+}
+
+spec fn narrow_bytes(rows: Int) -> Int {
+  rows * row_bytes + blocks.gap * (rows / 16 + rows / 256 + rows / 4096)
 }
 
 // Uses as many threads as there's room for, then makes their strips as wide as will help, and then

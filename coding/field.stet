@@ -95,8 +95,19 @@ pub fn point_power(position: Int, exponent: Int) -> Element {
 pub fn block_size_for(count: Int) -> Int {
   require 1 <= count <= point_count
   claim count <= result < 2 * count and result <= point_count
+  claim result == block_for(count)
 
   1 << (count - 1).bit_width()
+}
+
+// The same, for claims.
+pub spec fn block_for(count: Int) -> Int {
+  var size = 1
+  for _ in 0..16 {
+    if size < count { size *= 2 }
+  }
+
+  size
 }
 
 const points: List<Element> = list_points()

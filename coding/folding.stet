@@ -23,7 +23,7 @@ import ./packing { row_bytes }
 import ./vectors { Factor }
 
 // A block is never smaller than the number of power sums over this.
-const most_repeats = 8
+pub const most_repeats = 8
 
 pub fn smallest_block(home: BlockSize) -> BlockSize { max(2, home / most_repeats) }
 
@@ -44,7 +44,13 @@ pub const smallest_home = 4
 
 // Home has to be as large as the number of targets, unless it has all the sources.
 pub fn home_size(job: Job) -> BlockSize {
+  claim result == home_for(job)
+
   field.block_size_for(max(smallest_home, min(job.targets.size(), job.sources.end())))
+}
+
+pub spec fn home_for(job: Job) -> Int {
+  field.block_for(max(smallest_home, min(job.targets.size(), job.sources.end())))
 }
 
 pub fn has_stand_ins(job: Job) -> Bool { job.sources.end() > home_size(job) }

@@ -33,8 +33,21 @@ const batch_work = 2000.0
 // This is for each position, at each level, to find the targets' locator. It's done once in a job.
 const setup_work = 2.0
 
+// Whether there's room for any job with this many targets.
+pub spec fn has_room(memory: Int, method: Method?, targets: Int) -> Bool {
+  memory >= room_for(method else :transforms, targets)
+}
+
+spec fn room_for(method: Method, targets: Int) -> Int {
+  if method is :direct { return budget.streamed_least(targets, 1, 0) }
+  home = field.block_for(max(folding.smallest_home, targets))
+  budget.streamed_least(max(home, targets), max(2, home / folding.most_repeats), home)
+}
+
 // The memory that's enough for any job with up to this many targets.
 pub fn least_bytes(targets: Size, method: Method?) -> Size {
+  claim every count in 1..=targets { has_room(result, method, count) }
+
   if targets == 0 or method is some(:direct) {
     return budget.least_bytes(Needs { sums: targets, block: 1, home: 0, is_streamed: true })
   }
@@ -46,25 +59,60 @@ pub fn least_bytes(targets: Size, method: Method?) -> Size {
 
 // Tries each method with each size of block that there's room for, and picks the least work.
 pub fn choose(job: Job, frame_count: Size, resources: Resources, is_streamed: Bool) -> Plan {
+  proved require job.targets.size() >= 1
+  proved require has_room(resources.memory, resources.method, job.targets.size())
+  claim no_plan_fits never called
   claim result.layout.bytes() <= resources.memory and result.layout.workers <= resources.threads
+  claim if resources.method is some(method) { result.method == method }
 
+  spec sure_method = resources.method else :transforms
   var best: Plan? = none, least_work = F64.infinity()
-  for method in Method.all {
+  for tried, method in Method.all {
+    invariant best is not none or tried <= Int(sure_method)
+
     if (resources.method else method) != method { continue }
-    for bits in 0..=16 {
+    for bits in 0..17 {
+      invariant best is not none or Int(method) < Int(sure_method) or bits <= sure_bits(job, method)
+
       needs = needs_of(job, method, 1 << bits, is_streamed) else continue
       if budget.least_bytes(needs) > resources.memory { continue }
       layout = budget.lay_out(resources.memory, needs, resources.threads, frame_count)
       work = Plan { method, layout }.work(job, frame_count)
-      if work < least_work { (best, least_work) = (Plan { method, layout }, work) }
+      if best is none or work < least_work { (best, least_work) = (Plan { method, layout }, work) }
     }
   }
 
-  best else panic("the least limit is enough for any job")
+  best else no_plan_fits()
+}
+
+fn no_plan_fits() -> never { panic("the least limit is enough for any job") }
+
+// The smallest block that a method can use.
+spec fn sure_block(job: Job, method: Method) -> Int {
+  if method is :direct { return 1 }
+  max(2, folding.home_for(job) / folding.most_repeats)
+}
+
+spec fn sure_bits(job: Job, method: Method) -> Int {
+  opaque
+
+  claim 0 <= result <= 16 and 1 << result == sure_block(job, method)
+
+  for bits in 0..16 {
+    if 1 << bits == sure_block(job, method) { return bits }
+  }
+
+  16
 }
 
 // Returns none if the method has no use for blocks of this size.
 fn needs_of(job: Job, method: Method, block: Size, is_streamed: Bool) -> Needs? {
+  claim if block == sure_block(job, method) { result is not none }
+  claim if block == sure_block(job, method) and result is some(needs) {
+    budget.streamed_least(needs.sums, needs.block, needs.home)
+      <= room_for(method, job.targets.size())
+  }
+
   if block > max(2, field.block_size_for(job.sources.end())) { return none }
   match method {
     :direct => {

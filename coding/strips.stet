@@ -16,6 +16,9 @@ pub fn solve(
   resources: Resources,
   shard_at: pure fn(Int) -> [u8],
 ) -> List<List<u8>>? {
+  proved require job.targets.size() == 0
+    or plan.has_room(resources.memory, resources.method, job.targets.size())
+
   var shards = List.filled(job.targets.size(), List<u8>())
   frame_count = frames.count_in(data_size)
   if frame_count == 0 or shards.is_empty() { return shards }
@@ -62,6 +65,9 @@ pub fn stream<E>(
   fetch: fn(Int, Int, edit [u8]) fails E,
   deliver: fn(Int, Int, [u8]) fails E,
 ) -> Bool fails E {
+  proved require job.targets.size() == 0
+    or plan.has_room(resources.memory, resources.method, job.targets.size())
+
   frame_count = frames.count_in(data_size)
   if frame_count == 0 or job.targets.size() == 0 { return true }
 
