@@ -133,6 +133,10 @@ pub fn Coder.repair(self, edit shards: [List<u8>?]) fails Problem {
     if slot is not none { identical(shards[number], slot) }
   }
 
+  claim if succeeds {
+    every slot in shards { slot is not none }
+  }
+
   claim if (old shards).count(slot => slot is none) > @parity_shards { fails }
 
   if shards.size != @total_shards() { fail :wrong_count(@total_shards()) }
@@ -169,8 +173,16 @@ pub fn Coder.repair_streamed<E>(
   fetch: fn(Int, Int, edit [u8]) fails E,
   deliver: fn(Int, Int, [u8]) fails E,
 ) fails E | Problem {
+  // If too many are lost, it fails before it fetches or delivers anything.
+  claim if range_list(0, @total_shards()).count(number => lost.has(number)) > @parity_shards {
+    fails and strips.stream never called
+  }
+
   var is_lost = List.filled(@total_shards(), false)
-  for number in lost {
+  for done, number in lost {
+    invariant is_lost.size == @total_shards()
+    invariant every other, flag in is_lost { flag == lost[..done].has(other) }
+
     if not 0 <= number < is_lost.size { fail Problem.no_such_shard(number) }
     is_lost[number] = true
   }
@@ -198,6 +210,12 @@ fn Coder.repair_job(self, is_lost: pure fn(Int) -> Bool) -> Job fails Problem {
   claim if succeeds {
     result.targets.size() <= @parity_shards
       and every target in result.targets.members { is_lost(target) }
+  }
+
+  claim if succeeds {
+    every number in 0..@total_shards() {
+      if is_lost(number) { result.targets.members.has(u32(number)) }
+    }
   }
 
   claim fails == (range_list(0, @total_shards()).count(number => is_lost(number)) > @parity_shards)

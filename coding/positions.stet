@@ -4,11 +4,19 @@ import ./field
 
 // Every position is below `domain`, a power of two. ranks[p] counts the members below p.
 pub type Positions { pub readonly members: List<u32>, ranks: List<u32> }
+  claim every member in @members { member < field.point_count }
+  claim every j in 0..@members.size {
+    every i in 0..j { @members[i] < @members[j] }
+  }
 
 // Picks from the positions below `end`. The domain is the smallest that holds all of those.
 pub fn Positions.new(end: Int, is_member: pure fn(Int) -> Bool) -> Positions {
   require 1 <= end <= field.point_count
-  claim every member in result.members { is_member(member) }
+  claim every member in result.members { member < end and is_member(member) }
+  claim every position in 0..end {
+    if is_member(position) { result.members.has(u32(position)) }
+  }
+
   claim result.members.size == range_list(0, end).count(position => is_member(position))
 
   // Counting first keeps the list from growing past what the memory budget allows for.

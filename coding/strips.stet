@@ -19,6 +19,8 @@ pub fn solve(
   proved require job.targets.size() == 0
     or plan.has_room(resources.memory, resources.method, job.targets.size())
 
+  claim if result is some(made) { made.size == job.targets.size() }
+
   var shards = List.filled(job.targets.size(), List<u8>())
   frame_count = frames.count_in(data_size)
   if frame_count == 0 or shards.is_empty() { return shards }
