@@ -77,7 +77,7 @@ simd fn add_sources(
 }
 
 // What the first `end` sources add to a word of the frame `at` of the sums, which have each
-// target's frames in turn. packing.stet says why 32,768 is taken off.
+// target's frames in turn.
 spec fn terms(
   job: Job,
   sources: [u32],
@@ -90,7 +90,7 @@ spec fn terms(
   if frame_count < 1 or not 1 <= end <= min(sources.size, strips.size) { return 0 }
   element = job.kind(sources[end - 1]).element_at(strips[end - 1], at % frame_count, word)
   terms(job, sources, strips, frame_count, at, word, end - 1)
-    + (element - 32_768) * job.share(sources[end - 1], target_at(job, at / frame_count))
+    + job.term(sources[end - 1], target_at(job, at / frame_count), element)
 }
 
 spec fn target_at(job: Job, index: Int) -> Int { job.targets.members.get(index) else 0 }

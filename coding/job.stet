@@ -8,8 +8,11 @@
 //
 // The weights are the same for every word, so they're found once.
 
-import ./field { Element, point_at, reciprocal }
+part proofs/job
+
+import ./field { Element, congruent, point_at, reciprocal }
 import ./frames { Kind }
+import ./lagrange
 import ./locator
 import ./packing
 import ./positions { Positions }
@@ -102,4 +105,59 @@ pub spec fn Job.weight_to(self, target: Int) -> Int { reciprocal(@locator.get(ta
 pub spec fn Job.share(self, source: Int, target: Int) -> Int {
   distance = (point_at(target) - point_at(source)).floor_mod(field.prime)
   @weight_from(source) * @weight_to(target) % field.prime * reciprocal(distance) % field.prime
+}
+
+// What a source adds to a target at one word. packing.stet says why 32,768 is taken off.
+pub spec fn Job.term(self, source: Int, target: Int, element: Int) -> Int {
+  (element - 32_768) * @share(source, target)
+}
+
+// A target's sum at one word, after the first `end` sources, which have these elements there.
+pub spec fn Job.sum(self, target: Int, elements: [Int], end: Int) -> Int {
+  if not 1 <= end <= min(elements.size, @sources.size()) { return 32_768 }
+  @sum(target, elements, end - 1) + @term(@sources.members[end - 1], target, elements[end - 1])
+}
+
+spec fn Job.source_points(self) -> [Int] { @sources.members.map(source => point_at(source)) }
+
+// This doesn't depend on the data. It isn't proved, and job.tests checks it.
+pub spec fn Job.has_right_shares(self, target: Int) -> Bool {
+  every i, source in @sources.members {
+    congruent(@share(source, target), lagrange.basis(@source_points(), i, point_at(target)))
+  }
+}
+
+// Whatever the data holds and whichever shards are left, a repair's sum is the element that was
+// lost. `group` has each shard's element at one word, and `left` has those of the repair's sources.
+pub proof fn losses_are_restored(encoding: Job, repair: Job, group: [Int], left: [Int], lost: Int) {
+  spec count = encoding.sources.size()
+
+  require 1 <= count <= group.size, 0 <= lost < group.size
+  require every i, source in encoding.sources.members { source == i }
+  require every target in count..group.size {
+    encoding.has_right_shares(target)
+      and congruent(group[target], encoding.sum(target, group[..count], count))
+  }
+
+  require repair.sources.size() == count, left.size == count, repair.has_right_shares(lost)
+  require every i, source in repair.sources.members {
+    source < group.size and left[i] == group[source]
+  }
+
+  claim congruent(repair.sum(lost, left, count), group[lost])
+
+  sources_differ(encoding)
+  polynomial = lagrange.through(encoding.source_points(), group[..count])
+  lagrange.passes_through(encoding.source_points(), group[..count])
+  prove every number in 0..group.size {
+    congruent(group[number], lagrange.value(polynomial, point_at(number)))
+  } by {
+    if number >= count {
+      sum_is_value(encoding, polynomial, group[..count], number)
+    } else {
+      prove encoding.source_points()[number] == point_at(number)
+    }
+  }
+
+  sum_is_value(repair, polynomial, left, lost)
 }
