@@ -103,3 +103,63 @@ test "the largest limit and number of threads are no trouble" {
   data = make_data(20, 1000)
   expect Coder(20, 5, 1000, options).encode(data) == model.parity(data, 5)
 }
+
+test "the README's limits are enough" {
+  methods: List<Method?> = [none, :direct, :transforms]
+  method = each(methods)
+  expect least_memory(50_000, 5000, method) <= 10_000_000
+  expect least_memory(1, 65_535, method) <= 41_000_000
+}
+
+// The tables are largest when a domain is full or nearly empty, or nearly all of it is targets.
+test "all four calls fit in the least limit, with tens of thousands of shards" {
+  set_time_limit(120s)
+  (count, spare, method) = each(
+    (50_000, 5000, Method.transforms),
+    (32_768, 32_768, Method.transforms),
+    (32_769, 32_767, Method.transforms),
+    (32_768, 1, Method.transforms),
+    (1, 65_535, Method.transforms),
+    (1, 65_535, Method.direct),
+    (65_535, 1, Method.direct),
+  )
+
+  memory_limit = least_memory(count, spare, method)
+  coder = Coder(count, spare, 2, Options { memory_limit, method })
+  data = make_data(count, 2)
+  var parity = List<List<u8>>()
+  encoding = sim.bytes_allocated(() => { parity = coder.encode(data) })
+  expect encoding - spare * coder.parity_size() <= memory_limit
+
+  (group, lost) = (data + parity, pick_losses(count + spare, spare, 3))
+  var shards = without(group, lost)
+  repairing = sim.bytes_allocated(() => coder.repair(edit shards))
+  expect repairing - lost.sum(number => group[number].size) <= memory_limit
+  expect shards == without(group, [])
+  expect most_for_streams(coder, lost) <= memory_limit
+}
+
+// What a streamed encoding or a streamed repair allocates, whichever is more.
+fn most_for_streams(coder: Coder, lost: [Int]) -> Int {
+  encoding = sim.bytes_allocated(() => {
+    coder.encode_streamed((_, _, edit piece) => piece.fill(0), (_, _, _) => {})
+  })
+
+  repairing = sim.bytes_allocated(() => {
+    coder.repair_streamed(lost, (_, _, edit piece) => piece.fill(0), (_, _, _) => {})
+  })
+
+  max(encoding, repairing)
+}
+
+// A small group's tables leave little slack, so anything that each thread or piece took would show.
+test "calls fit in the limit on any number of threads" {
+  set_time_limit(120s)
+  (threads, method) = (each(1, 7, 64, 1000), each(Method.all))
+  memory_limit = least_memory(2, 2, method) * each(1, 20, 200)
+  coder = Coder(2, 2, 64_000, Options { memory_limit, threads, method })
+  data = make_data(2, 64_000, :ones)
+  encoding = sim.bytes_allocated(() => { _ = coder.encode(data) })
+  expect encoding - 2 * coder.parity_size() <= memory_limit
+  expect most_for_streams(coder, [0, 2]) <= memory_limit
+}
