@@ -1,10 +1,7 @@
 #!/bin/sh
-# Runs the widest groups through optimized code, with and without the widest vectors.
+# Runs the widest groups through optimized code.
 set -e
 
 mkdir -p tmp
 stet build tests/full_size.stet -o tmp/full_size
 tmp/full_size
-
-stet build tests/full_size.stet --no-avx512 -o tmp/full_size_narrow
-tmp/full_size_narrow

@@ -15,10 +15,12 @@ fn power(base: Int, exponent: Int) -> Int {
   product
 }
 
+fn point(number: Int) -> Int { power(3, u16(number).reverse_bits()) }
+
 // A polynomial of the highest degree that a group allows, and simple enough to evaluate anywhere.
 fn known_value(data_shards: Int, constant: Int, number: Int) -> Int {
-  point = power(3, u16(number).reverse_bits())
-  (12_345 * power(point, data_shards - 1) + 77 * power(point, data_shards / 3) + constant) % prime
+  x = point(number)
+  (12_345 * power(x, data_shards - 1) + 77 * power(x, data_shards / 3) + constant) % prime
 }
 
 // Picks a constant term that leaves a word in every data shard.
@@ -53,18 +55,95 @@ fn check_repair(coder: Coder, group: [List<u8>], lost: [Int]) {
   for number, shard in shards { check(shard == group[number], coder, "a repair is wrong") }
 }
 
-fn check_streamed_repair(coder: Coder, group: [List<u8>], lost: [Int]) {
-  var delivered = 0
-  coder.repair_streamed(
-    lost,
-    (number, offset, edit piece) => piece.copy_from(group[number][offset..offset + piece.size]),
-    (number, offset, piece) => {
-      check(piece == group[number][offset..offset + piece.size], coder, "a stream is wrong")
-      delivered += piece.size
-    },
-  )
+// Follows a stream, which has to go through each shard once, in order.
+type Progress { done: List<Int> }
 
-  check(delivered == lost.sum(number => group[number].size), coder, "a stream is cut short")
+fn Progress.fetch(edit self, group: [List<u8>], number: Int, offset: Int, edit piece: [u8]) {
+  @advance(number, offset, piece.size)
+  piece.copy_from(group[number][offset..offset + piece.size])
+}
+
+fn Progress.deliver(edit self, group: [List<u8>], number: Int, offset: Int, piece: [u8]) {
+  @advance(number, offset, piece.size)
+  if piece != group[number][offset..offset + piece.size] {
+    panic("shard {number} of {group.size} is wrong, in the piece at {offset}")
+  }
+}
+
+fn Progress.advance(edit self, number: Int, offset: Int, size: Int) {
+  if offset != @done[number] { panic("shard {number}'s piece at {offset} is out of order") }
+  @done[number] += size
+
+  // This is a megabyte of data, as parity.
+  if size > 8192 * 129 { panic("a piece has {size} bytes") }
+}
+
+// With none for `lost`, this encodes.
+fn check_stream(coder: Coder, group: [List<u8>], lost: [Int]?) {
+  var reads = Progress { done: List.filled(group.size, 0) }, writes = copy reads
+  var is_made = List.filled_by(group.size, number => lost is none and number >= coder.data_shards)
+  if lost is some(numbers) {
+    for number in numbers { is_made[number] = true }
+    coder.repair_streamed(
+      numbers,
+      (number, offset, edit piece) => reads.fetch(group, number, offset, edit piece),
+      (number, offset, piece) => writes.deliver(group, number, offset, piece),
+    )
+  } else {
+    coder.encode_streamed(
+      (number, offset, edit piece) => reads.fetch(group, number, offset, edit piece),
+      (number, offset, piece) => writes.deliver(group, number, offset, piece),
+    )
+  }
+
+  var survivors = 0
+  for number, shard in group {
+    fetched = if not is_made[number] and survivors < coder.data_shards { shard.size } else { 0 }
+    delivered = if is_made[number] { shard.size } else { 0 }
+    check(reads.done[number] == fetched, coder, "a stream fetched too much or too little")
+    check(writes.done[number] == delivered, coder, "a stream delivered too much or too little")
+    survivors += Int(not is_made[number])
+  }
+}
+
+fn shuffled(count: Int, edit rng: random.Rng) -> List<Int> {
+  var numbers = List.filled_by(count, number => number)
+  rng.shuffle(edit numbers)
+  numbers
+}
+
+fn check_calls(coder: Coder, group: [List<u8>], edit rng: random.Rng) {
+  parity = coder.encode(group[..coder.data_shards])
+  check(parity == group[coder.data_shards..], coder, "an encoding is wrong")
+  check_stream(coder, group, none)
+
+  check_repair(coder, group, List.filled_by(coder.parity_shards, number => number))
+  numbers = shuffled(group.size, edit rng)
+  for count in [coder.parity_shards, min(3, coder.parity_shards)] {
+    check_repair(coder, group, numbers.first_items(count))
+    check_stream(coder, group, numbers.last_items(count))
+  }
+}
+
+fn least_memory(data_shards: Int, parity_shards: Int, method: Method?) -> Int {
+  options = Options { memory_limit: 0, method }
+  _ = Coder(data_shards, parity_shards, 1, options) catch :memory_too_small(least) { return least }
+  panic("no work fits in no memory")
+}
+
+// Makes all four calls under the least limit, a middling one and the default.
+fn check_limits(data_shards: Int, group: [List<u8>], method: Method?, edit rng: random.Rng) {
+  (parity_shards, shard_size) = (group.size - data_shards, group[0].size)
+  least = least_memory(data_shards, parity_shards, method)
+  for options in [
+    Options { method, memory_limit: least },
+    Options { method, memory_limit: 3 * least, threads: 3 },
+    Options { method },
+  ] {
+    check_calls(Coder(data_shards, parity_shards, shard_size, options), group, edit rng)
+  }
+
+  Console.print("{data_shards} + {parity_shards} shards of {shard_size} bytes are restored")
 }
 
 fn check_group(data_shards: Int, parity_shards: Int, shard_size: Int, method: Method? = none) {
@@ -82,15 +161,62 @@ fn check_group(data_shards: Int, parity_shards: Int, shard_size: Int, method: Me
     )
   }
 
-  var numbers = List.filled_by(group.size, number => number)
-  check_repair(coder, group, numbers.first_items(parity_shards))
-  rng.shuffle(edit numbers)
-  check_repair(coder, group, numbers.first_items(parity_shards))
-  check_repair(coder, group, numbers.first_items(min(3, parity_shards)))
+  // Solving for every shard directly would take too long, so this compares some of them.
+  direct = Coder(data_shards, parity_shards, shard_size, Options { method: :direct })
+  check_repair(direct, group, List.filled_by(8, _ => data_shards + rng.below(parity_shards)))
+  if shard_size <= 512 {
+    check_limits(data_shards, group, method, edit rng)
+  } else {
+    // The least limit is slow, so these groups meet it with shorter shards.
+    check_calls(coder, group, edit rng)
+    tight =
+      Coder(data_shards, parity_shards, shard_size, Options { method, memory_limit: 64 << 20 })
+    check_stream(tight, group, shuffled(group.size, edit rng).last_items(parity_shards))
+    check_group(data_shards, parity_shards, 257, method)
+  }
+}
 
-  tight = Coder(data_shards, parity_shards, shard_size, Options { method, memory_limit: 64 << 20 })
-  check_streamed_repair(tight, group, numbers.last_items(parity_shards))
-  Console.print("{data_shards} + {parity_shards} shards of {shard_size} bytes are restored")
+// Makes a group in which every frame of every parity shard overflows, with shifts from 1 to 64.
+// `size` is a power of two, so x^size has one value in each block of that many shards, and the last
+// block is the parity. Each word is the value that's wanted there, plus a multiple of how far
+// x^size is from its own value there.
+fn overflowing_group(size: Int, edit rng: random.Rng) -> List<List<u8>> {
+  levels = List.filled_by(65_536 / size, block => power(point(block * size), size))
+  gaps = levels[..levels.size - 1].map(level => prime + level - levels[levels.size - 1])
+  var data = List.filled(gaps.size, List<u8>()), parity = List<u8>()
+  for shift in [1, 64, 2, 63, 1, 17, 64] {
+    parity.push(u8(shift))
+    for word in 0..64 {
+      wanted = 65_536 - word % shift
+      parity.put_le16(u16((wanted + shift) % prime))
+      var multiple = 1 + rng.below(60_000)
+      while gaps.any(gap => (wanted + multiple * gap) % prime == 65_536) { multiple += 1 }
+      for block, gap in gaps { data[block].put_le16(u16((wanted + multiple * gap) % prime)) }
+    }
+  }
+
+  List.filled_by(65_536, number => data.get(number / size) else parity)
+}
+
+fn check_overflows(parity_shards: Int, method: Method) {
+  var rng = random.new(u64(parity_shards))
+  group = overflowing_group(parity_shards, edit rng)
+  check_limits(65_536 - parity_shards, group, method, edit rng)
+}
+
+// A frame of parity depends only on that frame of the data, so this encodes them one at a time.
+fn check_long_shards(data_shards: Int, parity_shards: Int, shard_size: Int) {
+  var rng = random.new(u64(shard_size)), parity = List.filled(parity_shards, List<u8>())
+  data = List.filled_by(data_shards, _ => rng.bytes(shard_size))
+  for start in 0..shard_size by 128 {
+    frames = data.map(shard => copy shard[start..].first_items(128))
+    for index, frame in Coder(data_shards, parity_shards, frames[0].size).encode(frames) {
+      parity[index].extend(frame)
+    }
+  }
+
+  group = data + parity
+  for method in Method.all { check_limits(data_shards, group, method, edit rng) }
 }
 
 fn main() {
@@ -102,4 +228,17 @@ fn main() {
   check_group(65_535, 1, 130, :transforms)
   check_group(65_500, 36, 2051, :direct)
   check_group(65_500, 36, 2051, :transforms)
+
+  // Each size of home, both full and just over half full.
+  for bits in 1..15 {
+    check_group(3 << bits, 1 << bits, 258, :transforms)
+    check_group((2 << bits) + 17, (1 << bits) + 1, 129, :transforms)
+  }
+
+  check_overflows(16_384, :transforms)
+  check_overflows(16, :transforms)
+  check_overflows(16, :direct)
+
+  // A stream's longest piece is 1 MiB.
+  for size in [1 << 20, (1 << 20) + 1, (5 << 19) + 77] { check_long_shards(18, 5, size) }
 }
