@@ -1,5 +1,5 @@
 import erasure { Coder, Method, Options }
-import ./groups { Filling, make_data, pick_losses, without }
+import ./groups { Filling, least_memory, make_data, pick_losses, without }
 import ./model
 
 type DataShards = Int where 1 <= it <= 24
@@ -130,4 +130,53 @@ test "the format of parity doesn't change" {
     [0, 72, 83, 168, 161, 160, 112],
     [0, 105, 211, 39, 83, 158, 80],
   ]
+}
+
+// Six frames make several pieces under the least limit, and go to several workers under a large
+// one.
+test "impossible data is reported from any frame of any lost shard" {
+  (lost, frame, method) = (each(0..2), each(0..6), each(Method.all))
+  memory_limit = each(least_memory(2, 2, method), 1 << 20)
+  coder = Coder(2, 2, 700, Options { memory_limit, method })
+
+  // This is the parity of data that's zero, but for one word of 65,536, which is -1.
+  var group = make_data(2, 700, :zeros) + make_data(2, coder.parity_size(), :zeros)
+  for number in 2..4 {
+    group[number].store_le16(129 * frame + 11, u16(65_537 - model.shares(2, number)[lost]))
+  }
+
+  var shards = without(group, [0, 1])
+  expect coder.repair(edit shards) fails :damaged
+  expect coder.repair_streamed(
+    [0, 1],
+    (number, offset, edit piece) => piece.copy_from(group[number][offset..offset + piece.size]),
+    (_, offset, piece) => { expect offset + piece.size <= 128 * frame },
+  ) fails :damaged
+}
+
+fn repaired(coder: Coder, group: [List<u8>], lost: [Int]) -> List<List<u8>?>? {
+  var shards = without(group, lost)
+  coder.repair(edit shards) catch :damaged { return none }
+  shards
+}
+
+test "both methods make the same of parity that holds any bytes at all" (
+  count: DataShards,
+  spare: ParityShards,
+  size: ShardSize,
+  filling: Filling,
+  seed: u64,
+) {
+  direct = Coder(count, spare, size, Options { method: :direct })
+  transforms = Coder(count, spare, size, Options { method: :transforms })
+  group = make_data(count, size, filling) + make_data(spare, direct.parity_size(), filling, seed)
+  lost = pick_losses(count + spare, spare, seed)
+  expect repaired(direct, group, lost) == repaired(transforms, group, lost)
+}
+
+test "more parity can be added to a group later" {
+  data = make_data(100, 131)
+  all = Coder(100, 500, 131).encode(data)
+  spare = each(1, 28, 29, 157)
+  expect Coder(100, spare, 131, Options { method: each(Method.all) }).encode(data) == all[..spare]
 }

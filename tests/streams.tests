@@ -109,6 +109,19 @@ test "a closure's failure stops the call and reaches its caller" {
   expect deliveries == 1
 }
 
+test "nothing is delivered once a fetch has failed" {
+  failing = each(0..3)
+  expect Coder(3, 2, 4).repair_streamed(
+    [3],
+    (number, _, edit piece) => {
+      expect number <= failing
+      if number == failing { fail DiskFull {} }
+      piece.fill(0)
+    },
+    (_, _, _) => panic("this piece is made up"),
+  ) fails DiskFull {}
+}
+
 test "a piece that stands for impossible data isn't delivered" {
   var deliveries = 0
   expect Coder(1, 1, 2).repair_streamed(
