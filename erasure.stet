@@ -180,7 +180,6 @@ pub fn Coder.repair_streamed<E>(
 
   var is_lost = List.filled(@total_shards(), false)
   for done, number in lost {
-    invariant is_lost.size == @total_shards()
     invariant every other, flag in is_lost { flag == lost[..done].has(other) }
 
     if not 0 <= number < is_lost.size { fail Problem.no_such_shard(number) }

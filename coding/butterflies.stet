@@ -167,7 +167,7 @@ inline fn two(inputs: [Terms; 2]) -> [Lanes; 2] {
 }
 
 inline fn four(inputs: [Terms; 4]) -> [Lanes; 4] {
-  claim every k in 0..4 { is_output(inputs, k, result[k]) } by { cases k }
+  claim every k in 0..4 { is_output(inputs, k, result[k]) }
 
   a = quartet(inputs[0], inputs[1], inputs[2], inputs[3])
   var outputs = [[i32(0); count]; 4]
@@ -196,7 +196,7 @@ inline fn eight(inputs: [Terms; 8]) -> [Lanes; 8] {
 
 // point(4), point(8) and point(12) are 4,096, 64 and -4.
 inline fn sixteen(inputs: [Terms; 16]) -> [Lanes; 16] {
-  claim every k in 0..16 { is_output(inputs, k, result[k]) } by { cases k }
+  claim every k in 0..16 { is_output(inputs, k, result[k]) }
 
   a = quartet(inputs[0], inputs[1], inputs[2], inputs[3])
   b = quartet(inputs[4], inputs[5], inputs[6], inputs[7])

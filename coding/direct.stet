@@ -53,14 +53,10 @@ simd fn add_sources(
   })
 
   for i, source in sources {
-    invariant i * frame_count * row_bytes <= rows.size
     invariant is_loaded(job, sources, strips, rows, frame_count, i)
 
-    spec before = rows
     frames.prefetch(later[i], 0, frame_count)
     packing.unpack(strips[i], job.kind(source), edit rows.chunk(i, frame_count * row_bytes))
-    proof packing.lanes_after(before, rows, i * frame_count, frame_count)
-    prove every done in 0..i { (done + 1) * frame_count <= i * frame_count }
   }
 
   add_rows(job, sources, frame_count, rows, edit sums)

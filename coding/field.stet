@@ -16,8 +16,6 @@ pub spec fn congruent(a: Int, b: Int) -> Bool { (a - b).floor_mod(65_537) == 0 }
 pub proof fn congruent_products(a: Int, b: Int, c: Int, d: Int) {
   require congruent(a, b), congruent(c, d)
   claim congruent(a * c, b * d)
-
-  prove a * c - b * d == 65_537 * ((a - b) / 65_537 * c + (c - d) / 65_537 * b)
 }
 
 // These two are `inverse` and `point` for claims, which need a value for every number.

@@ -82,9 +82,6 @@ pub proof fn same_frame(a: [u8], i: Int, b: [u8], j: Int) {
   require every at in 0..largest_frame { a[i * largest_frame + at] == b[j * largest_frame + at] }
   claim every word in 0..words { parity_at(a, i, word) == parity_at(b, j, word) }
   claim if has_least_shift(a, i) { has_least_shift(b, j) }
-
-  prove shift_at(a, i) == shift_at(b, j)
-  prove every word in 0..words { parity_at(a, i, word) == parity_at(b, j, word) }
 }
 
 // This is one pass of a loop that writes the frames in turn.

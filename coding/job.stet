@@ -152,11 +152,7 @@ pub proof fn losses_are_restored(encoding: Job, repair: Job, group: [Int], left:
   prove every number in 0..group.size {
     congruent(group[number], lagrange.value(polynomial, point_at(number)))
   } by {
-    if number >= count {
-      sum_is_value(encoding, polynomial, group[..count], number)
-    } else {
-      prove encoding.source_points()[number] == point_at(number)
-    }
+    if number >= count { sum_is_value(encoding, polynomial, group[..count], number) }
   }
 
   sum_is_value(repair, polynomial, left, lost)

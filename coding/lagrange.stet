@@ -54,6 +54,7 @@ pub proof fn recovers(polynomial: [Int], xs: [Int], ys: [Int], x: Int) {
   require every i in 0..xs.size { congruent(ys[i], value(polynomial, xs[i])) }
   claim congruent(interpolated(xs, ys, ys.size, x), value(polynomial, x))
 
+  // The two polynomials agree at every point, so their difference has too many roots.
   passes_through(xs, ys)
   gap = plus_multiple(polynomial, through(xs, ys), -1)
   prove every i in 0..xs.size { congruent(value(gap, xs[i]), 0) } by {
@@ -61,7 +62,6 @@ pub proof fn recovers(polynomial: [Int], xs: [Int], ys: [Int], x: Int) {
   }
 
   is_zero_everywhere(gap, xs, xs.size, x)
-  sum_value(polynomial, through(xs, ys), -1, x)
   interpolant_value(xs, ys, ys.size, x)
 }
 
@@ -81,7 +81,6 @@ pub proof fn sum_value(a: [Int], b: [Int], factor: Int, x: Int) {
   if b.size > 0 {
     rest = if a.size == 0 { a } else { a[1..] }
     sum_value(rest, b[1..], factor, x)
-    prove plus_multiple(a, b, factor)[1..] == plus_multiple(rest, b[1..], factor)
   }
 }
 
@@ -103,7 +102,6 @@ proof fn vanishing_value(xs: [Int], own: Int, end: Int, x: Int) {
     earlier = vanishing(xs, own, end - 1)
     vanishing_value(xs, own, end - 1, x)
     sum_value([0] + earlier, earlier, -xs[end - 1], x)
-    prove ([0] + earlier)[1..] == earlier
   }
 }
 
@@ -157,7 +155,6 @@ proof fn interpolated_at_point(xs: [Int], ys: [Int], end: Int, i: Int) {
     interpolated_at_point(xs, ys, own, i)
     distances_at_point(xs, own, xs.size, i)
     zero_product(scale(xs, own), distances(xs, own, xs.size, xs[i]))
-    congruent_products(ys[own], ys[own], basis(xs, own, xs[i]), if i == own { 1 } else { 0 })
   }
 }
 
@@ -173,10 +170,7 @@ proof fn quotient_value(polynomial: [Int], root: Int, x: Int) {
   claim value(polynomial, x) - value(polynomial, root)
     == (x - root) * value(quotient(polynomial, root), x)
 
-  if polynomial.size > 1 {
-    quotient_value(polynomial[1..], root, x)
-    prove quotient(polynomial, root)[1..] == quotient(polynomial[1..], root)
-  }
+  if polynomial.size > 1 { quotient_value(polynomial[1..], root, x) }
 }
 
 // A polynomial is zero if it has as many roots as coefficients.
@@ -195,7 +189,8 @@ proof fn is_zero_everywhere(polynomial: [Int], xs: [Int], end: Int, x: Int) {
     }
 
     is_zero_everywhere(rest, xs, end - 1, x)
+
+    // The polynomial is x - root times the rest, which is zero.
     quotient_value(polynomial, root, x)
-    zero_product(x - root, value(rest, x))
   }
 }

@@ -62,8 +62,6 @@ pub inline fn unpack(bytes: [u8], kind: Kind, edit row: [u8]) {
     unpack_sums(bytes, edit row)
   } else {
     for frame in 0..frame_count {
-      invariant is_unpacked(row, bytes, kind, frame)
-
       unpack_frame(bytes.chunk(frame, 2 * words), 0, edit row.chunk(frame, row_bytes))
     }
   }
@@ -219,15 +217,7 @@ inline fn combine(rows: [u8], frame_count: Size, factors: [Factor], frame: Size)
   if factors.size % 2 == 1 {
     lanes = rows.chunk(frame, row_bytes)
     prove every word in 0..words { value_for(lanes, 0, word) == value_for(rows, frame, word) }
-    for index in 0..4 {
-      invariant every word in 0..words {
-        if vector_of(word) < index {
-          congruent(term_for(totals, word), value_for(rows, frame, word) * factors[0].value())
-        }
-      }
-
-      totals[index] = product(lanes, index, factors[0])
-    }
+    for index in 0..4 { totals[index] = product(lanes, index, factors[0]) }
   }
 
   for i in factors.size % 2..factors.size by 2 {
@@ -244,7 +234,6 @@ inline fn combine(rows: [u8], frame_count: Size, factors: [Factor], frame: Size)
     }
 
     for index in 0..4 {
-      invariant every later in index..4 { totals[later] == before[later] }
       invariant every word in 0..words {
         if vector_of(word) < index {
           congruent(
@@ -399,8 +388,6 @@ inline fn pack_unshifted(terms: [Terms; 4], edit sum: [u8]) {
 
     vectors.store(edit sum, 1 + half * vectors.bytes, pairs)
   }
-
-  proof words_are_halves_of_lanes(sum)
 }
 
 inline fn paired(even: i32, odd: i32) -> i32 {
@@ -489,36 +476,12 @@ pub inline fn write(sums: [u8], kind: Kind, edit bytes: [u8]) {
   }
 
   for frame in 0..sums.size / largest_frame {
-    invariant every at, byte in bytes {
-      byte == if at >= frame * 2 * words { (old bytes)[at] } else { sums[at + at / 128 + 1] }
-    }
-
     body = sums.chunk(frame, largest_frame)[1..]
     edit rest = bytes[frame * 2 * words..]
     if rest.size >= body.size {
       rest[..2 * words].copy_from(body)
     } else {
       rest.copy_from(body[..rest.size])
-    }
-  }
-}
-
-// What's known of some rows, once `more` frames have been written after the first `done`.
-pub proof fn lanes_after(before: [u8], after: [u8], done: Int, more: Int) {
-  spec written = after[done * row_bytes..(done + more) * row_bytes]
-
-  require done >= 0, more >= 0, (done + more) * row_bytes <= after.size, before.size == after.size
-  require every at in 0..done * row_bytes { after[at] == before[at] }
-
-  claim every frame in 0..done {
-    every word in 0..words {
-      lane_for(after, frame, word) == lane_for(before, frame, word)
-    }
-  }
-
-  claim every frame in 0..more {
-    every word in 0..words {
-      lane_for(after, done + frame, word) == lane_for(written, frame, word)
     }
   }
 }

@@ -74,11 +74,7 @@ pub inline fn lanes_of(terms: Terms) -> Lanes {
 pub simd fn clear(edit row: [u8]) {
   claim every lane in 0..row.size / bytes * count { congruent(value_in(row, lane), 0) }
 
-  for vector in 0..row.size / bytes {
-    invariant every lane in 0..vector * count { lane_at(row, 4 * lane) == bias }
-
-    store(edit row, vector * bytes, [bias; count])
-  }
+  for vector in 0..row.size / bytes { store(edit row, vector * bytes, [bias; count]) }
 }
 
 type Large = i16 where it >= -32_767

@@ -86,15 +86,6 @@ proof fn target_is_added(
 
   prove every frame in 0..frame_count {
     every word in 0..frames.words {
-      parity_at(before[from..to], frame, word)
-        == parity_at(start, index * frame_count + frame, word)
-    }
-  } by {
-    frames.same_frame(before[from..to], frame, start, index * frame_count + frame)
-  }
-
-  prove every frame in 0..frame_count {
-    every word in 0..frames.words {
       congruent(
         packing.combination(rows, frame_count, factors, frame, word, factors.size),
         row_terms(job, sources, rows, frame_count, index * frame_count + frame, word, sources.size),
@@ -131,15 +122,7 @@ proof fn factors_are_shares(
   )
 
   if end > 0 {
-    index_splits(index, frame, frame_count)
     factors_are_shares(job, sources, rows, frame_count, factors, index, frame, word, end - 1)
-    value = value_for(rows, (end - 1) * frame_count + frame, word)
-    field.congruent_products(
-      value,
-      value,
-      factors[end - 1].value(),
-      job.share(sources[end - 1], target_at(job, index)),
-    )
   }
 }
 

@@ -24,9 +24,7 @@ proof fn sum_is_value(job: Job, polynomial: [Int], elements: [Int], target: Int)
 
   lowered = lagrange.plus_multiple(polynomial, [1], -32_768)
   ys = elements.map(element => element - 32_768)
-  prove every i in 0..xs.size { congruent(ys[i], lagrange.value(lowered, xs[i])) } by {
-    lagrange.sum_value(polynomial, [1], -32_768, xs[i])
-  }
+  prove every i in 0..xs.size { congruent(ys[i], lagrange.value(lowered, xs[i])) }
 
   sources_differ(job)
   lagrange.recovers(lowered, xs, ys, point_at(target))
