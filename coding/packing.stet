@@ -109,7 +109,10 @@ pub simd fn clear(edit sums: [u8]) {
   claim holds(sums, sums.size / largest_frame, (_, _) => 32_768)
 
   for frame in 0..sums.size / largest_frame {
-    invariant holds(sums, frame, (_, _) => 32_768)
+    invariant every done in 0..frame {
+      frames.shift_at(sums, done) == 0
+        and every word in 0..words { parity_at(sums, done, word) == 32_768 }
+    }
 
     edit sum = sums.chunk(frame, largest_frame)
     sum[0] = 0

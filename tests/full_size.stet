@@ -167,12 +167,11 @@ fn check_group(data_shards: Int, parity_shards: Int, shard_size: Int, method: Me
   if shard_size <= 512 {
     check_limits(data_shards, group, method, edit rng)
   } else {
-    // The least limit is slow, so these groups meet it with shorter shards.
+    // The least limit is slow, so only shorter shards are tried under it.
     check_calls(coder, group, edit rng)
     tight =
       Coder(data_shards, parity_shards, shard_size, Options { method, memory_limit: 64 << 20 })
     check_stream(tight, group, shuffled(group.size, edit rng).last_items(parity_shards))
-    check_group(data_shards, parity_shards, 257, method)
   }
 }
 
@@ -222,10 +221,14 @@ fn check_long_shards(data_shards: Int, parity_shards: Int, shard_size: Int) {
 fn main() {
   check_group(32_768, 32_768, 1001)
   check_group(50_000, 5000, 4096)
+  check_group(32_768, 32_768, 257)
+  check_group(50_000, 5000, 257)
   check_group(32_769, 32_767, 130)
   check_group(20_000, 45_536, 130)
   check_group(1, 65_535, 130, :transforms)
   check_group(65_535, 1, 130, :transforms)
+  check_group(65_500, 36, 257, :direct)
+  check_group(65_500, 36, 257, :transforms)
   check_group(65_500, 36, 2051, :direct)
   check_group(65_500, 36, 2051, :transforms)
 
