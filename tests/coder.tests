@@ -154,6 +154,15 @@ test "impossible data is reported from any frame of any lost shard" {
   ) fails :damaged
 }
 
+test "so is an odd last byte that comes out too large, in whichever strip it is" {
+  method = each(Method.all)
+  memory_limit = each(least_memory(1, 1, method), 1 << 20)
+  coder = Coder(1, 1, each(1, 641, 767), Options { memory_limit, method })
+  var group = make_data(1, coder.shard_size, :zeros) + make_data(1, coder.parity_size(), :zeros)
+  group[1][coder.parity_size() - 1] = 1
+  expect repaired(coder, group, [0]) is none
+}
+
 fn repaired(coder: Coder, group: [List<u8>], lost: [Int]) -> List<List<u8>?>? {
   var shards = without(group, lost)
   coder.repair(edit shards) catch :damaged { return none }
