@@ -3,7 +3,7 @@
 ## Open questions about the spec
 - **May a parity shard be larger than a data shard?** A field value can overflow a word, so some room has to be found. Here each 128 bytes of parity take one more byte, whatever the data holds.
 - **Is 65,536 shards in a group enough?** The spec says tens of thousands. More would take another field, and so another format for parity.
-- **What counts as working memory?** Here it's all that a call allocates, apart from the shards that it hands back.
+- **What counts as working memory?** Here it's all that a call allocates, apart from the shards that it hands back. Its threads' stacks aren't counted.
 - **Who notices a damaged shard?** The spec speaks only of losses. Here the caller does, with checksums of its own, and reports the shard as lost.
 
 ## Rules that must always hold
@@ -20,7 +20,7 @@
 - A parity shard doesn't depend on how many others there are, so more can be added to a group later.
 - A repair uses the first shards that survive, as many as there are data shards. A streamed repair doesn't fetch the rest.
 - A repair fails with `:damaged` if it comes to a value that no data could have held. Most damage doesn't show in that way.
-- A streamed call picks the length of its pieces, which depends on the limit and on how many shards it has to make.
+- A streamed call picks the length of its pieces, which depends on the limit and on how many shards it has to make. A piece covers at most 1 MiB of a data shard.
 - A streamed call that fails may already have delivered some pieces, which should be discarded.
 - A shard that's listed twice as lost counts once.
 - The least memory limit is the same for all four calls, and doesn't depend on the shards' size. It's lower if the method is `:direct`.

@@ -99,17 +99,22 @@ A value of parity can be 65,536, which overflows a word. So parity is stored in 
 coding/job.stet and coding/folding.stet explain the algebra, and coding/vectors.stet the arithmetic.
 
 ## What's proved and what's tested
-Proved:
-- `repair` never changes a shard that survived, and changes nothing if it fails.
-- `repair` fails if more shards are lost than there are parity shards. Its count of losses never refuses a smaller number.
-- Any 64 values have a shift that fits them all in words, the smallest is found, and taking it off a word gives the value back. The vector code that reads and writes frames is only tested.
-- The plan that a call picks has no more threads than it may use, and its batches, strips and pieces fit the memory that's left for them, by the package's own formulas. That those formulas cover what's really allocated is only tested, by counting every allocation.
-- Adding, subtracting and multiplying single elements are right. The vector versions are only tested.
+No proof follows a whole call from its shards to the bytes that it makes. These parts are proved, for calls that return.
 
-Only tested:
-- That losses are restored byte for byte. The tests try every set of losses in small groups, generated groups, data that overflows in every frame, and groups of 65,536 shards in an optimized build.
-- That both methods give the same bytes, under any limit and threads, in memory or streamed. They're compared with a plain encoder that shares no code with the package, and with fixed bytes.
-- That the vector arithmetic is right. The tests multiply extreme and random lanes by every element, and compare each size of butterfly with plain sums.
-- That a limit which `Coder` accepts is enough for any losses. It's also checked on every call.
+| Proved | Where the proof stops |
+|-|-|
+| `repair` never changes a shard that survived. It fills in every lost one, or else fails and changes nothing. | This doesn't say what it fills them with. |
+| Both repairs fail if more shards are lost than there are parity shards, and `repair_streamed` does so before it starts to stream. Their count of losses never refuses a smaller number. | That a sound group is never called `:damaged` rests on the solvers being right. |
+| The formula in coding/job.stet restores any lost element, whatever the data holds, from any shards that are as many as the data shards. | It supposes that the encoding read the data shards, that the repair has that many sources, and that the weights of both are Lagrange's. Those don't depend on the data, and finding them is only tested. |
+| Direct solving adds just that formula's terms to each target, from the bytes of up to 16 sources to the bytes of the sums. | Telling data from parity, cutting a call into pieces, strips and batches, and joining the results are only tested. |
+| Sums, products and inverses of elements are right, and no two shards share a point. Each lane's sums and products are right, for every lane and factor. So are the butterflies of 2, 4, 8 and 16 vectors. | The points' values and powers are only tested. So are running butterflies over rows, building transforms from them and solving by those. |
+| Frames of data and of parity are read exactly, even short ones. Each frame of sums is packed exactly and with the smallest shift, on the fast path and the slow one, and is copied out unchanged. The check on rebuilt data refuses sums that would lose something as data, and accepts those of any real data. | That each is given the right frames is only tested. So is that the unused words of a short last frame stay zero, which keeps its shift the smallest. |
+| A limit that `Coder` accepts leaves room for a plan, for any losses that can be repaired, and no group needs over 41 MB. The plan that's picked has the method that was asked for and no more threads than it may use, and fits in the limit beside the tables. | This goes by the package's own formulas. That they cover what's really allocated is only tested. |
+
+The rest is tested in these ways:
+- **Losses are restored byte for byte.** The tests try every set of losses in small groups, and generated groups. Weights are compared with Lagrange's formula in every job of up to 10 shards, and sampled in the widest.
+- **Both methods give the same bytes,** under any limit and threads, in memory or streamed. They're compared with a plain encoder that shares no code with the package, and with fixed bytes. In the widest groups, one word of each parity shard is compared with a known polynomial, and a few whole shards with direct solving.
+- **The optimized build,** with and without AVX-512, makes all four calls under limits from the least up. It runs groups of up to 65,536 shards, every size of transform, parity that overflows in every frame, and shards of 2.5 MiB.
+- **Memory.** Every allocation of all four calls is counted, in groups of up to 65,536 shards at the least limit, and in smaller ones at other limits. Encoding and streams are also counted with up to 1,000 threads allowed. That's in the tests' build, and leaves out threads' stacks.
 
 Most indexes and sums are checked as the code runs.
