@@ -1,0 +1,32 @@
+import server/scenarios { read_file_bytes, run_command, write_file }
+import /tests/groups { least_memory, make_data }
+
+// Under the least limit, this streams in several pieces.
+fn small_coder() -> Coder {
+  Coder(3, 2, 1000, Options { memory_limit: least_memory(3, 2, none) })
+}
+
+fn protect_small() -> u8 {
+  protect(small_coder()) catch _ { return 1 }
+  0
+}
+
+fn collection_of(size: Int, seed: u64) -> List<u8> { make_data(1, size, seed: seed)[0] }
+
+// Starts with a collection that's already protected.
+fn with_parity(scene: fn()) {
+  scenarios.run(protect_small, autostart: false, () => {
+    write_file("collection", collection_of(3000, 1))
+    expect run_command("").exit_code == 0
+    scene()
+  })
+}
+
+test "the parity survives a run on a collection that has lost its end" with scenarios {
+  with_parity(() => {
+    parity = read_file_bytes("parity")
+    write_file("collection", collection_of(2999, 2))
+    expect run_command("").exit_code == 1
+    expect read_file_bytes("parity") == parity
+  })
+}
