@@ -1,4 +1,4 @@
-import server/scenarios { read_file_bytes, run_command, write_file }
+import server/scenarios { check_all_or_nothing, read_file_bytes, run_command, write_file }
 import /tests/groups { least_memory, make_data }
 
 // Under the least limit, this streams in several pieces.
@@ -28,5 +28,12 @@ test "the parity survives a run on a collection that has lost its end" with scen
     write_file("collection", collection_of(2999, 2))
     expect run_command("").exit_code == 1
     expect read_file_bytes("parity") == parity
+  })
+}
+
+test "whatever fails, the parity is the old one or the new one" with scenarios {
+  with_parity(() => {
+    write_file("collection", collection_of(3000, 2))
+    check_all_or_nothing("")
   })
 }
