@@ -42,26 +42,34 @@ Shards are numbered from 0, with the data first. Each call fails with a `Problem
 
 This protects a file of 3.3 GB as 50,000 shards, in 64 MiB. Its program has to be allowed to read `collection` and edit `parity`. It reads 8 KiB of a shard at a time. More memory, or fewer shards to make, means longer pieces and so fewer reads.
 ```stet
-import io
 import library/erasure { Coder, Options }
+import file_changes
+import io
 
 data Truncated {}
 
-fn main() {
-  coder = Coder(50_000, 5000, 65_536, Options { memory_limit: 64 << 20 })
+fn protect(coder: Coder) {
   collection = io.open("collection")
-  parity = io.open_to_write("parity")
-  coder.encode_streamed(
-    (number, offset, edit piece) => {
-      at = number * coder.shard_size + offset
-      if collection.read_at(at, edit piece) < piece.size { fail Truncated {} }
-    },
-    (number, offset, piece) => {
-      parity.write_at((number - coder.data_shards) * coder.parity_size() + offset, piece)
-    },
-  )
 
-  parity.sync()
+  // The old parity is kept until the new one is complete.
+  file_changes.save_by_writer("parity", f: (edit parity) => {
+    // The pieces of different shards arrive in turn, so this first makes room for them all.
+    blank = List<u8>.filled(coder.parity_size(), 0)
+    for _ in 0..coder.parity_shards { parity.add(blank) }
+    coder.encode_streamed(
+      (number, offset, edit piece) => {
+        at = number * coder.shard_size + offset
+        if collection.read_at(at, edit piece) < piece.size { fail Truncated {} }
+      },
+      (number, offset, piece) => {
+        parity.rewrite((number - coder.data_shards) * coder.parity_size() + offset, piece)
+      },
+    )
+  })
+}
+
+fn main() {
+  protect(Coder(50_000, 5000, 65_536, Options { memory_limit: 64 << 20 }))
 }
 ```
 

@@ -1,23 +1,28 @@
 // Protects the file `collection`, and writes its parity to the file `parity`. README.md shows this.
 import erasure { Coder, Options }
+import file_changes
 import io
 
 data Truncated {}
 
 fn protect(coder: Coder) {
   collection = io.open("collection")
-  parity = io.open_to_write("parity")
-  coder.encode_streamed(
-    (number, offset, edit piece) => {
-      at = number * coder.shard_size + offset
-      if collection.read_at(at, edit piece) < piece.size { fail Truncated {} }
-    },
-    (number, offset, piece) => {
-      parity.write_at((number - coder.data_shards) * coder.parity_size() + offset, piece)
-    },
-  )
 
-  parity.sync()
+  // The old parity is kept until the new one is complete.
+  file_changes.save_by_writer("parity", f: (edit parity) => {
+    // The pieces of different shards arrive in turn, so this first makes room for them all.
+    blank = List<u8>.filled(coder.parity_size(), 0)
+    for _ in 0..coder.parity_shards { parity.add(blank) }
+    coder.encode_streamed(
+      (number, offset, edit piece) => {
+        at = number * coder.shard_size + offset
+        if collection.read_at(at, edit piece) < piece.size { fail Truncated {} }
+      },
+      (number, offset, piece) => {
+        parity.rewrite((number - coder.data_shards) * coder.parity_size() + offset, piece)
+      },
+    )
+  })
 }
 
 fn main() {

@@ -37,3 +37,12 @@ test "whatever fails, the parity is the old one or the new one" with scenarios {
     check_all_or_nothing("")
   })
 }
+
+const readme: Str = embed "../README.md"
+const source: Str = embed "protect.stet"
+
+// Only the package's name differs.
+test "the README shows this program" {
+  (_, some(code)) = source.cut_text("import erasure") else panic("it imports the package")
+  expect readme.contains("import library/erasure{code}```")
+}
