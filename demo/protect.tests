@@ -38,6 +38,13 @@ test "whatever fails, the parity is the old one or the new one" with scenarios {
   })
 }
 
+test "a collection that's longer than the group is refused" with scenarios {
+  with_parity(() => {
+    write_file("collection", collection_of(3001, 2))
+    expect run_command("").exit_code == 1
+  })
+}
+
 const readme: Str = embed "../README.md"
 const source: Str = embed "protect.stet"
 
