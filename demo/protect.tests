@@ -45,6 +45,23 @@ test "a collection that's longer than the group is refused" with scenarios {
   })
 }
 
+type FileSize = Int where 0 <= it <= 7000
+
+test "a run succeeds just if its parity covers the whole file" (drawn: FileSize) with scenarios {
+  (coder, collection) = (small_coder(), collection_of(each(drawn, 3000), 2))
+  with_parity(() => {
+    earlier = read_file_bytes("parity")
+    write_file("collection", collection)
+    outcome = (run_command("").exit_code, read_file_bytes("parity"))
+    parity = coder.encode(collection.chunks(coder.shard_size).map(shard => copy shard)) catch _ {
+      expect outcome == (1, earlier)
+      return
+    }
+
+    expect outcome == (0, some(parity.flatten()))
+  })
+}
+
 const readme: Str = embed "../README.md"
 const source: Str = embed "protect.stet"
 
