@@ -40,16 +40,18 @@ Shards are numbered from 0, with the data first. Each call fails with a `Problem
 | `threads` | 4 | The most threads that one call uses. |
 | `method` | none | `:direct` or `:transforms`. With none, each call picks by estimated work. |
 
-This protects a file of 3.3 GB as 50,000 shards, in 64 MiB. Its program has to be allowed to read `collection` and edit `parity`. It reads 8 KiB of a shard at a time. More memory, or fewer shards to make, means longer pieces and so fewer reads.
+This protects a file of 3.3 GB in 64 MiB. The file has to be exactly 50,000 shards of 64 KiB, and the program checks that, since a stream can't. It has to be allowed to read `collection` and edit `parity`. It reads 8 KiB of a shard at a time. More memory, or fewer shards to make, means longer pieces and so fewer reads.
 ```stet
 import library/erasure { Coder, Options }
 import file_changes
 import io
 
-data Truncated {}
+data WrongSize { expected: Int }
 
 fn protect(coder: Coder) {
   collection = io.open("collection")
+  expected = coder.data_shards * coder.shard_size
+  if collection.size() != expected { fail WrongSize { expected } }
 
   // The old parity is kept until the new one is complete.
   file_changes.save_by_writer("parity", f: (edit parity) => {
@@ -59,7 +61,7 @@ fn protect(coder: Coder) {
     coder.encode_streamed(
       (number, offset, edit piece) => {
         at = number * coder.shard_size + offset
-        if collection.read_at(at, edit piece) < piece.size { fail Truncated {} }
+        if collection.read_at(at, edit piece) < piece.size { fail WrongSize { expected } }
       },
       (number, offset, piece) => {
         parity.rewrite((number - coder.data_shards) * coder.parity_size() + offset, piece)

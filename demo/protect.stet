@@ -3,10 +3,12 @@ import erasure { Coder, Options }
 import file_changes
 import io
 
-data Truncated {}
+data WrongSize { expected: Int }
 
 fn protect(coder: Coder) {
   collection = io.open("collection")
+  expected = coder.data_shards * coder.shard_size
+  if collection.size() != expected { fail WrongSize { expected } }
 
   // The old parity is kept until the new one is complete.
   file_changes.save_by_writer("parity", f: (edit parity) => {
@@ -16,7 +18,7 @@ fn protect(coder: Coder) {
     coder.encode_streamed(
       (number, offset, edit piece) => {
         at = number * coder.shard_size + offset
-        if collection.read_at(at, edit piece) < piece.size { fail Truncated {} }
+        if collection.read_at(at, edit piece) < piece.size { fail WrongSize { expected } }
       },
       (number, offset, piece) => {
         parity.rewrite((number - coder.data_shards) * coder.parity_size() + offset, piece)
