@@ -114,12 +114,13 @@ No proof follows a whole call from its shards to the bytes that it makes. These 
 | Proved | Where the proof stops |
 |-|-|
 | `repair` never changes a shard that survived. It fills in every lost one, or else fails and changes nothing. | This doesn't say what it fills them with. |
-| Both repairs fail if more shards are lost than there are parity shards, and `repair_streamed` does so before it starts to stream. Their count of losses never refuses a smaller number. | That a sound group is never called `:damaged` rests on the solvers being right. |
+| Both repairs fail if more shards are lost than there are parity shards, and `repair_streamed` does so before it starts to stream. With no more than that, `repair` only fails if the shards have the wrong number or size, or the solver finds damage. `repair_streamed` then starts a stream for just the lost shards, if they're all in the group. | That a sound group is never called `:damaged` rests on the solvers being right. What a stream fetches, delivers and reports is only tested. |
+| `encode` and `repair` refuse shards of the wrong number or size, and `encode` refuses nothing else. Given 41 MB and a thread, `Coder` accepts every group of up to 65,536 shards that has a data shard. | That `parity_size()` is right, and which `Problem` is reported, are only tested. |
 | The formula in coding/job.stet restores any lost element, whatever the data holds, from any shards that are as many as the data shards. | It supposes that the encoding read the data shards, that the repair has that many sources, and that the weights of both are Lagrange's. Those don't depend on the data, and finding them is only tested. |
 | Direct solving adds just that formula's terms to each target, from the bytes of up to 16 sources to the bytes of the sums. | Telling data from parity, cutting a call into pieces, strips and batches, and joining the results are only tested. |
 | Sums, products and inverses of elements are right, and no two shards share a point. Each lane's sums and products are right, for every lane and factor. So are the butterflies of 2, 4, 8 and 16 vectors. | The points' values and powers are only tested. So are running butterflies over rows, building transforms from them and solving by those. |
 | Frames of data and of parity are read exactly, even short ones. Each frame of sums is packed exactly and with the smallest shift, on the fast path and the slow one, and is copied out unchanged. The check on rebuilt data refuses sums that would lose something as data, and accepts those of any real data. | That each is given the right frames is only tested. So is that the unused words of a short last frame stay zero, which keeps its shift the smallest. |
-| A limit that `Coder` accepts leaves room for a plan, for any losses that can be repaired, and no group needs over 41 MB. The plan that's picked has the method that was asked for and no more threads than it may use, and fits in the limit beside the tables. | This goes by the package's own formulas. That they cover what's really allocated is only tested. |
+| A limit that `Coder` accepts leaves room for a plan, for any losses that can be repaired, and no group needs over 41 MB. The plan that's picked has the method that was asked for and no more threads than it may use, and fits in the limit beside the tables. | This goes by the package's own formulas. That they cover what's really allocated is only tested. Nothing counts the threads that really run. |
 
 The rest is tested in these ways:
 - **Losses are restored byte for byte.** The tests try every set of losses in small groups, and generated groups. Weights are compared with Lagrange's formula in every job of up to 10 shards, and sampled in the widest.

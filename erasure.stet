@@ -80,6 +80,18 @@ pub fn Coder.new(
   // No group needs more than 41 MB.
   claim if options.memory_limit >= 41_000_000 { never fails :memory_too_small(_) }
 
+  // With that much, every group that has room in the field is accepted.
+  claim if options.memory_limit >= 41_000_000 and options.threads >= 1 {
+    succeeds
+      == (1 <= data_shards <= data_shards + parity_shards <= 65_536 and 0 <= shard_size <= 1 << 56)
+  }
+
+  claim if succeeds {
+    result.data_shards == data_shards
+      and result.parity_shards == parity_shards
+      and result.shard_size == shard_size
+  }
+
   // What a call's plan may use, together with its tables, is within the options.
   claim if succeeds { result.keeps_to(options) }
 
@@ -107,7 +119,7 @@ pub fn Coder.new(
 spec fn Coder.keeps_to(self, options: Options) -> Bool {
   tables = budget.table_bytes(field.block_size_for(@total_shards()))
   @resources.memory + tables <= options.memory_limit
-    and @resources.threads <= options.threads
+    and @resources.threads == options.threads
     and @resources.method == options.method
 }
 
@@ -118,6 +130,10 @@ pub fn Coder.parity_size(self) -> Int { Kind.parity.shard_size(@shard_size) }
 
 // Returns the parity shards for these data shards.
 pub fn Coder.encode(self, data: [List<u8>]) -> List<List<u8>> fails Problem {
+  // An extra shard or byte is never left unprotected, and data of the right shape is never refused.
+  claim succeeds
+    == (data.size == @data_shards and every shard in data { shard.size == @shard_size })
+
   if data.size != @data_shards { fail :wrong_count(@data_shards) }
   for number, shard in data { @check_size(number, shard) }
 
@@ -138,6 +154,12 @@ pub fn Coder.repair(self, edit shards: [List<u8>?]) fails Problem {
   }
 
   claim if (old shards).count(slot => slot is none) > @parity_shards { fails }
+  claim if not @has_shape(old shards) { fails }
+
+  // Otherwise, it only fails if the solver finds damage.
+  claim if @has_shape(old shards) and (old shards).count(slot => slot is none) <= @parity_shards {
+    succeeds or strips.solve returned none
+  }
 
   if shards.size != @total_shards() { fail :wrong_count(@total_shards()) }
   for number, slot in shards {
@@ -150,6 +172,14 @@ pub fn Coder.repair(self, edit shards: [List<u8>?]) fails Problem {
   }) else fail :damaged
 
   for index, shard in take rebuilt { shards[job.targets.members[index]] = shard }
+}
+
+spec fn Coder.has_shape(self, shards: [List<u8>?]) -> Bool {
+  shards.size == @data_shards + @parity_shards and every number, slot in shards {
+    if slot is some(shard) {
+      shard.size == if number < @data_shards { @shard_size } else { @parity_size() }
+    }
+  }
 }
 
 // Like `encode`, for shards that don't fit in memory. `fetch(number, offset, edit piece)` has to
@@ -176,6 +206,20 @@ pub fn Coder.repair_streamed<E>(
   // If too many are lost, it fails before it fetches or delivers anything.
   claim if range_list(0, @total_shards()).count(number => lost.has(number)) > @parity_shards {
     fails and strips.stream never called
+  }
+
+  // Otherwise it streams, just if they're all in the group.
+  claim if range_list(0, @total_shards()).count(number => lost.has(number)) <= @parity_shards {
+    if every number in lost { 0 <= number < @total_shards() } {
+      strips.stream called
+    } else {
+      fails and strips.stream never called
+    }
+  }
+
+  // It asks for every shard that's lost, and for none that survived.
+  claim before strips.stream(asked) {
+    every number in 0..max_shards { asked.targets.members.has(u32(number)) == lost.has(number) }
   }
 
   var is_lost = List.filled(@total_shards(), false)

@@ -113,6 +113,17 @@ test "shards of the wrong number or size are refused" {
   expect coder.repair(edit short_parity) fails :wrong_size(2)
 }
 
+test "so are shards that are too many or too long" {
+  coder = Coder(2, 1, 2)
+  expect coder.encode([[1, 2], [3, 4], [5, 6]]) fails :wrong_count(2)
+  expect coder.encode([[1, 2, 3], [4, 5]]) fails :wrong_size(0)
+
+  var too_many = without([[1, 2], [3, 4], [0, 5, 6], [0, 7, 8]], [0])
+  expect coder.repair(edit too_many) fails :wrong_count(3)
+  var long_data = without([[1, 2], [3, 4, 5], [0, 6, 7]], [0])
+  expect coder.repair(edit long_data) fails :wrong_size(1)
+}
+
 test "parity that stands for impossible data is reported, and nothing changes" {
   // With one data shard, parity is a copy of it. This copy holds 65,536.
   group: List<List<u8>> = [[0, 0], [1, 0, 0], [0, 0, 0]]

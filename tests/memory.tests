@@ -27,6 +27,10 @@ test "the default limit is enough for every shape of group" {
   }
 }
 
+test "the defaults are the README's" {
+  expect Options {} == Options { memory_limit: 256 * 1024 * 1024, threads: 4, method: none }
+}
+
 test "a call needs a thread" {
   expect Coder(1, 1, 1, Options { threads: 0 }) fails :no_threads
 }
