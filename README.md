@@ -124,7 +124,7 @@ No proof follows a whole call from its shards to the bytes that it makes. These 
 
 The rest is tested in these ways:
 - **Losses are restored byte for byte.** The tests try every set of losses in small groups, and generated groups. Weights are compared with Lagrange's formula in every job of up to 10 shards, and sampled in the widest.
-- **Both methods give the same bytes,** under any limit and threads, in memory or streamed. They're compared with a plain encoder that shares no code with the package, and with fixed bytes. In the widest groups, one word of each parity shard is compared with a known polynomial, and a few whole shards with direct solving.
+- **Both methods give the same bytes,** under any limit and threads, in memory or streamed. They're compared with a plain encoder that shares no code with the package, and with fixed bytes. In 200 groups of drawn widths up to 65,536, with drawn limits, threads and losses, every byte is compared with known polynomials. Where direct solving would take too long, it only makes a few of a group's shards, or none.
 - **The optimized build,** with and without AVX-512, makes all four calls under limits from the least up. It runs groups of up to 65,536 shards, every size of transform, parity that overflows in every frame, and shards of 2.5 MiB.
 - **Memory.** Every allocation of all four calls is counted, in groups of up to 65,536 shards at the least limit, and in smaller ones at other limits. Encoding and streams are also counted with up to 1,000 threads allowed. That's in the tests' build, and leaves out threads' stacks.
 

@@ -2,6 +2,7 @@
 // vector instructions and threads.
 import erasure { Coder, Method, Options }
 import random
+import ./known_groups
 
 const prime = 65_537
 
@@ -218,6 +219,60 @@ fn check_long_shards(data_shards: Int, parity_shards: Int, shard_size: Int) {
   for method in Method.all { check_limits(data_shards, group, method, edit rng) }
 }
 
+// A number from 1 to about 2^bits. Small ones are as likely as large, and half are near a power of
+// two.
+fn draw(bits: Int, edit rng: random.Rng) -> Int {
+  top = 1 << rng.below(bits + 1)
+  if rng.below(2) == 0 { max(1, top + rng.below(5) - 2) } else { 1 + rng.below(top) }
+}
+
+// Transforms skip the blocks that they don't need, so this loses whole blocks, a run or a comb.
+fn draw_losses(coder: Coder, edit rng: random.Rng) -> List<Int> {
+  total = coder.total_shards()
+  (pattern, step, order) =
+    (rng.below(3), draw(total.bit_width(), edit rng), shuffled(total, edit rng))
+  var numbers = List.filled_by(total, number => number)
+  numbers.sort_by_int(number => match pattern {
+    0 => order[number / step]
+    1 => (number + order[0]) % total
+    else => number % step
+  })
+
+  numbers.truncate(coder.parity_shards)
+  if rng.below(2) == 0 { numbers.truncate(draw(numbers.size.bit_width(), edit rng)) }
+  numbers
+}
+
+// Compares every byte that the four calls make with a known group's, under drawn options.
+fn check_known_group(data_shards: Int, parity_shards: Int, shard_size: Int, edit rng: random.Rng) {
+  group = known_groups.make(data_shards, parity_shards, shard_size, edit rng)
+  for method in Method.all {
+    // Direct solving would take too long.
+    if method is :direct and data_shards * parity_shards > 1 << 20 { continue }
+    memory_limit = least_memory(data_shards, parity_shards, method) + draw(28, edit rng) - 1
+    options = Options { memory_limit, threads: draw(6, edit rng), method }
+    coder = Coder(data_shards, parity_shards, shard_size, options)
+    check(coder.encode(group[..data_shards]) == group[data_shards..], coder, "an encoding is wrong")
+    check_stream(coder, group, none)
+    check_repair(coder, group, draw_losses(coder, edit rng))
+    check_stream(coder, group, draw_losses(coder, edit rng))
+  }
+}
+
+fn check_known_groups() {
+  var rng = random.new(1)
+  for data_shards in [1, 20_000, 32_768, 32_769, 60_000, 65_535] {
+    check_known_group(data_shards, 65_536 - data_shards, 385, edit rng)
+  }
+
+  for _ in 0..200 {
+    data_shards = min(draw(16, edit rng), 65_535)
+    parity_shards = min(draw(16, edit rng), 65_536 - data_shards)
+    shard_size = 1 + rng.below((1 << 23) / (data_shards + parity_shards + 64))
+    check_known_group(data_shards, parity_shards, shard_size, edit rng)
+  }
+}
+
 fn main() {
   check_group(32_768, 32_768, 1001)
   check_group(50_000, 5000, 4096)
@@ -244,4 +299,6 @@ fn main() {
 
   // A stream's longest piece is 1 MiB.
   for size in [1 << 20, (1 << 20) + 1, (5 << 19) + 77] { check_long_shards(18, 5, size) }
+
+  check_known_groups()
 }

@@ -1,0 +1,79 @@
+// Makes whole groups, data and parity, by evaluating random polynomials. That's quick at any width.
+// It's written from the description of the format, and shares no code with the package.
+import random { Rng }
+
+const prime = 65_537
+
+pub fn make(
+  data_shards: Int,
+  parity_shards: Int,
+  shard_size: Int,
+  edit rng: Rng,
+) -> List<List<u8>> {
+  require parity_shards >= 1
+
+  // A column has each shard's value at one word. The first suits an odd last byte.
+  total = data_shards + parity_shards
+  columns = [rng.below(256), 0, 32_768, 65_535].map(value => List.filled(total, value))
+    + List.filled_by(7, _ => random_column(data_shards, total, edit rng))
+  picks = List.filled_by(shard_size.ceil_div(2), word => {
+    if 2 * word + 1 == shard_size { 0 } else { rng.below(columns.size) }
+  })
+
+  List.filled_by(total, number => {
+    values = picks.map(pick => columns[pick][number])
+    if number < data_shards { as_data(values, shard_size) } else { as_parity(values) }
+  })
+}
+
+// Its constant term leaves a word in every data shard, and overflows a parity shard if it can.
+fn random_column(data_shards: Int, total: Int, edit rng: Rng) -> List<Int> {
+  var values = List.filled(1 << (total - 1).bit_width(), 0)
+  for degree in 0..data_shards { values[degree] = rng.below(prime) }
+  evaluate(edit values)
+
+  var is_taken = List.filled(prime, false)
+  for value in values[..data_shards] { is_taken[65_536 - value] = true }
+  var constant = 65_536 - values[data_shards + rng.below(total - data_shards)]
+  while is_taken[constant] { constant = (constant + 1) % prime }
+  values[..total].map(value => (value + constant) % prime)
+}
+
+// The textbook transform, which leaves its values in bit-reversed order, as the shards are.
+fn evaluate(edit items: [Int]) {
+  var half = items.size / 2
+  while half >= 1 {
+    var root = 3
+    for _ in half.bit_width()..16 { root = root * root % prime }
+    for start in 0..items.size by 2 * half {
+      var factor = 1
+      for at in start..start + half {
+        (low, high) = (items[at], items[at + half])
+        items[at] = (low + high) % prime
+        items[at + half] = (low - high + prime) * factor % prime
+        factor = factor * root % prime
+      }
+    }
+
+    half /= 2
+  }
+}
+
+fn as_data(values: [Int], size: Int) -> List<u8> {
+  var bytes = List<u8>()
+  for value in values { bytes.put_le16(u16(value)) }
+  bytes.truncate(size)
+  bytes
+}
+
+fn as_parity(values: [Int]) -> List<u8> {
+  var bytes = List<u8>()
+  for frame in values.chunks(64) {
+    var shift = 0
+    while frame.has(65_536 - shift) { shift += 1 }
+    bytes.push(u8(shift))
+    for value in frame { bytes.put_le16(u16((value + shift) % prime)) }
+  }
+
+  bytes
+}
