@@ -37,10 +37,12 @@ Shards are numbered from 0, with the data first. Each call fails with a `Problem
 | Option | Default | Meaning |
 |-|-|-|
 | `memory_limit` | 256 MiB | The most that one call allocates, apart from the shards that it hands back. If it's too small, `Coder` fails and says what's needed. That's 10 MB for 50,000 + 5,000 shards, and never over 41 MB. |
-| `threads` | 4 | The most threads that one call uses. |
+| `threads` | 4 | The most threads that one call uses. Keep it near your number of cores, since a call plans as if they'll all run at once. |
 | `method` | none | `:direct` or `:transforms`. With none, each call picks by estimated work. |
 
-This protects a file of 3.3 GB in 64 MiB. The file has to be exactly 50,000 shards of 64 KiB, and the program checks that, since a stream can't. It has to be allowed to read `collection` and edit `parity`. It reads 8 KiB of a shard at a time. More memory, or fewer shards to make, means longer pieces and so fewer reads.
+The limit is on a call, and not on the process. Stet's runtime keeps some of the memory that earlier calls freed, so a process that makes many calls can hold about twice the limit, or a few MB more if the limit is small.
+
+This protects a file of 3.3 GB in 64 MiB. The file has to be exactly 50,000 shards of 64 KiB, and the program checks that, since a stream can't. It has to be allowed to read `collection` and edit `parity`. It reads about 7 KiB of a shard at a time. More memory, or fewer shards to make, means longer pieces and so fewer reads.
 ```stet
 import library/erasure { Coder, Options }
 import file_changes
@@ -99,6 +101,8 @@ These are GB of data a second, for shards of 64 KiB in memory. Each repair loses
 
 At 50,000 + 5,000, direct solving is over 100 times slower. To time your own shape, run `stet build bench/main.stet -o tmp/bench`, and then `tmp/bench 50000 5000 65536 4`.
 
+Near the least limit, a stream's pieces may be only 128 bytes long, and it can be ten times slower or more. The estimate supposes that `fetch` and `deliver` use files, so there it may pick direct solving just to get longer pieces.
+
 The inner loops are only fast once the compiler has proved that they can't overflow. So if your program's build says that it keeps every guard, expect them to be many times slower until that's mended.
 
 ## The format
@@ -127,5 +131,6 @@ The rest is tested in these ways:
 - **Both methods give the same bytes,** under any limit and threads, in memory or streamed. They're compared with a plain encoder that shares no code with the package, and with fixed bytes. In 200 groups of drawn widths up to 65,536, with drawn limits, threads and losses, every byte is compared with known polynomials. Where direct solving would take too long, it only makes a few of a group's shards, or none.
 - **The optimized build,** with and without AVX-512, makes all four calls under limits from the least up. It runs groups of up to 65,536 shards, every size of transform, parity that overflows in every frame, and shards of 2.5 MiB.
 - **Memory.** Every allocation of all four calls is counted, in groups of up to 65,536 shards at the least limit, and in smaller ones at other limits. Encoding and streams are also counted with up to 1,000 threads allowed. That's in the tests' build, and leaves out threads' stacks.
+- **The example with files** is demo/protect.stet. It's run on a small group, with files of other sizes, and with a kill, a power loss or a failing disk at each step.
 
-Most indexes and sums are checked as the code runs.
+Indexes and sums that the compiler can't prove safe are checked as the code runs.

@@ -185,6 +185,7 @@ spec fn Coder.has_shape(self, shards: [List<u8>?]) -> Bool {
 // Like `encode`, for shards that don't fit in memory. `fetch(number, offset, edit piece)` has to
 // fill the piece from that data shard, and `deliver(number, offset, piece)` is given a piece of
 // parity. Each shard is read or written once, from its start to its end, on the caller's thread.
+// The shards take turns, a piece at a time.
 pub fn Coder.encode_streamed<E>(
   self,
   fetch: fn(Int, Int, edit [u8]) fails E,
