@@ -6,7 +6,7 @@ import ./frames { largest_frame }
 import ./packing { row_bytes }
 import ./vectors
 
-// A job's tables take under 80 bytes for each position in its domain: three sets of positions, two
+// A job's tables take under 80 bytes for each position in its domain: two sets of positions, two
 // locators with their scratch space, the solver's factors, and the list of shards that it makes.
 const table_bytes_per_position = 80
 const fixed_bytes = 2048

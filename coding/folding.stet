@@ -18,7 +18,7 @@ import ./butterflies
 import ./field { Element }
 import ./frames { largest_frame }
 import ./job { Batch, Job }
-import ./locator
+import ./locator { Locator }
 import ./packing { row_bytes }
 import ./vectors { Factor }
 
@@ -61,7 +61,14 @@ pub fn power_count(job: Job) -> Size {
 
 pub fn Folding.new(job: Job) -> Folding {
   home = home_size(job)
-  values = if has_stand_ins(job) { locator.values(job.targets) } else { List<Element>() }
+  var roots = if has_stand_ins(job) {
+    Locator(job.targets.domain(), job.targets.size())
+  } else {
+    Locator(0, 0)
+  }
+
+  if has_stand_ins(job) { roots.find(position => job.targets.has(position)) }
+  values = roots.values
   var weights = List.filled(job.sources.domain(), Factor(0))
   for source in job.sources.members {
     weight = job.source_weight(source)

@@ -13,7 +13,7 @@ part proofs/job
 import ./field { Element, congruent, point_at, reciprocal }
 import ./frames { Kind }
 import ./lagrange
-import ./locator
+import ./locator { Locator }
 import ./packing
 import ./positions { Positions }
 
@@ -29,7 +29,7 @@ pub type Job {
   data_shards: Int,
   pub readonly sources: Positions,
   pub readonly targets: Positions,
-  locator: List<Element>,
+  locator: Locator,
 }
 
 // The sources are the first shards that aren't targets, so data is read in preference to parity.
@@ -41,7 +41,9 @@ pub fn Job.new(data_shards: Int, take targets: Positions) -> Job {
     not targets.has(position) and position - targets.rank(position) < data_shards
   })
 
-  Job { data_shards, locator: locator.values(sources.complement()), sources, targets }
+  var others = Locator(sources.domain(), sources.domain() - data_shards)
+  others.find(position => not sources.has(position))
+  Job { data_shards, locator: others, sources, targets }
 }
 
 pub fn Job.kind(self, position: Int) -> Kind {
@@ -85,21 +87,23 @@ pub inline fn Job.load(
 pub fn Job.source_weight(self, position: Int) -> Element {
   claim result == @weight_from(position)
 
-  field.multiply(field.point(position), @locator[position])
+  field.multiply(field.point(position), @locator.values[position])
 }
 
 pub fn Job.target_weight(self, position: Int) -> Element {
   claim result == @weight_to(position)
 
-  field.inverse(@locator[position])
+  field.inverse(@locator.values[position])
 }
 
 // The next three are the weights and the formula above, for claims.
 pub spec fn Job.weight_from(self, source: Int) -> Int {
-  point_at(source) * (@locator.get(source) else 0) % field.prime
+  point_at(source) * (@locator.values.get(source) else 0) % field.prime
 }
 
-pub spec fn Job.weight_to(self, target: Int) -> Int { reciprocal(@locator.get(target) else 0) }
+pub spec fn Job.weight_to(self, target: Int) -> Int {
+  reciprocal(@locator.values.get(target) else 0)
+}
 
 // How much of a source goes into a target.
 pub spec fn Job.share(self, source: Int, target: Int) -> Int {

@@ -2,49 +2,65 @@
 
 import ./field { Element }
 import ./polynomial
-import ./positions { Positions }
 
-// Returns the locator L's value at each position of the domain. At a root, where that would be
-// zero, it gives x * L'(x) instead, so none of the results is zero.
-pub fn values(roots: Positions) -> List<Element> {
-  require roots.size() < roots.domain()
+// `values` has the locator L's value at each position of the domain. At a root, where that would be
+// zero, it has x * L'(x) instead, so none of them is zero. The other lists are scratch space.
+pub type Locator { pub readonly values: List<Element>, slopes: List<Element>, lower: List<Element> }
 
-  var plain = List<Element>.filled(roots.domain(), 0)
-  var slopes = List<Element>.filled(roots.domain(), 0)
-  lower = lower_coefficients(roots, edit plain, edit slopes)
-  polynomial.expand_monic(lower, edit plain)
-  for degree, coefficient in plain { slopes[degree] = field.multiply(coefficient, u32(degree)) }
-  polynomial.evaluate(edit plain)
-  polynomial.evaluate(edit slopes)
-  for root in roots.members { plain[root] = slopes[root] }
-  plain
+// Makes room for `find`, which can then be called many times and allocates nothing.
+pub fn Locator.new(domain: Int, most_roots: Int) -> Locator {
+  Locator {
+    values: List<Element>.filled(domain, 0),
+    slopes: List<Element>.filled(domain, 0),
+    lower: List<Element>.filled(most_roots, 0),
+  }
 }
 
-// Multiplies the roots' factors together in a tree, which takes n log² n steps. Each block of
-// positions keeps its product, without the leading 1, at the ranks of its own roots.
-fn lower_coefficients(
-  roots: Positions,
+pub fn Locator.find(edit self, is_root: pure fn(Int) -> Bool) {
+  count = multiply_factors(0, @values.size, is_root, edit @lower, edit @values, edit @slopes)
+  polynomial.expand_monic(@lower[..count], edit @values)
+  for degree, coefficient in @values { @slopes[degree] = field.multiply(coefficient, u32(degree)) }
+  polynomial.evaluate(edit @values)
+  polynomial.evaluate(edit @slopes)
+  for position, slope in @slopes {
+    if is_root(position) { @values[position] = slope }
+  }
+}
+
+// Multiplies the factors for a block's roots together in a tree, which takes n log² n steps. It
+// leaves their product, without the leading 1, at the start of `lower`, and returns its degree.
+fn multiply_factors(
+  block: Size,
+  size: Size,
+  is_root: pure fn(Int) -> Bool,
+  edit lower: [Element],
   edit left: [Element],
   edit right: [Element],
-) -> List<Element> {
-  var lower = roots.members.map(root => field.subtract(0, field.point(root)))
-  var size = 2
-  while size <= roots.domain() {
-    for block in 0..roots.domain() / size {
-      start = roots.rank(block * size)
-      middle = roots.rank(block * size + size / 2)
-      end = roots.rank((block + 1) * size)
-      if end - start == size {
-        // A whole block's locator is x^size - point(block), and its halves' had that form too.
-        lower[start] = field.subtract(0, field.point(block))
-        lower[middle] = 0
-      } else if start < middle < end {
-        polynomial.multiply_monic(edit lower[start..end], middle - start, edit left, edit right)
-      }
-    }
+) -> Size {
+  decreases size
 
-    size *= 2
+  if size <= 1 {
+    if not is_root(block) { return 0 }
+    lower[0] = field.subtract(0, field.point(block))
+    return 1
   }
 
-  lower
+  middle = multiply_factors(2 * block, size / 2, is_root, edit lower, edit left, edit right)
+  end = middle + multiply_factors(
+    2 * block + 1,
+    size / 2,
+    is_root,
+    edit lower[middle..],
+    edit left,
+    edit right,
+  )
+  if end == size {
+    // A whole block's locator is x^size - point(block), and its halves' had that form too.
+    lower[0] = field.subtract(0, field.point(block))
+    lower[middle] = 0
+  } else if 0 < middle < end {
+    polynomial.multiply_monic(edit lower[..end], middle, edit left, edit right)
+  }
+
+  end
 }

@@ -1,4 +1,5 @@
 import random
+import ./positions { Positions }
 
 // At a root, x * L'(x) is the same product with x in place of the factor that's zero.
 fn plain_value(roots: [u32], position: Int) -> Int {
@@ -10,6 +11,14 @@ fn plain_value(roots: [u32], position: Int) -> Int {
   }
 
   product
+}
+
+// It finds another locator first, which mustn't leave anything behind.
+fn values(roots: Positions) -> List<Element> {
+  var locator = Locator(roots.domain(), roots.domain() - 1)
+  locator.find(position => position % 3 == 1)
+  locator.find(position => roots.has(position))
+  locator.values
 }
 
 fn agrees_with_plain_products(roots: Positions) -> Bool {

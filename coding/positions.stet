@@ -48,7 +48,3 @@ pub fn Positions.rank(self, position: Int) -> Int { @ranks[position] }
 pub fn Positions.has(self, position: Int) -> Bool { @has_any(position, position + 1) }
 
 pub fn Positions.has_any(self, start: Int, end: Int) -> Bool { @ranks[end] > @ranks[start] }
-
-pub fn Positions.complement(self) -> Positions {
-  Positions.new(@domain(), position => not @has(position))
-}
