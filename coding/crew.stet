@@ -28,6 +28,9 @@ pub fn Crew.new(take solver: Solver, layout: Layout) -> Crew {
   }
 }
 
+// Catches up with a job that has been retargeted.
+pub fn Crew.follow(edit self, job: Job) { @solver.follow(job) }
+
 pub fn Crew.start_piece(edit self, data_size: Size) { @data_size = data_size }
 
 // `first` is a frame of the piece, and `start..end` is where the strip is among its worker's sums.

@@ -29,7 +29,8 @@ pub fn smallest_block(home: BlockSize) -> BlockSize { max(2, home / most_repeats
 
 // `weights` has a factor for each position, which is zero unless it's a source's. `stand_ins` has
 // one for each position at home, and is empty if every source is there. A target that's at home
-// keeps its own stand-in, times its factor in `own_shares`.
+// keeps its own stand-in, times its factor in `own_shares`. Only stand-ins need `locator`, which is
+// the targets'.
 pub type Folding {
   pub readonly home: BlockSize,
   pub readonly power_count: Size,
@@ -37,6 +38,7 @@ pub type Folding {
   stand_ins: List<Factor>,
   own_shares: List<Factor>,
   target_factors: List<Factor>,
+  locator: Locator,
 }
 
 // r is evaluated on half as many points at a time, and a transform needs at least two.
@@ -46,46 +48,60 @@ pub const smallest_home = 4
 pub fn home_size(job: Job) -> BlockSize {
   claim result == home_for(job)
 
-  field.block_size_for(max(smallest_home, min(job.targets.size(), job.sources.end())))
+  field.block_size_for(max(smallest_home, min(job.targets.size(), job.reach)))
 }
 
 pub spec fn home_for(job: Job) -> Int {
-  field.block_for(max(smallest_home, min(job.targets.size(), job.sources.end())))
+  field.block_for(max(smallest_home, min(job.targets.size(), job.reach)))
 }
 
-pub fn has_stand_ins(job: Job) -> Bool { job.sources.end() > home_size(job) }
+pub fn has_stand_ins(job: Job) -> Bool { job.reach > home_size(job) }
 
 pub fn power_count(job: Job) -> Size {
   if has_stand_ins(job) { job.targets.size() } else { home_size(job) }
 }
 
 pub fn Folding.new(job: Job) -> Folding {
-  home = home_size(job)
-  var roots = if has_stand_ins(job) {
-    Locator(job.targets.domain(), job.targets.size())
-  } else {
-    Locator(0, 0)
+  (home, domain, targets) = (home_size(job), job.targets.domain(), job.targets.size())
+  var folding = Folding {
+    home,
+    power_count: power_count(job),
+    weights: List.filled(domain, Factor(0)),
+    stand_ins: List.filled(if has_stand_ins(job) { home } else { 0 }, Factor(0)),
+    own_shares: [],
+    target_factors: List.filled(targets, Factor(0)),
+    locator: if has_stand_ins(job) { Locator(domain, targets) } else { Locator(0, 0) },
   }
 
-  if has_stand_ins(job) { roots.find(position => job.targets.has(position)) }
-  values = roots.values
-  var weights = List.filled(job.sources.domain(), Factor(0))
+  if has_stand_ins(job) { folding.own_shares.reserve_exact(targets) }
+  folding.follow(job)
+  folding
+}
+
+// Works out the factors for the job's present targets, and allocates nothing.
+pub fn Folding.follow(edit self, job: Job) {
+  if has_stand_ins(job) { @locator.find(position => job.targets.has(position)) }
+  (home, values) = (@home, @locator.values[..])
+  @weights.fill(Factor(0))
   for source in job.sources.members {
     weight = job.source_weight(source)
-    weights[source] =
+    @weights[source] =
       Factor(if values.is_empty() { weight } else { field.divide(weight, values[source]) })
   }
 
-  stand_ins = List.filled_by(min(home, values.size), position => {
-    Factor(if job.targets.has(position) { 0 } else { field.divide(values[position], u32(home)) })
-  })
+  for position, edit stand_in in @stand_ins {
+    stand_in =
+      Factor(if job.targets.has(position) { 0 } else { field.divide(values[position], u32(home)) })
+  }
 
-  own_shares = job.targets.members[..job.targets.rank(stand_ins.size)].map(target => {
-    Factor(field.multiply(values[target], target_factor(job, home, target)))
-  })
-
-  target_factors = job.targets.members.map(target => Factor(target_factor(job, home, target)))
-  Folding { home, power_count: power_count(job), weights, stand_ins, own_shares, target_factors }
+  @own_shares.clear()
+  for index, target in job.targets.members {
+    factor = target_factor(job, home, target)
+    @target_factors[index] = Factor(factor)
+    if target < @stand_ins.size {
+      @own_shares.push(Factor(field.multiply(values[target], factor)))
+    }
+  }
 }
 
 // At home, both r(x) and 1 - x^-M are zero. The ratio of their derivatives is r with each term

@@ -24,26 +24,39 @@ const prefetch_distance = 16
 // The sources whose positions are in `start..end`, which are all at hand together.
 pub data Batch { start: Size, end: Size }
 
-// `locator` has the values for all the positions that aren't sources.
+// The sources are all below `reach`, even after `retarget`, so one plan suits the job throughout.
+// `locator` has a root at each position that isn't a source.
 pub type Job {
   data_shards: Int,
   pub readonly sources: Positions,
   pub readonly targets: Positions,
+  pub readonly reach: Size,
   locator: Locator,
 }
 
-// The sources are the first shards that aren't targets, so data is read in preference to parity.
-pub fn Job.new(data_shards: Int, take targets: Positions) -> Job {
+// `reach` is only needed if `retarget` may move the sources further than they go at first.
+pub fn Job.new(data_shards: Int, take targets: Positions, reach: Size = 0) -> Job {
   require data_shards >= 1, data_shards + targets.size() <= targets.domain()
   claim identical(result.targets, old targets)
 
-  sources = Positions.new(targets.domain(), position => {
-    not targets.has(position) and position - targets.rank(position) < data_shards
-  })
+  sources = Positions.new(targets.domain(), position => is_source(data_shards, targets, position))
+  var locator = Locator(sources.domain(), sources.domain() - data_shards)
+  locator.find(position => not sources.has(position))
+  Job { data_shards, reach: max(reach, sources.end()), locator, sources, targets }
+}
 
-  var others = Locator(sources.domain(), sources.domain() - data_shards)
-  others.find(position => not sources.has(position))
-  Job { data_shards, locator: others, sources, targets }
+// Picks as many other targets from the positions below `end`, and allocates nothing.
+pub fn Job.retarget(edit self, end: Int, is_target: pure fn(Int) -> Bool) {
+  count = @targets.size()
+  @targets.refill(end, is_target)
+  @sources.refill(@targets.domain(), position => is_source(@data_shards, @targets, position))
+  if @targets.size() != count or @sources.end() > @reach { panic("the job has outgrown its plan") }
+  @locator.find(position => not @sources.has(position))
+}
+
+// The sources are the first shards that aren't targets, so data is read in preference to parity.
+fn is_source(data_shards: Int, targets: Positions, position: Int) -> Bool {
+  not targets.has(position) and position - targets.rank(position) < data_shards
 }
 
 pub fn Job.kind(self, position: Int) -> Kind {

@@ -113,7 +113,7 @@ fn needs_of(job: Job, method: Method, block: Size, is_streamed: Bool) -> Needs? 
       <= room_for(method, job.targets.size())
   }
 
-  if block > max(2, field.block_size_for(job.sources.end())) { return none }
+  if block > max(2, field.block_size_for(job.reach)) { return none }
   match method {
     :direct => {
       if block > direct.largest_block { return none }

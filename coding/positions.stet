@@ -23,14 +23,30 @@ pub fn Positions.new(end: Int, is_member: pure fn(Int) -> Bool) -> Positions {
   var count = 0
   for position in 0..end { count += Int(is_member(position)) }
 
-  var members = List<u32>(), ranks = List<u32>.filled(field.block_size_for(end) + 1, u32(count))
-  members.reserve(count)
-  for position in 0..end {
-    ranks[position] = u32(members.size)
-    if is_member(position) { members.push(u32(position)) }
+  ranks = List<u32>.filled(field.block_size_for(end) + 1, 0)
+  var positions = Positions { members: [], ranks }
+  positions.members.reserve(count)
+  positions.refill(end, is_member)
+  positions
+}
+
+// Picks again, in the same domain. That allocates nothing unless it picks more than before.
+pub fn Positions.refill(edit self, end: Int, is_member: pure fn(Int) -> Bool) {
+  require 1 <= end <= field.point_count
+  claim every member in @members { member < end and is_member(member) }
+  claim every position in 0..end {
+    if is_member(position) { @members.has(u32(position)) }
   }
 
-  Positions { members, ranks }
+  claim @members.size == range_list(0, end).count(position => is_member(position))
+
+  @members.clear()
+  for position in 0..end {
+    @ranks[position] = u32(@members.size)
+    if is_member(position) { @members.push(u32(position)) }
+  }
+
+  @ranks[end..].fill(u32(@members.size))
 }
 
 pub fn Positions.domain(self) -> Int { @ranks.size - 1 }

@@ -17,6 +17,11 @@ pub fn Solver.new(job: Job, method: Method) -> Solver {
   }
 }
 
+// Catches up with a job that has been retargeted.
+pub fn Solver.follow(edit self, job: Job) {
+  if edit self is :transforms(folder) { folder.follow(job) }
+}
+
 // `strip_of` gives the bytes of the source at a position, from the start of the strip.
 pub fn Solver.absorb(
   self,
