@@ -19,7 +19,12 @@ fn point(number: Int) -> Int {
 
 // How much of each data shard goes into this shard, by Lagrange's formula.
 pub fn shares(data_shards: Int, number: Int) -> List<Int> {
-  points = List.filled_by(data_shards, i => point(i))
+  shares_among(List.filled_by(data_shards, i => i), number)
+}
+
+// The same for any shards that are as many.
+pub fn shares_among(sources: [Int], number: Int) -> List<Int> {
+  points = sources.map(source => point(source))
   x = point(number)
   points.map(own => {
     var above = 1, below = 1
