@@ -1,5 +1,6 @@
 // An erasure coder for groups of up to 65,536 shards. Any shards can be rebuilt from the rest, as
-// long as no more are lost than the group has parity shards.
+// long as no more are lost than the group has parity shards. Parity that isn't needed for that can
+// find shards that are damaged.
 //
 // A group's shards are numbered from 0, with the data first and then the parity.
 
@@ -11,7 +12,9 @@ import ./coding/frames { Kind }
 import ./coding/job { Job }
 import ./coding/plan { Resources }
 import ./coding/positions { Positions }
+import ./coding/search { Search }
 import ./coding/strips
+import ./coding/suspects { Suspects, TooMuchDamage }
 
 // The most shards that a group can have, counting both data and parity.
 pub const max_shards = field.point_count
@@ -40,6 +43,8 @@ pub type Problem =
   | no_such_shard(Int)
   | too_many_lost(Int)
   | damaged
+  | no_spare_parity
+  | too_much_damage
 
 Problem is Shown {
   fn text(self) -> Text {
@@ -53,6 +58,8 @@ Problem is Shown {
       :no_such_shard(number) => "the group has no shard {number}"
       :too_many_lost(count) => "{count} shards are lost, which is more than the parity can replace"
       :damaged => "the surviving shards don't belong together, so one of them is damaged"
+      :no_spare_parity => "there's no spare parity to check the shards against"
+      :too_much_damage => "there's too much damage to tell which shards it's in"
     }
   }
 }
@@ -235,9 +242,52 @@ pub fn Coder.repair_streamed<E>(
   if not strips.stream(job, @shard_size, @resources, fetch, deliver) { fail Problem.damaged }
 }
 
+// Takes the same list as `repair`, and returns the numbers of the damaged shards, in rising order.
+// It finds them just if lost + 2 * damaged is less than the number of parity shards. A shard of the
+// wrong size counts as lost in that sum, but is reported as damaged.
+pub fn Coder.check(self, shards: [List<u8>?]) -> List<Int> fails Problem {
+  damaged(@search_list(shards).suspects, number => shards[number] is none)
+}
+
+fn Coder.search_list(self, shards: [List<u8>?]) -> Search fails Problem {
+  if shards.size != @total_shards() { fail :wrong_count(@total_shards()) }
+  is_lost = List.filled_by(shards.size, number => {
+    not (shards[number] is some(shard) and shard.size == @size_of(number))
+  })
+
+  search.find_damage(@first_suspects(is_lost), @shard_size, @resources, number => {
+    shards[number] else panic("a trusted shard is lost")
+  }) catch TooMuchDamage(_) {
+    fail :too_much_damage
+  }
+}
+
+fn Coder.first_suspects(self, take is_lost: List<Bool>) -> Suspects fails Problem {
+  count = is_lost.count(lost => lost)
+  if count > @parity_shards { fail :too_many_lost(count) }
+  if count == @parity_shards { fail :no_spare_parity }
+  Suspects(@data_shards, is_lost)
+}
+
+// The bad shards that the caller doesn't already know to be lost.
+fn damaged(found: Suspects, is_lost: pure fn(Int) -> Bool) -> List<Int> {
+  // Counting first keeps the list from growing past what the memory budget allows for.
+  var count = 0, numbers = List<Int>()
+  for number, is_bad in found.is_bad { count += Int(is_bad and not is_lost(number)) }
+  numbers.reserve_exact(count)
+  for number, is_bad in found.is_bad {
+    if is_bad and not is_lost(number) { numbers.push(number) }
+  }
+
+  numbers
+}
+
+fn Coder.size_of(self, number: Int) -> Int {
+  if number < @data_shards { @shard_size } else { @parity_size() }
+}
+
 fn Coder.check_size(self, number: Int, shard: [u8]) fails Problem {
-  expected = if number < @data_shards { @shard_size } else { @parity_size() }
-  if shard.size != expected { fail :wrong_size(number) }
+  if shard.size != @size_of(number) { fail :wrong_size(number) }
 }
 
 fn Coder.encoding_job(self) -> Job {

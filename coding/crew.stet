@@ -36,7 +36,8 @@ pub fn Crew.start_piece(edit self, data_size: Size) { @data_size = data_size }
 // `first` is a frame of the piece, and `start..end` is where the strip is among its worker's sums.
 data Strip { first: Size, frame_count: Size, start: Size, end: Size }
 
-inline fn each_strip(layout: Layout, data_size: Size, worker: Int, visit: fn(Strip)) {
+inline fn each_strip<E>(layout: Layout, data_size: Size, worker: Int, visit: fn(Strip) fails E)
+    fails E {
   frame_count = frames.count_in(data_size)
   (from, to) = (frame_count * worker / layout.workers, frame_count * (worker + 1) / layout.workers)
   size = layout.needs.sums * largest_frame
@@ -105,6 +106,55 @@ pub fn Crew.finish(edit self, job: Job, edit scratch: [u8]) -> Bool {
   })
 
   not @fits.has(false)
+}
+
+// Takes the stored piece of each target from `start` to `end` off its finished sum, unless it's
+// bad. Returns whether they all had the same elements. Those targets have to be parity, and
+// `piece_of` gives the bytes of the one with an index, from the start of the piece.
+pub fn Crew.compare(
+  edit self,
+  job: Job,
+  start: Size,
+  end: Size,
+  is_bad: [Bool],
+  piece_of: pure fn(Int) -> [u8],
+) -> Bool {
+  edit sums = @sums[..]
+  edit fits = @fits[..]
+  (targets, sum_size) = (job.targets.members[..end], @layout.sum_bytes())
+  parallel.each_index(@layout.workers, worker => {
+    edit own_sums = sums.chunk(worker, sum_size)
+    var all_match = true
+    each_strip(@layout, @data_size, worker, strip => {
+      (at, size) = (strip.first * largest_frame, strip.frame_count * largest_frame)
+      for index in start..end {
+        if is_bad[targets[index]] { continue }
+        if targets.get(index + 4) is some(later) and not is_bad[later] {
+          frames.prefetch(piece_of(index + 4), at, strip.frame_count)
+        }
+
+        edit sum = own_sums[strip.start..].chunk(index, size)
+        if not packing.take_off(edit sum, piece_of(index)[at..]) { all_match = false }
+      }
+    })
+
+    fits[worker] = all_match
+  })
+
+  not @fits.has(false)
+}
+
+// Visits each frame of the piece. `visit` is given the sums from that frame of the first target,
+// and how far it is from one target's to the next.
+pub fn Crew.each_frame<E>(self, visit: fn([u8], Size) fails E) fails E {
+  for worker in 0..@layout.workers {
+    own_sums = @sums.chunk(worker, @layout.sum_bytes())
+    each_strip(@layout, @data_size, worker, strip => {
+      for frame in 0..strip.frame_count {
+        visit(own_sums[strip.start + frame * largest_frame..], strip.frame_count * largest_frame)
+      }
+    })
+  }
 }
 
 // Writes the finished piece of one target to the start of `bytes`.

@@ -67,6 +67,24 @@ pub spec fn has_least_shift(bytes: [u8], frame: Int) -> Bool {
   every smaller in 0..shift_at(bytes, frame) { rules_out(bytes, frame, smaller) }
 }
 
+// Whether each frame of some parity has the shift that encoding would give its elements. An element
+// that rules out a smaller shift is stored as a word below the frame's own, so it needs all of
+// those.
+pub fn has_least_shifts(parity: [u8]) -> Bool {
+  for at in 0..parity.size by largest_frame {
+    body = parity[at + 1..min(at + largest_frame, parity.size)]
+    for needed in 0..Int(parity[at]) {
+      if not has_word(body, needed) { return false }
+    }
+  }
+
+  true
+}
+
+fn has_word(body: [u8], word: Int) -> Bool {
+  any k in 0..body.size / 2 { body.load_le16(2 * k) == word }
+}
+
 // The first frames are in the format of parity, with an element that's congruent to each value.
 pub spec fn holds(bytes: [u8], frame_count: Int, value_at: fn(Int, Int) -> Int) -> Bool {
   every frame in 0..frame_count {

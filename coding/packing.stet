@@ -7,7 +7,7 @@
 // sum is then a piece of its shard.
 
 import masks
-import ./field { congruent }
+import ./field { Element, congruent }
 import ./frames { Kind, data_at, has_least_shift, holds, largest_frame, parity_at, words }
 import ./vectors { Factor, Terms, count, lane_at, unbiased }
 
@@ -456,6 +456,32 @@ pub inline fn can_be_data(sums: [u8], size: Size) -> Bool {
 
   // An odd last byte of data has no upper half.
   size >= frame_count * 2 * words or sums[size + frame_count] == 0
+}
+
+// Takes the first frames of some parity off finished sums, and returns whether that left zero.
+pub simd fn take_off(edit sums: [u8], parity: [u8]) -> Bool {
+  var row = [u8(0); row_bytes], is_zero = true
+  for frame in 0..sums.size / largest_frame {
+    edit sum = sums.chunk(frame, largest_frame)
+    unpack(parity[frame * largest_frame..], :parity, edit row)
+    add_multiple(edit sum, row, Factor(field.prime - 1))
+    if not is_clear(sum) { is_zero = false }
+  }
+
+  is_zero
+}
+
+inline fn is_clear(sum: [u8]) -> Bool {
+  require sum.size == largest_frame
+
+  var bits = u16(sum[0])
+  for word in 0..words { bits |= sum.load_le16(1 + 2 * word) ^ 32_768 }
+  bits == 0
+}
+
+// What `take_off` left at a word of the first frame.
+pub inline fn difference_at(sums: [u8], word: Int) -> Element {
+  field.subtract(sums.load_le16(1 + 2 * word), 32_768 + u32(sums[0]))
 }
 
 // Writes finished sums to the first frames of `bytes`, the last of which may be short.

@@ -31,14 +31,7 @@ pub fn solve(
   share_size = shards.size.ceil_div(layout.workers)
   for first in 0..frame_count by layout.piece {
     piece = piece_at(first, layout, data_size)
-    workers.start_piece(piece.data_size)
-    workers.absorb(
-      job,
-      Batch { start: 0, end: job.sources.end() },
-      source => shard_at(source)[first * job.kind(source).frame_size()..],
-      edit scratch,
-    )
-    if not workers.finish(job, edit scratch) { return none }
+    if not solve_piece(job, piece, edit workers, edit scratch, shard_at) { return none }
     parallel.each_index(shards.size.ceil_div(share_size), share => {
       for offset, edit shard in shards.chunk_up_to(share, share_size) {
         index = share * share_size + offset
@@ -53,6 +46,24 @@ pub fn solve(
   }
 
   shards
+}
+
+// Leaves a piece of the targets with the workers. Returns false if one is data that can't exist.
+pub fn solve_piece(
+  job: Job,
+  piece: Piece,
+  edit workers: Crew,
+  edit scratch: [u8],
+  shard_at: pure fn(Int) -> [u8],
+) -> Bool {
+  workers.start_piece(piece.data_size)
+  workers.absorb(
+    job,
+    Batch { start: 0, end: job.sources.end() },
+    source => shard_at(source)[piece.first * job.kind(source).frame_size()..],
+    edit scratch,
+  )
+  workers.finish(job, edit scratch)
 }
 
 // Reads the sources and writes the targets a piece at a time, each from its start to its end. The
@@ -88,9 +99,9 @@ pub fn stream<E>(
 }
 
 // A piece starts at the frame `first`, so the pieces of a group make a group of shorter shards.
-data Piece { first: Size, data_size: Size }
+pub data Piece { first: Size, data_size: Size }
 
-fn piece_at(first: Size, layout: Layout, data_size: Size) -> Piece {
+pub fn piece_at(first: Size, layout: Layout, data_size: Size) -> Piece {
   frame = Kind.data.frame_size()
   Piece { first, data_size: min(layout.piece * frame, data_size - first * frame) }
 }
