@@ -1,5 +1,7 @@
 import erasure { Coder, Method, Options, Problem }
-import ./groups { least_memory, make_data, without }
+import random { Rng }
+import ./groups { Filling, least_memory, make_data, pick_losses, without }
+import ./model
 
 type Answer = found(List<Int>) | refused(Problem)
 
@@ -109,4 +111,123 @@ test "a value that overflows a word isn't damage, and an odd last byte can be" {
 
 test "empty shards can only be lost or of the wrong size" {
   expect answer(Coder(2, 3, 0), changed(make_data(5, 0), [1], [(3, [0])])) == :found([3])
+}
+
+// `other` takes a shard from another sound group, and `shift` keeps the values of a frame of
+// parity.
+type Harm = lose | resize | bit | byte | noise | zeros | other | shift
+
+fn harmed(take shard: List<u8>, other: [u8], harm: Harm, edit rng: Rng) -> List<u8>? {
+  at = rng.below(shard.size)
+  match harm {
+    :lose => return none
+    :resize => if rng.below(2) == 0 { shard.truncate(at) } else { shard.push(0) }
+    :bit => shard[at] ^= u8(1 << rng.below(8))
+    :byte => shard[at] = u8((rng.below(3) + 255) % 256)
+    :noise => shard = rng.bytes(shard.size)
+    :zeros => shard.fill(0)
+    :other => shard = copy other
+    :shift => {
+      start = at / 129 * 129
+      shard[start] +%= 1
+      for word in start + 1..min(start + 129, shard.size - 1) by 2 {
+        shard.store_le16(word, shard.load_le16(word) +% 1)
+      }
+    }
+  }
+
+  shard
+}
+
+fn modeled_answer(coder: Coder, shards: [List<u8>?]) -> Answer {
+  usable = List.filled_by(shards.size, number => {
+    size = if number < coder.data_shards { coder.shard_size } else { coder.parity_size() }
+    if shards[number]?.size == size { shards[number] } else { none }
+  })
+
+  lost = usable.count(shard => shard is none)
+  if lost > coder.parity_shards { return :refused(:too_many_lost(lost)) }
+  if lost == coder.parity_shards { return :refused(:no_spare_parity) }
+  group = model.nearest_group(usable, coder.data_shards, coder.shard_size)
+    else return :refused(:too_much_damage)
+  numbers = List.filled_by(shards.size, number => number)
+  :found(numbers.filter(number => shards[number] is some(shard) and shard != group[number]))
+}
+
+// Short shards of extreme bytes make it likely that heavy damage is near another sound group.
+test "any harm to a small group gets the plain checker's answer" (seed: u64) {
+  set_time_limit(120s)
+  var rng = random.new(seed)
+  for _ in 0..10 {
+    (count, spare, size) = (1 + rng.below(3), rng.below(6), [1, 2, 3, 131][rng.below(4)])
+    coder = Coder(count, spare, size, Options { method: Method.all[rng.below(2)] })
+    filling = Filling.all[rng.below(4)]
+    (data, others) = (make_data(count, size, filling, seed), make_data(count, size, :extremes, 1))
+    (group, other) = (data + model.parity(data, spare), others + model.parity(others, spare))
+    var shards = without(group, []), harm = Harm.other
+    for number in pick_losses(group.size, rng.below(spare + 2), rng.next()) {
+      if rng.below(2) == 0 { harm = Harm.all[rng.below(Harm.all.size)] }
+      shards[number] = harmed(group[number], other[number], harm, edit rng)
+    }
+
+    expect answer(coder, shards) == modeled_answer(coder, shards)
+  }
+}
+
+type Count = Int where 1 <= it <= 40
+type ShardSize = Int where 1 <= it <= 700
+type Threads = Int where 1 <= it <= 5
+
+test "as much harm as the rule allows is found, under any options" (
+  count: Count,
+  spare: Count,
+  size: ShardSize,
+  filling: Filling,
+  method: Method?,
+  threads: Threads,
+  extra: u16,
+  seed: u64,
+) {
+  memory_limit = least_memory(count, spare, method) + 4 * Int(extra)
+  coder = Coder(count, spare, size, Options { memory_limit, threads, method })
+  data = make_data(count, size, filling, seed)
+  group = data + coder.encode(data)
+  var rng = random.new(seed), shards = without(group, []), room = spare - 1, damaged = List<Int>()
+  for number in pick_losses(group.size, group.size, seed) {
+    (shard, harm) = (group[number], Harm.all[rng.below(Harm.all.size)])
+    slot = harmed(shard, shard, harm, edit rng)
+    cost = if slot == shard { 0 } else if harm is :lose | :resize { 1 } else { 2 }
+    if cost == 0 or cost > room { continue }
+    room -= cost
+    shards[number] = slot
+    if harm is not :lose { damaged.push(number) }
+  }
+
+  expect answer(coder, shards) == :found(damaged.sorted())
+}
+
+// The first pass leaves a frame at a word that shows nothing new, so it only finds shard 0.
+test "damage that's hidden behind other damage in the same frame is found" {
+  coder = coder_for(6, each(6, 7), 300)
+  data = make_data(6, 300)
+  var group = data + coder.encode(data)
+  for edit byte in group[0] { byte ^= 1 }
+  group[4][200] ^= 1
+  group[8][100] ^= 1
+  expect answer(coder, without(group, []))
+    == if coder.parity_shards == 7 { :found([0, 4, 8]) } else { :refused(:too_much_damage) }
+}
+
+// The shards agree, but on data with a word of 65,536, which is -1, or with too large a last byte.
+test "data that can't exist is too much damage, in any frame, whether its shard is lost or not" {
+  coder = coder_for(2, 3, 301)
+  (at, value) = each((11, -1), (140, -1), (269, -1), (303, 256))
+  var group = make_data(2, 301, :zeros) + make_data(3, coder.parity_size(), :zeros)
+  for number in 2..5 {
+    group[number].store_le16(at, u16((value * model.shares(2, number)[1]).floor_mod(65_537)))
+  }
+
+  for lost in [List<Int>(), [1], [0, 1]] {
+    expect answer(coder, without(group, lost)) == :refused(:too_much_damage)
+  }
 }

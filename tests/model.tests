@@ -1,5 +1,5 @@
-// A slow, plain encoder, written from the description of the format. It shares no code with the
-// package.
+// A slow, plain encoder and checker, written from the description of the format and the rule for a
+// check. They share no code with the package.
 
 fn power(base: Int, exponent: Int) -> Int {
   var product = 1
@@ -63,4 +63,46 @@ pub fn parity(data: [List<u8>], parity_shards: Int) -> List<List<u8>> {
       sum % 65_537
     }))
   })
+}
+
+fn value(shard: [u8], is_parity: Bool, at: Int) -> Int {
+  if not is_parity { return word(shard, at) }
+  frame = shard[at / 64 * 129..]
+  (word(frame[1..], at % 64) - frame[0]).floor_mod(65_537)
+}
+
+// The only data that could agree with these shards. If no data does, this is some that doesn't.
+fn data_from(shards: [List<u8>?], sources: [Int], size: Int) -> List<List<u8>> {
+  List.filled_by(sources.size, number => {
+    weights = shares_among(sources, number)
+    var bytes = List<u8>()
+    for at in 0..size.ceil_div(2) {
+      var sum = 0
+      for i, source in sources {
+        shard = shards[source] else panic("a source is lost")
+        sum += weights[i] * value(shard, source >= sources.size, at)
+      }
+
+      bytes.put_le16(u16.wrap(sum % 65_537))
+    }
+
+    bytes.truncate(size)
+    bytes
+  })
+}
+
+// Returns the sound group that's near enough to the shards that aren't none, if there is one. It
+// has to agree with as many of them as there are data shards, so this tries every such set.
+pub fn nearest_group(shards: [List<u8>?], data_shards: Int, size: Int) -> List<List<u8>>? {
+  (numbers, lost) = (List.filled_by(shards.size, i => i), shards.count(shard => shard is none))
+  for mask in 0..1 << shards.size {
+    sources = numbers.filter(number => (mask >> number) & 1 == 1)
+    if sources.size != data_shards or sources.any(source => shards[source] is none) { continue }
+    data = data_from(shards, sources, size)
+    group = data + parity(data, shards.size - data_shards)
+    damaged = numbers.count(number => shards[number] is some(shard) and shard != group[number])
+    if lost + 2 * damaged < shards.size - data_shards { return group }
+  }
+
+  none
 }
