@@ -249,6 +249,15 @@ pub fn Coder.check(self, shards: [List<u8>?]) -> List<Int> fails Problem {
   damaged(@search_list(shards).suspects, number => shards[number] is none)
 }
 
+// Returns what `check` would, and rebuilds every lost and damaged shard. If it fails, it changes
+// nothing.
+pub fn Coder.heal(self, edit shards: [List<u8>?]) -> List<Int> fails Problem {
+  var found = @search_list(shards)
+  numbers = damaged(found.suspects, number => shards[number] is none)
+  found.rebuild(edit shards)
+  numbers
+}
+
 fn Coder.search_list(self, shards: [List<u8>?]) -> Search fails Problem {
   if shards.size != @total_shards() { fail :wrong_count(@total_shards()) }
   is_lost = List.filled_by(shards.size, number => {

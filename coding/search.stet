@@ -82,6 +82,30 @@ pub fn find_damage(
   search
 }
 
+// Rebuilds each bad shard, once the search has ended well. The job's targets then include them all.
+pub fn Search.rebuild(edit self, edit shards: [List<u8>?]) {
+  if not @suspects.is_bad.has(true) { return }
+  for number, is_bad in @suspects.is_bad {
+    size = @job.kind(number).shard_size(@data_size)
+    if is_bad and shards[number]?.size != size { shards[number] = List<u8>.filled(size, 0) }
+  }
+
+  layout = @crew.layout
+  for first in 0..frames.count_in(@data_size) by layout.piece {
+    piece = strips.piece_at(first, layout, @data_size)
+    fits = strips.solve_piece(@job, piece, edit @crew, edit @scratch, number => {
+      shards[number] else panic("a source is lost")
+    })
+
+    if not fits { panic("the search made the same data") }
+    for index, number in @job.targets.members {
+      if not @suspects.is_bad[number] { continue }
+      edit shard = shards[number] else panic("every bad shard has room")
+      @crew.write(@job, index, edit shard[first * @job.kind(number).frame_size()..])
+    }
+  }
+}
+
 // What a piece showed: whether the data that was made can exist, and whether the trusted targets
 // match.
 data Comparison { fits: Bool, matches: Bool }

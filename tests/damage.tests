@@ -5,9 +5,31 @@ import ./model
 
 type Answer = found(List<Int>) | refused(Problem)
 
-// The answer that every call gives.
+// The answer that every call gives. A heal has to leave a sound group that differs from the
+// survivors in just the shards that it reports, or else change nothing.
 fn answer(coder: Coder, shards: [List<u8>?]) -> Answer {
-  Answer.found(coder.check(shards)) catch problem { :refused(problem) }
+  checked = Answer.found(coder.check(shards)) catch problem { :refused(problem) }
+  var healed = copy shards
+  expect checked == (Answer.found(coder.heal(edit healed)) catch problem { :refused(problem) })
+  if checked is :found(damaged) {
+    group = healed.map(shard => shard else panic("a heal fills in every shard"))
+    expect group[coder.data_shards..] == coder.encode(group[..coder.data_shards])
+    for number, slot in shards {
+      expect damaged.has(number) == (slot is some(shard) and shard != group[number])
+    }
+  } else {
+    expect healed == shards
+  }
+
+  checked
+}
+
+// Whether the calls report these shards, and a heal gives back the original group.
+fn restores(coder: Coder, group: [List<u8>], shards: [List<u8>?], damaged: [Int]) -> Bool {
+  expect answer(coder, shards) == :found(copy damaged)
+  var healed = copy shards
+  _ = coder.heal(edit healed)
+  healed == without(group, [])
 }
 
 fn coder_for(count: Int, spare: Int, size: Int) -> Coder {
@@ -40,21 +62,21 @@ fn changed(group: [List<u8>], lost: [Int], changes: [(Int, List<u8>)]) -> List<L
 
 test "an untouched group has no damage, even with shards lost" {
   coder = coder_for(4, 5, 4)
-  expect answer(coder, without(group_a(), [])) == :found([])
-  expect answer(coder, without(group_a(), [0, 1, 6, 8])) == :found([])
+  expect restores(coder, group_a(), without(group_a(), []), [])
+  expect restores(coder, group_a(), without(group_a(), [0, 1, 6, 8]), [])
 }
 
 test "damage is found in data and in parity, which a plain repair still trusts" {
   coder = coder_for(4, 5, 4)
   var shards = changed(group_a(), [], [(1, bytes("Emmy")), (8, [0x00, 0xd7, 0xbe, 0x6e, 0x00])])
-  expect answer(coder, shards) == :found([1, 8])
+  expect restores(coder, group_a(), shards, [1, 8])
   coder.repair(edit shards)
   expect shards[1] == bytes("Emmy")
 }
 
 test "swapped shards are found, but not with the last spare shard" {
   (coder, swapped) = (coder_for(4, 5, 4), [(0, bytes("Ruth")), (2, bytes("Moby"))])
-  expect answer(coder, changed(group_a(), [], swapped)) == :found([0, 2])
+  expect restores(coder, group_a(), changed(group_a(), [], swapped), [0, 2])
   expect answer(coder, changed(group_a(), [5], swapped)) == :refused(:too_much_damage)
 
   three = [(0, bytes("Toby")), (1, bytes("Emmy")), (2, bytes("Ruts"))]
@@ -64,7 +86,7 @@ test "swapped shards are found, but not with the last spare shard" {
 test "a shard of the wrong size counts as lost, and is reported" {
   coder = coder_for(4, 5, 4)
   var shards = changed(group_a(), [4], [(0, bytes("Toby")), (3, bytes("Iag"))])
-  expect answer(coder, shards) == :found([0, 3])
+  expect restores(coder, group_a(), shards, [0, 3])
   expect coder.repair(edit shards) fails :wrong_size(3)
 }
 
@@ -85,8 +107,8 @@ test "the same value under another shift is damage, and so is parity that no dat
   coder = coder_for(1, 3, 2)
   group: List<List<u8>> = [bytes("AB"), [0, 0x41, 0x42], [0, 0x41, 0x42], [0, 0x41, 0x42]]
   for number in 1..4 {
-    expect answer(coder, changed(group, [], [(number, [0x01, 0x42, 0x42])])) == :found([number])
-    expect answer(coder, changed(group, [], [(number, [0xff, 0x41, 0x42])])) == :found([number])
+    expect restores(coder, group, changed(group, [], [(number, [0x01, 0x42, 0x42])]), [number])
+    expect restores(coder, group, changed(group, [], [(number, [0xff, 0x41, 0x42])]), [number])
   }
 
   impossible: List<List<u8>?> = [none, [1, 0, 0], [1, 0, 0], [1, 0, 0]]
@@ -104,9 +126,9 @@ test "a value that overflows a word isn't damage, and an odd last byte can be" {
     [0x00, 0x11, 0xef, 0x8b, 0x40],
   ]
 
-  expect answer(coder, without(group, [])) == :found([])
-  expect answer(coder, changed(group, [], [(2, [0x00, 0x00, 0x00, 0x84, 0x7c])])) == :found([2])
-  expect answer(coder, changed(group, [], [(1, [0x01, 0x00, 0xfe])])) == :found([1])
+  expect restores(coder, group, without(group, []), [])
+  expect restores(coder, group, changed(group, [], [(2, [0x00, 0x00, 0x00, 0x84, 0x7c])]), [2])
+  expect restores(coder, group, changed(group, [], [(1, [0x01, 0x00, 0xfe])]), [1])
 }
 
 test "empty shards can only be lost or of the wrong size" {
@@ -203,7 +225,7 @@ test "as much harm as the rule allows is found, under any options" (
     if harm is not :lose { damaged.push(number) }
   }
 
-  expect answer(coder, shards) == :found(damaged.sorted())
+  expect restores(coder, group, shards, damaged.sorted())
 }
 
 // The first pass leaves a frame at a word that shows nothing new, so it only finds shard 0.
