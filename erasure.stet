@@ -230,14 +230,7 @@ pub fn Coder.repair_streamed<E>(
     every number in 0..max_shards { asked.targets.members.has(u32(number)) == lost.has(number) }
   }
 
-  var is_lost = List.filled(@total_shards(), false)
-  for done, number in lost {
-    invariant every other, flag in is_lost { flag == lost[..done].has(other) }
-
-    if not 0 <= number < is_lost.size { fail Problem.no_such_shard(number) }
-    is_lost[number] = true
-  }
-
+  is_lost = @lost_flags(lost)
   job = @repair_job(number => is_lost[number])
   if not strips.stream(job, @shard_size, @resources, fetch, deliver) { fail Problem.damaged }
 }
@@ -256,6 +249,45 @@ pub fn Coder.heal(self, edit shards: [List<u8>?]) -> List<Int> fails Problem {
   numbers = damaged(found.suspects, number => shards[number] is none)
   found.rebuild(edit shards)
   numbers
+}
+
+// Like `check`, with the `lost` and `fetch` of `repair_streamed`. It never fetches a lost shard. It
+// reads an undamaged group once, and a damaged one up to three times. To restore the group, give
+// `repair_streamed` the lost and damaged shards together.
+pub fn Coder.check_streamed<E>(
+  self,
+  lost: [Int],
+  fetch: fn(Int, Int, edit [u8]) fails E,
+) -> List<Int> fails E | Problem {
+  is_lost = @lost_flags(lost)
+  found = search.find_damage_streamed(
+    @first_suspects(is_lost),
+    @shard_size,
+    @resources,
+    fetch,
+  ) catch TooMuchDamage(_) {
+    fail Problem.too_much_damage
+  }
+
+  damaged(found.suspects, number => is_lost[number])
+}
+
+// Says for each shard whether it's among these.
+fn Coder.lost_flags(self, lost: [Int]) -> List<Bool> fails Problem {
+  claim succeeds == every number in lost { 0 <= number < @total_shards() }
+  claim if succeeds {
+    result.size == @total_shards() and every number, flag in result { flag == lost.has(number) }
+  }
+
+  var is_lost = List.filled(@total_shards(), false)
+  for done, number in lost {
+    invariant every other, flag in is_lost { flag == lost[..done].has(other) }
+
+    if not 0 <= number < is_lost.size { fail :no_such_shard(number) }
+    is_lost[number] = true
+  }
+
+  is_lost
 }
 
 fn Coder.search_list(self, shards: [List<u8>?]) -> Search fails Problem {

@@ -12,7 +12,7 @@
 
 import arrays
 import ./crew { Crew }
-import ./frames
+import ./frames { Kind }
 import ./job { Batch, Job }
 import ./packing
 import ./plan { Plan, Resources }
@@ -72,14 +72,30 @@ pub fn find_damage(
   shard_at: pure fn(Int) -> [u8],
 ) -> Search fails TooMuchDamage {
   for number in suspects.data_shards..suspects.is_bad.size {
-    if not suspects.is_bad[number] and not frames.has_least_shifts(shard_at(number)) {
-      suspects.add(number)
-    }
+    if not suspects.is_bad[number] { check_shifts(edit suspects, number, shard_at(number)) }
   }
 
   var search = Search(suspects, data_size, resources, is_streamed: false)
   search.run((edit own, piece) => own.compare(piece, shard_at))
   search
+}
+
+// The same for a stream. Each pass fetches the shards that it trusts, from start to end.
+pub fn find_damage_streamed<E>(
+  take suspects: Suspects,
+  data_size: Size,
+  resources: Resources,
+  fetch: fn(Int, Int, edit [u8]) fails E,
+) -> Search fails E | TooMuchDamage {
+  var search = Search(suspects, data_size, resources, is_streamed: true)
+  search.run((edit own, piece) => own.fetch_and_compare(piece, fetch))
+  search
+}
+
+// A pass only compares elements, so it can't see parity that has the right ones under another
+// shift.
+fn check_shifts(edit suspects: Suspects, number: Int, bytes: [u8]) fails TooMuchDamage {
+  if number >= suspects.data_shards and not frames.has_least_shifts(bytes) { suspects.add(number) }
 }
 
 // Rebuilds each bad shard, once the search has ended well. The job's targets then include them all.
@@ -138,6 +154,39 @@ fn Search.compare(edit self, piece: Piece, shard_at: pure fn(Int) -> [u8]) -> Co
   matches = @crew.compare(@job, 0, @job.targets.size(), @suspects.is_bad, index => {
     shard_at(@job.targets.members[index])[piece.first * frames.largest_frame..]
   })
+
+  Comparison { fits, matches }
+}
+
+fn Search.fetch_and_compare<E>(
+  edit self,
+  piece: Piece,
+  fetch: fn(Int, Int, edit [u8]) fails E,
+) -> Comparison fails E | TooMuchDamage {
+  @crew.start_piece(piece.data_size)
+  strips.fetch_sources(@job, piece, edit @crew, edit @scratch, (number, offset, edit bytes) => {
+    fetch(number, offset, edit bytes)
+    check_shifts(edit @suspects, number, bytes)
+  })
+
+  fits = @crew.finish(@job, edit @scratch)
+  (slot, size) = (@crew.layout.slot_bytes(), Kind.parity.shard_size(piece.data_size))
+  var matches = true
+  for start in 0..@job.targets.size() by @scratch.size / slot {
+    end = min(start + @scratch.size / slot, @job.targets.size())
+    for place, number in @job.targets.members[start..end] {
+      if @suspects.is_bad[number] { continue }
+      edit bytes = @scratch.chunk(place, slot)[..size]
+      fetch(number, piece.first * frames.largest_frame, edit bytes)
+      check_shifts(edit @suspects, number, bytes)
+    }
+
+    batch_matches = @crew.compare(@job, start, end, @suspects.is_bad, index => {
+      @scratch.chunk(index - start, slot)[..size]
+    })
+
+    if not batch_matches { matches = false }
+  }
 
   Comparison { fits, matches }
 }

@@ -106,7 +106,8 @@ pub fn piece_at(first: Size, layout: Layout, data_size: Size) -> Piece {
   Piece { first, data_size: min(layout.piece * frame, data_size - first * frame) }
 }
 
-fn fetch_sources<E>(
+// Has the workers absorb a piece of every source.
+pub fn fetch_sources<E>(
   job: Job,
   piece: Piece,
   edit workers: Crew,

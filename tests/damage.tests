@@ -21,7 +21,46 @@ fn answer(coder: Coder, shards: [List<u8>?]) -> Answer {
     expect healed == shards
   }
 
+  // A stream has no wrong sizes, so it's told that those shards are lost.
+  usable = without_wrong_sizes(coder, shards)
+  if usable.size == coder.total_shards() {
+    expect streamed_answer(coder, usable).0 == match checked {
+      :found(damaged) => :found(damaged.filter(number => usable[number] is not none))
+      :refused(_) => checked
+    }
+  }
+
   checked
+}
+
+fn without_wrong_sizes(coder: Coder, shards: [List<u8>?]) -> List<List<u8>?> {
+  List.filled_by(shards.size, number => {
+    size = if number < coder.data_shards { coder.shard_size } else { coder.parity_size() }
+    if shards[number]?.size == size { shards[number] } else { none }
+  })
+}
+
+// Also returns the most times that it read a shard.
+fn streamed_answer(coder: Coder, shards: [List<u8>?]) -> (Answer, Int) {
+  lost = List.filled_by(shards.size, number => number).filter(number => shards[number] is none)
+  var ends = List.filled(shards.size, 0), reads = List.filled(shards.size, 0)
+  streamed = Answer.found(coder.check_streamed(lost, (number, offset, edit piece) => {
+    shard = shards[number] else panic("a lost shard was fetched")
+    if offset == 0 { reads[number] += 1 } else { expect offset == ends[number] }
+    ends[number] = offset + piece.size
+    piece.copy_from(shard[offset..offset + piece.size])
+  })) catch problem {
+    :refused(problem)
+  }
+
+  expect reads.all(count => count <= 3)
+  if streamed == :found([]) {
+    for number, slot in shards {
+      expect reads[number] <= 1 and ends[number] == (slot?.size else 0)
+    }
+  }
+
+  (streamed, reads.max() else 0)
 }
 
 // Whether the calls report these shards, and a heal gives back the original group.
@@ -162,11 +201,7 @@ fn harmed(take shard: List<u8>, other: [u8], harm: Harm, edit rng: Rng) -> List<
 }
 
 fn modeled_answer(coder: Coder, shards: [List<u8>?]) -> Answer {
-  usable = List.filled_by(shards.size, number => {
-    size = if number < coder.data_shards { coder.shard_size } else { coder.parity_size() }
-    if shards[number]?.size == size { shards[number] } else { none }
-  })
-
+  usable = without_wrong_sizes(coder, shards)
   lost = usable.count(shard => shard is none)
   if lost > coder.parity_shards { return :refused(:too_many_lost(lost)) }
   if lost == coder.parity_shards { return :refused(:no_spare_parity) }
@@ -234,10 +269,16 @@ test "damage that's hidden behind other damage in the same frame is found" {
   data = make_data(6, 300)
   var group = data + coder.encode(data)
   for edit byte in group[0] { byte ^= 1 }
+  expect streamed_answer(coder, without(group, [])) == (Answer.found([0]), 2)
+
   group[4][200] ^= 1
   group[8][100] ^= 1
-  expect answer(coder, without(group, []))
-    == if coder.parity_shards == 7 { :found([0, 4, 8]) } else { :refused(:too_much_damage) }
+  if coder.parity_shards == 7 {
+    expect answer(coder, without(group, [])) == :found([0, 4, 8])
+    expect streamed_answer(coder, without(group, [])).1 == 3
+  } else {
+    expect answer(coder, without(group, [])) == :refused(:too_much_damage)
+  }
 }
 
 // The shards agree, but on data with a word of 65,536, which is -1, or with too large a last byte.
@@ -252,4 +293,40 @@ test "data that can't exist is too much damage, in any frame, whether its shard 
   for lost in [List<Int>(), [1], [0, 1]] {
     expect answer(coder, without(group, lost)) == :refused(:too_much_damage)
   }
+}
+
+fn check_zeros(lost: [Int]) -> List<Int> {
+  Coder(3, 3, 4).check_streamed(lost, (_, _, edit piece) => piece.fill(0))
+}
+
+test "a stream's losses may be in any order and repeated, but have to be in the group" {
+  expect check_zeros([4, 1, 4, 1]) == []
+  expect check_zeros([6]) fails :no_such_shard(6)
+  expect check_zeros([0, 1, 2, 3, -1]) fails :no_such_shard(-1)
+}
+
+data ReadFailed {}
+
+// With a damaged source, the first pass makes 9 fetches and the second 8.
+test "a failed fetch stops a check in any pass, and reaches its caller" {
+  (shards, failing) = (changed(group_a(), [], [(1, bytes("Emmy"))]), each(1..=17))
+  var fetches = 0
+  expect Coder(4, 5, 4).check_streamed([], (number, _, edit piece) => {
+    fetches += 1
+    if fetches == failing { fail ReadFailed {} }
+    piece.copy_from(shards[number] else panic("nothing is lost"))
+  }) fails ReadFailed {}
+
+  expect fetches == failing
+}
+
+test "a stream gives up on shards that show new damage each time that they're read" {
+  var passes = 0
+  expect Coder(4, 20, 2).check_streamed([], (number, _, edit piece) => {
+    piece.fill(0)
+    if number == 0 { passes += 1 }
+    if number == 10 + passes { piece[1] = 1 }
+  }) fails :too_much_damage
+
+  expect passes == 3
 }
