@@ -1,4 +1,5 @@
-// Times a collection of 3.3 GB: one encoding and three repairs, each of which is checked.
+// Times a collection of 3.3 GB: one encoding, three repairs and four checks, which are all
+// verified.
 //
 // Usage: collection memory
 //        collection files
@@ -14,6 +15,7 @@ const shard_size = 65_536
 
 data Usage {}
 data WrongRepair {}
+data WrongAnswer {}
 data Truncated {}
 
 Usage is Shown {
@@ -32,6 +34,29 @@ fn losses() -> List<Loss> {
   ]
 }
 
+// Either each shard has one bit flipped, at a place of its own, or all its bytes are changed.
+data Damage { name: Text, shards: List<Int>, is_total: Bool }
+
+fn damages() -> List<Damage> {
+  var rng = random.new(3), numbers = List.filled_by(data_shards + parity_shards, number => number)
+  rng.shuffle(edit numbers)
+  [
+    Damage { name: "no damage", shards: [], is_total: false },
+    Damage { name: "1 overwritten", shards: [21_000], is_total: true },
+    Damage { name: "2,499 overwritten", shards: numbers[..2499].sorted(), is_total: true },
+    Damage { name: "2,499 flipped bits", shards: numbers[..2499].sorted(), is_total: false },
+  ]
+}
+
+// Damages a piece of the shard that has this index among the damaged ones.
+fn Damage.apply(self, index: Int, offset: Int, edit piece: [u8]) {
+  if @is_total {
+    for at, edit byte in piece { byte ^= u8.wrap((offset + at + 77) * (index + 99) / 61) | 1 }
+  } else if offset <= 26 * index < offset + piece.size {
+    piece[26 * index - offset] ^= 1
+  }
+}
+
 fn data_shard(number: Int) -> List<u8> {
   var rng = random.stream(1, number), shard = List<u8>.filled(shard_size, 0)
   for at in 0..shard_size by 8 { shard.store_le64(at, rng.next()) }
@@ -41,7 +66,7 @@ fn data_shard(number: Int) -> List<u8> {
 fn timed<E>(name: Str, work: fn() fails E) fails E {
   start = Clock.monotonic()
   work()
-  Console.print("{name.pad_end(24)}{(Clock.monotonic() - start).ms()} ms")
+  Console.print("{name.pad_end(28)}{(Clock.monotonic() - start).ms()} ms")
 }
 
 fn run_in_memory() {
@@ -59,6 +84,20 @@ fn run_in_memory() {
     for index, number in loss.shards {
       if shards[number] != originals[index] { fail WrongRepair {} }
     }
+  }
+
+  for damage in damages() {
+    originals = damage.shards.map(number => shards[number])
+    for index, number in damage.shards {
+      if edit shards[number] is some(shard) { damage.apply(index, 0, edit shard) }
+    }
+
+    timed("check {damage.name}", () => {
+      if coder.check(shards) != damage.shards { fail WrongAnswer {} }
+    })
+
+    timed("heal {damage.name}", () => { _ = coder.heal(edit shards) })
+    if damage.shards.map(number => shards[number]) != originals { fail WrongRepair {} }
   }
 }
 
@@ -99,6 +138,20 @@ fn Group.repair(self, loss: Loss) {
   }
 }
 
+// The damage is done to each piece as it's read, so the files stay sound.
+fn Group.check(self, damage: Damage) {
+  var indexes = List<Int?>.filled(@coder.total_shards(), none)
+  for index, number in damage.shards { indexes[number] = index }
+  timed("check {damage.name}", () => {
+    found = @coder.check_streamed([], (number, offset, edit piece) => {
+      @fetch(number, offset, edit piece)
+      if indexes[number] is some(index) { damage.apply(index, offset, edit piece) }
+    })
+
+    if found != damage.shards { fail WrongAnswer {} }
+  })
+}
+
 fn run_on_files() {
   io.make_folders("tmp/collection-files")
   if not io.exists("tmp/collection-files/data") {
@@ -126,6 +179,7 @@ fn run_on_files() {
   timed("  and sync", () => group.parity.sync())
 
   for loss in losses() { group.repair(loss) }
+  for damage in damages() { group.check(damage) }
 }
 
 fn main() {
