@@ -167,3 +167,65 @@ test "calls fit in the limit on any number of threads" {
   expect encoding - 2 * coder.parity_size() <= memory_limit
   expect most_for_streams(coder, [0, 2]) <= memory_limit
 }
+
+// What a check, a streamed check or a heal allocates, whichever is most. The group has `lost`
+// losses and `damaged` shards with a flipped bit, and some of those are only found by a second
+// pass.
+fn most_for_checks(coder: Coder, lost: Int, damaged: Int) -> Int {
+  data = make_data(coder.data_shards, coder.shard_size)
+  var group = data + coder.encode(data)
+  numbers = pick_losses(group.size, lost + damaged, 3)
+  for index, number in numbers[lost..] {
+    edit shard = group[number]
+    header = Int(number >= coder.data_shards)
+    for word in 0..=index % 3 { shard[header + 2 * word] ^= 1 }
+  }
+
+  var shards = without(group, numbers[..lost]), answers = List.filled(3, List<Int>())
+  checking = sim.bytes_allocated(() => { answers[0] = coder.check(shards) })
+  streaming = sim.bytes_allocated(() => {
+    answers[1] = coder.check_streamed(numbers[..lost], (number, offset, edit piece) => {
+      piece.copy_from(group[number][offset..offset + piece.size])
+    })
+  })
+
+  healing = sim.bytes_allocated(() => { answers[2] = coder.heal(edit shards) })
+  expect answers == List.filled(3, numbers[lost..].sorted())
+  max(max(checking, streaming), healing - numbers[..lost].sum(number => group[number].size))
+}
+
+// The tables are largest when parity fills the domain, or half of it with stand-ins.
+test "checks and heals fit in the limit, with as much damage as they can find" {
+  set_time_limit(120s)
+  (count, spare) = each((1, 1), (1, 3), (1, 511), (129, 256), (256, 256), (257, 255), (500, 12))
+  method = each(Method.all)
+  memory_limit = least_memory(count, spare, method) * each(1, 2)
+  coder = Coder(count, spare, 300, Options { memory_limit, method })
+  lost = each(0, spare / 2, spare - 1)
+  expect most_for_checks(coder, lost, (spare - lost - 1) / 2) <= memory_limit
+}
+
+test "checks and heals fit in the least limit, with tens of thousands of shards" {
+  set_time_limit(120s)
+  (count, spare, method) = each(
+    (50_000, 5000, Method.transforms),
+    (32_768, 32_768, Method.transforms),
+    (16_386, 32_768, Method.transforms),
+    (1, 65_535, Method.direct),
+    (65_529, 7, Method.direct),
+  )
+
+  memory_limit = least_memory(count, spare, method)
+  coder = Coder(count, spare, 6, Options { memory_limit, method })
+
+  // This leaves room for the longest answer.
+  expect most_for_checks(coder, 0, 3) + 8 * (spare / 2) <= memory_limit
+}
+
+test "checks and heals fit in the limit on any number of threads" {
+  set_time_limit(120s)
+  (threads, method) = (each(1, 7, 1000), each(Method.all))
+  memory_limit = least_memory(2, 4, method) * each(1, 20, 200)
+  coder = Coder(2, 4, 64_000, Options { memory_limit, threads, method })
+  expect most_for_checks(coder, 1, 1) <= memory_limit
+}

@@ -1,0 +1,26 @@
+import sim
+import ./budget
+import ./field
+
+// A plan may take all the room that the tables leave, so they have to fit by themselves.
+test "a search's tables fit in the budget, whatever share is parity or lost" {
+  set_time_limit(120s)
+  total = each(2, 3, 8, 17, 64, 768, 1024, 4096)
+  step = total.ceil_div(16)
+  for spare in 1..total by step {
+    for parity in [spare, max(1, spare - 1)] {
+      for lost in [0, parity / 2, parity - 1] {
+        resources = Resources { memory: 1 << 30, threads: 1, method: :transforms }
+        var planned = 0
+        allocated = sim.bytes_allocated(() => {
+          suspects = Suspects(total - parity, List.filled_by(total, number => number < lost))
+          planned = Search(suspects, 2, resources, is_streamed: false).crew.layout.bytes()
+        })
+
+        // A call also has its own flag for each shard, and a number for each that it reports.
+        expect allocated - planned + total + 8 * (lost + (parity - lost - 1) / 2)
+          <= budget.table_bytes(field.block_size_for(total))
+      }
+    }
+  }
+}
