@@ -19,14 +19,15 @@ import ./recurrence { Recurrence }
 pub data TooMuchDamage {}
 
 // A shard is bad if it's lost, or known to be damaged. `spare` is s above, and `allowance` is how
-// many more may turn out to be damaged. `weights` has one for each parity shard, and the rest is
-// scratch space.
+// many more may turn out to be damaged. `weights` has one for each parity shard, or is empty until
+// they're next needed. The rest is scratch space.
 pub type Suspects {
   pub readonly data_shards: Size,
   pub readonly is_bad: List<Bool>,
   pub readonly spare: Size,
   pub readonly allowance: Size,
   weights: List<Element>,
+  locator: Locator,
   sums: List<Element>,
   values: List<Element>,
   recurrence: Recurrence,
@@ -36,18 +37,17 @@ pub type Suspects {
 pub fn Suspects.new(data_shards: Size, take is_lost: List<Bool>) -> Suspects {
   require data_shards < is_lost.count(lost => not lost)
 
-  (total, spare) = (is_lost.size, is_lost.count(lost => not lost) - data_shards)
-  (domain, allowance) = (field.block_size_for(total), (spare - 1) / 2)
-  var locator = Locator(domain, domain - data_shards - spare)
-  locator.find(position => position >= total or is_lost[position])
+  spare = is_lost.count(lost => not lost) - data_shards
+  (domain, allowance) = (field.block_size_for(is_lost.size), (spare - 1) / 2)
+  var weights = List<Element>()
+  weights.reserve_exact(is_lost.size - data_shards)
   Suspects {
     data_shards,
     is_bad: is_lost,
     spare,
     allowance,
-    weights: List.filled_by(total - data_shards, index => {
-      field.multiply(field.point(data_shards + index), locator.values[data_shards + index])
-    }),
+    weights,
+    locator: Locator(domain, domain - data_shards - spare + allowance),
     sums: List<Element>.filled(spare, 0),
     values: List<Element>.filled(domain, 0),
     recurrence: Recurrence(allowance),
@@ -55,18 +55,18 @@ pub fn Suspects.new(data_shards: Size, take is_lost: List<Bool>) -> Suspects {
 }
 
 // Records that a shard is damaged, unless it's already known to be bad.
-pub simd fn Suspects.add(edit self, number: Int) fails TooMuchDamage {
+pub fn Suspects.add(edit self, number: Int) fails TooMuchDamage {
+  @mark(number)
+  @weights.clear()
+}
+
+// This leaves the weights out of date.
+fn Suspects.mark(edit self, number: Int) fails TooMuchDamage {
   if @is_bad[number] { return }
   if @allowance == 0 { fail TooMuchDamage {} }
   @is_bad[number] = true
   @allowance -= 1
   @spare -= 1
-
-  // L gains a root.
-  (root, first) = (field.point(number), @data_shards)
-  for index, edit weight in @weights {
-    weight = field.multiply(weight, field.subtract(field.point(first + index), root))
-  }
 }
 
 // Adds each shard that's damaged at one word, and returns whether there were any new ones.
@@ -74,6 +74,7 @@ pub simd fn Suspects.add(edit self, number: Int) fails TooMuchDamage {
 // that the job's sources give.
 pub fn Suspects.examine(edit self, targets: Positions, difference: pure fn(Int) -> Element) -> Bool
     fails TooMuchDamage {
+  if @weights.is_empty() { @find_weights() }
   @find_sums(targets, difference)
   if not @recurrence.find(@sums[..@spare], @allowance) { fail TooMuchDamage {} }
   degree = @recurrence.coefficients().size - 1
@@ -84,12 +85,25 @@ pub fn Suspects.examine(edit self, targets: Positions, difference: pure fn(Int) 
   polynomial.evaluate(edit @values)
   expected = @allowance - degree
   for number in 0..@is_bad.size {
-    if @values[number] == 0 { @add(number) }
+    if @values[number] == 0 { @mark(number) }
   }
 
   // Damage that's within the allowance only gives roots at trusted shards.
   if @allowance != expected { fail TooMuchDamage {} }
+
+  // L gains those roots. That's far quicker than finding it again.
+  for index, edit weight in @weights {
+    weight = field.multiply(weight, @values[@data_shards + index])
+  }
+
   true
+}
+
+fn Suspects.find_weights(edit self) {
+  @locator.find(position => position >= @is_bad.size or @is_bad[position])
+  for number in @data_shards..@is_bad.size {
+    @weights.push(field.multiply(field.point(number), @locator.values[number]))
+  }
 }
 
 // A block's points are its first times the powers of a root of 1, in bit-reversed order. So if its

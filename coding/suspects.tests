@@ -41,6 +41,15 @@ test "each word adds the shards that it shows to be damaged, up to the allowance
   expect examine_errors(edit suspects, is_lost, errors) fails TooMuchDamage {}
 }
 
+test "a shard that's added between two words is left out of the second" {
+  is_lost = List.filled(9, false)
+  var suspects = Suspects(2, is_lost)
+  expect examine_errors(edit suspects, is_lost, [5, 0, 0, 0, 0, 0, 0, 0, 0])
+  suspects.add(6)
+  expect examine_errors(edit suspects, is_lost, [1, 2, 0, 0, 0, 0, 3, 0, 0])
+  expect suspects.is_bad == List.filled_by(9, number => number is 0 | 1 | 6)
+}
+
 test "a shard that's added twice counts once" {
   var suspects = Suspects(1, [false, true, false, false, false])
   for number in [1, 3, 3] { suspects.add(number) }
