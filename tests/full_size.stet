@@ -43,7 +43,7 @@ fn make_data(coder: Coder, constant: Int, edit rng: random.Rng) -> List<List<u8>
   })
 }
 
-fn check(holds: Bool, coder: Coder, what: Str) {
+pub fn check(holds: Bool, coder: Coder, what: Str) {
   if not holds {
     panic("with {coder.data_shards} + {coder.parity_shards} shards, {what}")
   }
@@ -126,13 +126,13 @@ fn check_calls(coder: Coder, group: [List<u8>], edit rng: random.Rng) {
   }
 }
 
-fn least_memory(data_shards: Int, parity_shards: Int, method: Method?) -> Int {
+pub fn least_memory(data_shards: Int, parity_shards: Int, method: Method?) -> Int {
   options = Options { memory_limit: 0, method }
   _ = Coder(data_shards, parity_shards, 1, options) catch :memory_too_small(least) { return least }
   panic("no work fits in no memory")
 }
 
-// Makes all four calls under the least limit, a middling one and the default.
+// Encodes and repairs, both ways, under the least limit, a middling one and the default.
 fn check_limits(data_shards: Int, group: [List<u8>], method: Method?, edit rng: random.Rng) {
   (parity_shards, shard_size) = (group.size - data_shards, group[0].size)
   least = least_memory(data_shards, parity_shards, method)
@@ -180,7 +180,7 @@ fn check_group(data_shards: Int, parity_shards: Int, shard_size: Int, method: Me
 // `size` is a power of two, so x^size has one value in each block of that many shards, and the last
 // block is the parity. Each word is the value that's wanted there, plus a multiple of how far
 // x^size is from its own value there.
-fn overflowing_group(size: Int, edit rng: random.Rng) -> List<List<u8>> {
+pub fn overflowing_group(size: Int, edit rng: random.Rng) -> List<List<u8>> {
   levels = List.filled_by(65_536 / size, block => power(point(block * size), size))
   gaps = levels[..levels.size - 1].map(level => prime + level - levels[levels.size - 1])
   var data = List.filled(gaps.size, List<u8>()), parity = List<u8>()
@@ -221,13 +221,13 @@ fn check_long_shards(data_shards: Int, parity_shards: Int, shard_size: Int) {
 
 // A number from 1 to about 2^bits. Small ones are as likely as large, and half are near a power of
 // two.
-fn draw(bits: Int, edit rng: random.Rng) -> Int {
+pub fn draw(bits: Int, edit rng: random.Rng) -> Int {
   top = 1 << rng.below(bits + 1)
   if rng.below(2) == 0 { max(1, top + rng.below(5) - 2) } else { 1 + rng.below(top) }
 }
 
 // Transforms skip the blocks that they don't need, so this loses whole blocks, a run or a comb.
-fn draw_losses(coder: Coder, edit rng: random.Rng) -> List<Int> {
+pub fn draw_losses(coder: Coder, edit rng: random.Rng) -> List<Int> {
   total = coder.total_shards()
   (pattern, step, order) =
     (rng.below(3), draw(total.bit_width(), edit rng), shuffled(total, edit rng))

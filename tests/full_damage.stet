@@ -1,0 +1,123 @@
+// Checks and heals the widest groups. test/full_damage.sh builds this, so that it runs on real
+// vector instructions and threads.
+import erasure { Coder, Method, Options }
+import random
+import ./full_size { check, draw, draw_losses, least_memory, overflowing_group }
+import ./known_groups
+
+// Expects all three calls to report `damaged`, or with none to find too much damage. The shards
+// that aren't lost all have the right size.
+fn check_answers(
+  coder: Coder,
+  group: [List<u8>],
+  take shards: List<List<u8>?>,
+  damaged: List<Int>?,
+) {
+  lost = List.filled_by(shards.size, number => number).filter(number => shards[number] is none)
+  check(
+    (some(coder.check(shards)) catch :too_much_damage { none }) == damaged,
+    coder,
+    "a check is wrong",
+  )
+
+  var fetched = List.filled(shards.size, 0)
+  streamed = some(coder.check_streamed(lost, (number, offset, edit piece) => {
+    shard = shards[number] else panic("shard {number} is lost, and was fetched")
+    piece.copy_from(shard[offset..offset + piece.size])
+    fetched[number] += piece.size
+  })) catch :too_much_damage {
+    none
+  }
+
+  check(streamed == damaged, coder, "a streamed check is wrong")
+  most_reads = if damaged is some([]) { 1 } else { 3 }
+  for number, shard in group {
+    check(fetched[number] <= most_reads * shard.size, coder, "a check fetched too much")
+  }
+
+  expected = if damaged is none { copy shards } else { group.map(shard => some(shard)) }
+  healed = some(coder.heal(edit shards)) catch :too_much_damage { none }
+  check(healed == damaged and shards == expected, coder, "a heal is wrong")
+}
+
+// Changes a bit, or a frame's first byte, or the end of the shard from some byte on.
+fn damage(edit shard: [u8], edit rng: random.Rng) {
+  at = rng.below(shard.size)
+  match rng.below(3) {
+    0 => shard[at] ^= u8(1 << rng.below(8))
+    1 => shard[at / 129 * 129] ^= 1
+    else => for edit byte in shard[at..] { byte ^= u8(1 + rng.below(255)) }
+  }
+}
+
+// Loses some of these shards, and damages as many more of them as can be found.
+fn check_damage(coder: Coder, group: [List<u8>], numbers: [Int], edit rng: random.Rng) {
+  lost = rng.below(numbers.size) * rng.below(2)
+  damaged = numbers[lost..].first_items((coder.parity_shards - lost - 1) / 2)
+  var shards = group.map(shard => some(shard))
+  for number in numbers[..lost] { shards[number] = none }
+  for number in damaged {
+    if edit shards[number] is some(shard) { damage(edit shard, edit rng) }
+  }
+
+  check_answers(coder, group, shards, damaged.sorted())
+}
+
+// Draws the options and the damage.
+fn check_group(data_shards: Int, group: [List<u8>], edit rng: random.Rng) {
+  parity_shards = group.size - data_shards
+  for method in Method.all {
+    // Direct solving would take too long.
+    if method is :direct and data_shards * parity_shards > 1 << 17 { continue }
+    memory_limit = least_memory(data_shards, parity_shards, method) + draw(28, edit rng) - 1
+    options = Options { memory_limit, threads: draw(6, edit rng), method }
+    coder = Coder(data_shards, parity_shards, group[0].size, options)
+    check_damage(coder, group, draw_losses(coder, edit rng), edit rng)
+  }
+}
+
+fn check_known_group(data_shards: Int, parity_shards: Int, shard_size: Int, edit rng: random.Rng) {
+  group = known_groups.make(data_shards, parity_shards, shard_size, edit rng)
+  check_group(data_shards, group, edit rng)
+}
+
+// With 1,000 shards lost, 1,999 can be damaged but not 2,000, each in a byte of its own.
+fn check_scattered_damage() {
+  var rng = random.new(8)
+  coder = Coder(50_000, 5000, 2000, Options { memory_limit: least_memory(50_000, 5000, none) })
+  data = List.filled_by(50_000, _ => rng.bytes(2000))
+  group = data + coder.encode(data)
+  for count in [0, 1999, 2000] {
+    var shards = group.map(shard => some(shard))
+    for number in 0..1000 { shards[number] = none }
+    damaged = List.filled_by(count, i => 1000 + 27 * i)
+    for i, number in damaged {
+      if edit shards[number] is some(shard) { shard[i] ^= 1 }
+    }
+
+    check_answers(coder, group, shards, if count < 2000 { damaged } else { none })
+  }
+}
+
+fn main() {
+  check_scattered_damage()
+
+  var rng = random.new(1)
+  for data_shards in [1, 20_000, 32_768, 32_769, 60_000, 65_533] {
+    check_known_group(data_shards, 65_536 - data_shards, 131, edit rng)
+  }
+
+  for parity_shards in [16, 16_384] {
+    check_group(65_536 - parity_shards, overflowing_group(parity_shards, edit rng), edit rng)
+  }
+
+  // A stream's longest piece is 1 MiB.
+  check_known_group(18, 5, (5 << 19) + 77, edit rng)
+
+  for _ in 0..200 {
+    data_shards = min(draw(16, edit rng), 65_535)
+    parity_shards = min(draw(16, edit rng), 65_536 - data_shards)
+    shard_size = 1 + rng.below((1 << 22) / (data_shards + parity_shards + 64))
+    check_known_group(data_shards, parity_shards, shard_size, edit rng)
+  }
+}
