@@ -39,10 +39,16 @@ fn multiply_factors(
 ) -> Size {
   decreases size
 
-  if size <= 1 {
-    if not is_root(block) { return 0 }
-    lower[0] = field.subtract(0, field.point(block))
-    return 1
+  // Most short blocks are all roots or have none, and counting is quicker than going further down.
+  if size <= 16 {
+    var count = 0
+    for position in block * size..(block + 1) * size { count += Int(is_root(position)) }
+    if count == 0 { return 0 }
+    if count == size {
+      lower[..size].fill(0)
+      lower[0] = field.subtract(0, field.point(block))
+      return size
+    }
   }
 
   middle = multiply_factors(2 * block, size / 2, is_root, edit lower, edit left, edit right)
