@@ -1,5 +1,5 @@
 # erasure
-An erasure coder for groups of up to 65,536 shards. Any parity shard can replace any lost shard, so a group survives as many losses as it has parity shards. It uses number-theoretic transforms, so its time grows about as n log n, where a matrix method's grows as data shards times parity shards.
+An erasure coder for groups of up to 65,536 shards. Any parity shard can replace any lost shard, so a group survives as many losses as it has parity shards. Spare parity also finds damaged shards, with no checksums. It uses number-theoretic transforms, so its time grows about as n log n, where a matrix method's grows as data shards times parity shards.
 
 Add it to a program with `stet add DIR library/erasure`, where DIR is this folder.
 
@@ -20,7 +20,7 @@ fn main() {
 ```
 demo/main.stet does the same with 22,000 shards.
 
-**It repairs losses, and doesn't look for damage.** Keep a checksum of each shard, and treat one that doesn't match as lost. Keep the group's three numbers and each shard's number too, since the shards don't record them.
+**A repair trusts the shards that survive,** so one flipped bit in them can make every rebuilt shard wrong. If they may have rotted, call `heal` instead. Keep the group's three numbers and each shard's number too, since the shards don't record them.
 
 ## Calls
 Shards are numbered from 0, with the data first. Each call fails with a `Problem` if it's given something wrong.
@@ -33,6 +33,9 @@ Shards are numbered from 0, with the data first. Each call fails with a `Problem
 | `repair(edit shards)` | Fills in each shard that's `none`, data or parity. |
 | `encode_streamed(fetch, deliver)` | Encodes shards that don't fit in memory, a piece at a time. |
 | `repair_streamed(lost, fetch, deliver)` | Rebuilds the shards whose numbers are in `lost`, in the same way. |
+| `check(shards)` | Returns the numbers of the damaged shards, in rising order, and changes nothing. |
+| `check_streamed(lost, fetch)` | The same for a stream. It reads an undamaged group once, and a damaged one up to three times. Give `repair_streamed` the lost and damaged shards together to restore it. |
+| `heal(edit shards)` | Returns what `check` would, and rebuilds every lost and damaged shard. If it fails, it changes nothing. |
 
 | Option | Default | Meaning |
 |-|-|-|
@@ -77,6 +80,108 @@ fn main() {
 }
 ```
 
+## Finding damage
+A group is sound if its parity is, byte for byte, what encoding its data gives. A check or a heal succeeds just if some sound group differs from the survivors in so few shards that
+
+    lost + 2 × damaged < parity shards
+
+Those shards are the damaged ones, whichever of their bytes differ. So 5,000 parity shards can find 2,499 damaged shards, or 1,999 if 1,000 are lost. In a list, a shard of the wrong size counts as lost in that sum, but is reported as damaged, and healed.
+
+| Failure | When |
+|-|-|
+| `:too_many_lost(count)` | More shards are lost than there are parity shards. |
+| `:no_spare_parity` | Exactly as many are lost, even if that's none. A repair still works, but nothing can confirm it. |
+| `:too_much_damage` | No sound group is near enough. |
+
+It has two limits:
+- **Far heavier damage can look like another sound group.** Most of it fails with `:too_much_damage`. But if the shards have come near enough to some other sound group, a check blames the ones that differ from that, and a heal overwrites them. For example, a group that has been zeroed throughout is sound.
+- **A deliberate edit looks like damage,** and a heal undoes it. So encode the group again after each edit.
+
+This checks and restores the files of the example above, and is demo/restore.stet. Run with `check`, it prints the lost and damaged shards, and exits with 1 if there are any. With `restore` it also mends them, which takes disk room for a second copy of each file that it changes. It has to be allowed to edit both files and sync their folder, and nothing else should write them meanwhile.
+```stet
+import library/erasure { Coder, Options }
+import file_changes
+import io
+
+data TooLong { name: Text }
+data CutShort { name: Text }
+data Usage { expected: Text = "check or restore" }
+
+// A file that should hold the shards from `first` up to `end`, with `size` bytes in each.
+type Stored { file: io.File, name: Path, first: Int, end: Int, size: Int }
+
+fn Stored.new(name: Path, first: Int, end: Int, size: Int) -> Stored {
+  Stored { file: io.open(name), name, first, end, size }
+}
+
+// The shards that the file is too short for. One that's too long is refused, since restoring it
+// would drop the extra bytes.
+fn Stored.lost(self) -> List<Int> {
+  if @file.size() > (@end - @first) * @size { fail TooLong { name: @file.name } }
+  present = @first + @file.size() / @size
+  List.filled_by(@end - present, index => present + index)
+}
+
+fn Stored.has(self, number: Int) -> Bool { @first <= number < @end }
+
+fn fetch(files: [Stored], number: Int, offset: Int, edit piece: [u8]) {
+  stored = files.first_where(each => each.has(number)) else panic("every shard has a file")
+  at = (number - stored.first) * stored.size + offset
+  if stored.file.read_at(at, edit piece) < piece.size { fail CutShort { name: stored.file.name } }
+}
+
+// This mends a copy, so the file is kept as it is until the new one is complete.
+fn Stored.restore(self, coder: Coder, files: [Stored], bad: [Int]) {
+  file_changes.save_by_writer(@name, f: (edit mended) => {
+    var shard = List<u8>.filled(@size, 0)
+    for number in @first..@end {
+      if not bad.has(number) { fetch(files, number, 0, edit shard) }
+      mended.add(shard)
+    }
+
+    coder.repair_streamed(
+      bad,
+      (number, offset, edit piece) => fetch(files, number, offset, edit piece),
+      (number, offset, piece) => {
+        if @has(number) { mended.rewrite((number - @first) * @size + offset, piece) }
+      },
+    )
+  })
+}
+
+// Returns 0 if the files are sound when it ends.
+fn run(coder: Coder) -> u8 {
+  [command] = Env.args() else fail Usage {}
+  if command.text() is not "check" | "restore" { fail Usage {} }
+
+  (count, total) = (coder.data_shards, coder.total_shards())
+  files = [
+    Stored("collection", 0, count, coder.shard_size),
+    Stored("parity", count, total, coder.parity_size()),
+  ]
+
+  lost = files[0].lost() + files[1].lost()
+  damaged = coder.check_streamed(lost, (number, offset, edit piece) => {
+    fetch(files, number, offset, edit piece)
+  })
+
+  Console.print("Lost: {lost}. Damaged: {damaged}.")
+  bad = lost + damaged
+  if command.text() == "check" { return u8(not bad.is_empty()) }
+  for stored in files {
+    if bad.any(number => stored.has(number)) { stored.restore(coder, files, bad) }
+  }
+
+  // An earlier run may have replaced a file, and failed before that was safely on the disk.
+  io.sync(".")
+  0
+}
+
+fn main() -> u8 {
+  run(Coder(50_000, 5000, 65_536, Options { memory_limit: 64 << 20 }))
+}
+```
+
 ## Speed
 All of these were measured on four shared cores of an AMD EPYC with AVX-512, where times vary by a quarter from run to run.
 
@@ -88,8 +193,14 @@ This is a collection of 3.3 GB, as 50,000 + 5,000 shards of 64 KiB, on 4 threads
 | Repair 5,000 scattered shards | 0.59 s | 1.5 s |
 | Repair 2,000 neighbors | 0.27 s | 0.8 s |
 | Repair 3 shards | 0.07 s | 0.4 s |
+| Check, with no damage | 0.55 s | 1.2 s |
+| Find 2,499 overwritten shards | 1.5 s | 2.8 s |
+| Find 2,499 shards with a bit flipped, each in a different place | 1.7 s | 3.0 s |
+| Find and heal those | 2.4 s | |
 
-To repeat that, run `stet build bench/collection.stet -o tmp/collection`, and then `tmp/collection memory` or `tmp/collection files`. With only AVX2, the times in memory are about 1.6 times as long.
+To repeat that, run `stet build bench/collection.stet -o tmp/collection`, and then `tmp/collection memory` or `tmp/collection files`. With only AVX2, the times in memory are about 1.6 times as long. The checks were timed on a day when encoding in memory took about 0.5 s.
+
+Each pass of a check costs about as much as encoding, however little is wrong, and a heal makes one more pass to rebuild. Working out which shards are damaged runs on one thread, and takes 0.2 to 1 ms in the widest groups for each word that it has to examine. That's usually about one word for each damaged shard or each 128 bytes. So at 32,768 + 32,768 shards of 64 KiB, finding 16,383 that are damaged in different places takes 15 s. Damage that's arranged so that every word has to be examined took 5 s at 50,000 + 5,000. One step grows as damaged shards times parity shards, and takes about half a second for 32,766 of them.
 
 These are GB of data a second, for shards of 64 KiB in memory. Each repair loses as many shards as it can restore, at random.
 

@@ -1,0 +1,91 @@
+import server/scenarios { check_all_or_nothing, read_file_bytes, run_command, write_file }
+import /tests/groups { least_memory, make_data }
+
+// Under the least limit, this streams in several pieces.
+fn small_coder() -> Coder {
+  Coder(3, 5, 300, Options { memory_limit: least_memory(3, 5, none) })
+}
+
+fn run_small() -> u8 {
+  run(small_coder()) catch _ { 2 }
+}
+
+data Files { collection: List<u8>, parity: List<u8> }
+
+fn sound_files() -> Files {
+  data = make_data(3, 300)
+  parity = small_coder().encode(data) catch _ { panic("the data has the right shape") }
+  Files { collection: data.flatten(), parity: parity.flatten() }
+}
+
+fn stored_files() -> Files {
+  Files {
+    collection: read_file_bytes("collection") else panic("the collection is gone"),
+    parity: read_file_bytes("parity") else panic("the parity is gone"),
+  }
+}
+
+fn with_files(files: Files, scene: fn()) {
+  scenarios.run(run_small, autostart: false, () => {
+    write_file("collection", files.collection)
+    write_file("parity", files.parity)
+    scene()
+  })
+}
+
+test "sound files pass a check" with scenarios {
+  with_files(sound_files(), () => { expect run_command("check").exit_code == 0 })
+}
+
+test "a check reports what's wrong and changes nothing, and a restore mends it" with scenarios {
+  var files = sound_files()
+  files.collection[450] ^= 1
+  files.parity.truncate(4 * 303 - 1)
+  with_files(files, () => {
+    checked = run_command("check")
+    expect checked.exit_code == 1 and checked.stdout == "Lost: [6, 7]. Damaged: [1].\n"
+    expect stored_files() == files
+    expect run_command("restore").exit_code == 0
+    expect stored_files() == sound_files()
+  })
+}
+
+test "a collection that has lost its end is restored, along with damaged parity" with scenarios {
+  var files = sound_files()
+  files.collection.truncate(each(300, 599, 600, 899))
+  files.parity[5] ^= 1
+  with_files(files, () => {
+    expect run_command("restore").exit_code == 0
+    expect stored_files() == sound_files()
+  })
+}
+
+test "files that are too damaged or too long are left alone" with scenarios {
+  var files = sound_files()
+  match each(0..3) {
+    0 => for at in [0, 301, 602] { files.collection[at] ^= 1 }
+    1 => files.collection.push(0)
+    else => files.parity.push(0)
+  }
+
+  with_files(files, () => {
+    expect run_command("restore").exit_code == 2
+    expect stored_files() == files
+  })
+}
+
+// Mending in place could turn these lost shards into damaged ones, which would be too many.
+test "whatever fails, a file is the old one or the restored one" with scenarios {
+  var files = sound_files()
+  files.collection.truncate(100)
+  with_files(files, () => check_all_or_nothing("restore"))
+}
+
+const readme: Str = embed "../README.md"
+const source: Str = embed "restore.stet"
+
+// Only the package's name differs.
+test "the README shows this program" {
+  (_, some(code)) = source.cut_text("import erasure") else panic("it imports the package")
+  expect readme.contains("import library/erasure{code}```")
+}
