@@ -259,17 +259,14 @@ pub fn Coder.check_streamed<E>(
   lost: [Int],
   fetch: fn(Int, Int, edit [u8]) fails E,
 ) -> List<Int> fails E | Problem {
-  is_lost = @lost_flags(lost)
+  first = @first_suspects(@lost_flags(lost))
   found = search.find_damage_streamed(
-    @first_suspects(is_lost),
-    @shard_size,
-    @resources,
-    fetch,
+    first, @shard_size, @resources, fetch,
   ) catch TooMuchDamage(_) {
     fail Problem.too_much_damage
   }
 
-  damaged(found.suspects, number => is_lost[number])
+  damaged(found.suspects, number => found.suspects.is_lost[number])
 }
 
 // Says for each shard whether it's among these.

@@ -39,7 +39,15 @@ pub fn Search.new(
   resources: Resources,
   is_streamed: Bool,
 ) -> Search {
+  proved require plan.has_room(resources.memory, resources.method, suspects.parity_shards())
+  claim identical(result.suspects, old suspects)
+
   (total, end) = (suspects.is_bad.size, sources_end(suspects))
+  prove every last in 0..=total {
+    range_list(0, last).count(number => suspects.is_bad[number] or number >= end)
+      == last - suspects.is_bad[..min(last, end)].count(bad => not bad)
+  }
+
   targets = Positions(total, number => suspects.is_bad[number] or number >= end)
   job = Job(suspects.data_shards, targets, reach: total - suspects.spare + suspects.allowance)
   frame_count = max(1, frames.count_in(data_size))
@@ -55,8 +63,13 @@ pub fn Search.new(
 
 // The sources are the trusted shards before this one.
 fn sources_end(suspects: Suspects) -> Size {
+  claim result <= suspects.is_bad.size
+  claim suspects.is_bad[..result].count(bad => not bad) == suspects.data_shards
+
   var end = 0, count = 0
   while count < suspects.data_shards {
+    invariant end <= suspects.is_bad.size and count == suspects.is_bad[..end].count(bad => not bad)
+
     count += Int(not suspects.is_bad[end])
     end += 1
   }
@@ -71,6 +84,9 @@ pub fn find_damage(
   resources: Resources,
   shard_at: pure fn(Int) -> [u8],
 ) -> Search fails TooMuchDamage {
+  proved require plan.has_room(resources.memory, resources.method, suspects.parity_shards())
+  claim if succeeds { result.suspects.began_as(old suspects) }
+
   for number in suspects.data_shards..suspects.is_bad.size {
     if not suspects.is_bad[number] { check_shifts(edit suspects, number, shard_at(number)) }
   }
@@ -87,6 +103,9 @@ pub fn find_damage_streamed<E>(
   resources: Resources,
   fetch: fn(Int, Int, edit [u8]) fails E,
 ) -> Search fails E | TooMuchDamage {
+  proved require plan.has_room(resources.memory, resources.method, suspects.parity_shards())
+  claim if succeeds { result.suspects.began_as(old suspects) }
+
   var search = Search(suspects, data_size, resources, is_streamed: true)
   search.run((edit own, piece) => own.fetch_and_compare(piece, fetch))
   search

@@ -17,8 +17,8 @@ test "a search's tables fit in the budget, whatever share is parity or lost" {
           planned = Search(suspects, 2, resources, is_streamed: false).crew.layout.bytes()
         })
 
-        // A call also has its own flag for each shard, and a number for each that it reports.
-        expect allocated - planned + total + 8 * (lost + (parity - lost - 1) / 2)
+        // A call also returns a number for each shard that it reports.
+        expect allocated - planned + 8 * (lost + (parity - lost - 1) / 2)
           <= budget.table_bytes(field.block_size_for(total))
       }
     }

@@ -23,6 +23,7 @@ pub data TooMuchDamage {}
 // they're next needed. The rest is scratch space.
 pub type Suspects {
   pub readonly data_shards: Size,
+  pub readonly is_lost: List<Bool>,
   pub readonly is_bad: List<Bool>,
   pub readonly spare: Size,
   pub readonly allowance: Size,
@@ -32,18 +33,34 @@ pub type Suspects {
   values: List<Element>,
   recurrence: Recurrence,
 }
+  claim @is_bad.size == @is_lost.size and @data_shards < @is_bad.size
+  claim every number, lost in @is_lost {
+    if lost { @is_bad[number] }
+  }
+
+  // Even if the allowance is used up, lost + 2 * damaged is less than the parity shards.
+  claim 2 * (@is_bad.count(bad => bad) + @allowance) - @is_lost.count(lost => lost)
+    < @is_bad.size - @data_shards
+
+pub spec fn Suspects.parity_shards(self) -> Int { @is_bad.size - @data_shards }
+
+pub spec fn Suspects.began_as(self, first: Suspects) -> Bool {
+  @data_shards == first.data_shards and @is_lost == first.is_lost
+}
 
 // This makes all the room that it will ever need.
 pub fn Suspects.new(data_shards: Size, take is_lost: List<Bool>) -> Suspects {
-  require data_shards < is_lost.count(lost => not lost)
+  require data_shards + is_lost.count(lost => lost) < is_lost.size
+  claim result.data_shards == data_shards and result.is_lost == old is_lost
 
-  spare = is_lost.count(lost => not lost) - data_shards
+  spare = is_lost.size - is_lost.count(lost => lost) - data_shards
   (domain, allowance) = (field.block_size_for(is_lost.size), (spare - 1) / 2)
   var weights = List<Element>()
   weights.reserve_exact(is_lost.size - data_shards)
   Suspects {
     data_shards,
     is_bad: is_lost,
+    is_lost,
     spare,
     allowance,
     weights,
