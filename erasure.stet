@@ -239,16 +239,55 @@ pub fn Coder.repair_streamed<E>(
 // It finds them just if lost + 2 * damaged is less than the number of parity shards. A shard of the
 // wrong size counts as lost in that sum, but is reported as damaged.
 pub fn Coder.check(self, shards: [List<u8>?]) -> List<Int> fails Problem {
-  damaged(@search_list(shards).suspects, number => shards[number] is none)
+  claim if succeeds { @may_report(shards, result) }
+
+  @report(@search_list(shards).suspects, shards)
 }
 
 // Returns what `check` would, and rebuilds every lost and damaged shard. If it fails, it changes
 // nothing.
 pub fn Coder.heal(self, edit shards: [List<u8>?]) -> List<Int> fails Problem {
+  claim if fails { identical(shards, old shards) }
+  claim if succeeds { @may_report(old shards, result) }
+  claim if succeeds {
+    every number, slot in old shards {
+      if slot is not none and not result.has(number) { identical(shards[number], slot) }
+    }
+  }
+
+  claim if succeeds {
+    every slot in shards { slot is not none }
+  }
+
   var found = @search_list(shards)
-  numbers = damaged(found.suspects, number => shards[number] is none)
+  numbers = @report(found.suspects, shards)
   found.rebuild(edit shards)
   numbers
+}
+
+// The numbers are of survivors, in rising order, and include each that has the wrong size. They're
+// few enough to leave a parity shard that confirms them.
+spec fn Coder.may_report(self, shards: [List<u8>?], numbers: [Int]) -> Bool {
+  all = range_list(0, shards.size)
+  lost = all.count(number => not @is_usable(shards, number))
+  wrong = all.count(number => @is_usable(shards, number) and numbers.has(number))
+  shards.size == @data_shards + @parity_shards
+    and lost + 2 * wrong < @parity_shards
+    and is_rising(numbers)
+    and (every number in numbers { 0 <= number < shards.size and shards[number] is not none })
+    and every number, slot in shards {
+      slot is none or @is_usable(shards, number) or numbers.has(number)
+    }
+}
+
+spec fn Coder.is_usable(self, shards: [List<u8>?], number: Int) -> Bool {
+  0 <= number < shards.size
+    and shards[number] is some(shard)
+    and shard.size == if number < @data_shards { @shard_size } else { @parity_size() }
+}
+
+spec fn is_rising(numbers: [Int]) -> Bool {
+  every i in 1..numbers.size { numbers[i - 1] < numbers[i] }
 }
 
 // Like `check`, with the `lost` and `fetch` of `repair_streamed`. It never fetches a lost shard. It
@@ -259,6 +298,17 @@ pub fn Coder.check_streamed<E>(
   lost: [Int],
   fetch: fn(Int, Int, edit [u8]) fails E,
 ) -> List<Int> fails E | Problem {
+  claim if succeeds {
+    is_rising(result)
+      and every number in result { 0 <= number < @total_shards() and not lost.has(number) }
+  }
+
+  claim if succeeds {
+    range_list(0, @total_shards()).count(number => lost.has(number))
+        + 2 * range_list(0, @total_shards()).count(number => result.has(number))
+      < @parity_shards
+  }
+
   first = @first_suspects(@lost_flags(lost))
   found = search.find_damage_streamed(
     first, @shard_size, @resources, fetch,
@@ -266,7 +316,13 @@ pub fn Coder.check_streamed<E>(
     fail Problem.too_much_damage
   }
 
-  damaged(found.suspects, number => found.suspects.is_lost[number])
+  numbers = damaged(found.suspects, number => found.suspects.is_lost[number])
+  proof suspects.few_are_damaged(
+    found.suspects,
+    number => lost.has(number),
+    number => numbers.has(number),
+  )
+  numbers
 }
 
 // Says for each shard whether it's among these.
@@ -288,6 +344,8 @@ fn Coder.lost_flags(self, lost: [Int]) -> List<Bool> fails Problem {
 }
 
 fn Coder.search_list(self, shards: [List<u8>?]) -> Search fails Problem {
+  claim if succeeds { @is_about(result.suspects, shards) }
+
   if shards.size != @total_shards() { fail :wrong_count(@total_shards()) }
   is_lost = List.filled_by(shards.size, number => {
     not (shards[number] is some(shard) and shard.size == @size_of(number))
@@ -300,7 +358,39 @@ fn Coder.search_list(self, shards: [List<u8>?]) -> Search fails Problem {
   }
 }
 
+spec fn Coder.is_about(self, found: Suspects, shards: [List<u8>?]) -> Bool {
+  shards.size == @data_shards + @parity_shards
+    and found.data_shards == @data_shards
+    and found.is_lost.size == shards.size
+    and every number, lost in found.is_lost { lost == not @is_usable(shards, number) }
+}
+
+fn Coder.report(self, found: Suspects, shards: [List<u8>?]) -> List<Int> {
+  proved require @is_about(found, shards)
+  claim @may_report(shards, result)
+  claim every number, slot in shards {
+    result.has(number) == (found.is_bad[number] and slot is not none)
+  }
+
+  numbers = damaged(found, number => shards[number] is none)
+  proof suspects.few_are_damaged(
+    found,
+    number => not @is_usable(shards, number),
+    number => @is_usable(shards, number) and numbers.has(number),
+  )
+  numbers
+}
+
 fn Coder.first_suspects(self, take is_lost: List<Bool>) -> Suspects fails Problem {
+  spec losses = (old is_lost).count(lost => lost)
+
+  claim succeeds == (losses < @parity_shards)
+  claim if losses == @parity_shards { fails :no_spare_parity }
+  claim if losses > @parity_shards { fails :too_many_lost(reported) and reported == losses }
+  claim if succeeds {
+    result.is_lost == old is_lost and result.data_shards == @data_shards
+  }
+
   count = is_lost.count(lost => lost)
   if count > @parity_shards { fail :too_many_lost(count) }
   if count == @parity_shards { fail :no_spare_parity }
@@ -309,6 +399,12 @@ fn Coder.first_suspects(self, take is_lost: List<Bool>) -> Suspects fails Proble
 
 // The bad shards that the caller doesn't already know to be lost.
 fn damaged(found: Suspects, is_lost: pure fn(Int) -> Bool) -> List<Int> {
+  claim is_rising(result)
+  claim every number in result { 0 <= number < found.is_bad.size }
+  claim every number, is_bad in found.is_bad {
+    result.has(number) == (is_bad and not is_lost(number))
+  }
+
   // Counting first keeps the list from growing past what the memory budget allows for.
   var count = 0, numbers = List<Int>()
   for number, is_bad in found.is_bad { count += Int(is_bad and not is_lost(number)) }

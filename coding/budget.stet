@@ -7,7 +7,8 @@ import ./packing { row_bytes }
 import ./vectors
 
 // A job's tables take under 80 bytes for each position in its domain: two sets of positions, two
-// locators with their scratch space, the solver's factors, and the list of shards that it makes.
+// locators with their scratch space, the solver's factors, and either the list of shards that it
+// makes or a search's suspects.
 const table_bytes_per_position = 80
 const fixed_bytes = 2048
 

@@ -71,18 +71,30 @@ pub spec fn has_least_shift(bytes: [u8], frame: Int) -> Bool {
 // that rules out a smaller shift is stored as a word below the frame's own, so it needs all of
 // those.
 pub fn has_least_shifts(parity: [u8]) -> Bool {
-  for at in 0..parity.size by largest_frame {
-    body = parity[at + 1..min(at + largest_frame, parity.size)]
-    for needed in 0..Int(parity[at]) {
-      if not has_word(body, needed) { return false }
+  require parity.size % largest_frame % 2 == 1 or parity.size % largest_frame == 0
+  claim result
+    == every frame in 0..parity.size.ceil_div(largest_frame) { has_least_shift(parity, frame) }
+
+  for frame in 0..parity.size.ceil_div(largest_frame) {
+    invariant every done in 0..frame { has_least_shift(parity, done) }
+
+    shift = Int(parity[frame * largest_frame])
+    for smaller in 0..shift {
+      invariant every done in 0..smaller { rules_out(parity, frame, done) }
+
+      if not has_word(parity, frame, shift - smaller - 1) {
+        prove not rules_out(parity, frame, smaller)
+        return false
+      }
     }
   }
 
   true
 }
 
-fn has_word(body: [u8], word: Int) -> Bool {
-  any k in 0..body.size / 2 { body.load_le16(2 * k) == word }
+fn has_word(parity: [u8], frame: Size, wanted: Int) -> Bool {
+  body = parity[frame * largest_frame + 1..].first_items(2 * words)
+  any word in 0..body.size / 2 { body.load_le16(2 * word) == wanted }
 }
 
 // The first frames are in the format of parity, with an element that's congruent to each value.

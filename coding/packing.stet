@@ -460,22 +460,64 @@ pub inline fn can_be_data(sums: [u8], size: Size) -> Bool {
 
 // Takes the first frames of some parity off finished sums, and returns whether that left zero.
 pub simd fn take_off(edit sums: [u8], parity: [u8]) -> Bool {
-  var row = [u8(0); row_bytes], is_zero = true
+  claim result
+    == every frame in 0..sums.size / largest_frame { has_same_elements(old sums, parity, frame) }
+
+  var is_zero = true
   for frame in 0..sums.size / largest_frame {
-    edit sum = sums.chunk(frame, largest_frame)
-    unpack(parity[frame * largest_frame..], :parity, edit row)
-    add_multiple(edit sum, row, Factor(field.prime - 1))
-    if not is_clear(sum) { is_zero = false }
+    invariant every at in frame * largest_frame..sums.size { sums[at] == (old sums)[at] }
+    invariant is_zero == every done in 0..frame { has_same_elements(old sums, parity, done) }
+
+    stored = parity[frame * largest_frame..]
+    spec sum = sums.chunk(frame, largest_frame)
+    prove every word in 0..words {
+      parity_at(sum, 0, word) == parity_at(old sums, frame, word)
+        and parity_at(stored, 0, word) == parity_at(parity, frame, word)
+    }
+
+    if not take_frame_off(edit sums.chunk(frame, largest_frame), stored) { is_zero = false }
   }
 
   is_zero
 }
 
+spec fn has_same_elements(a: [u8], b: [u8], frame: Int) -> Bool {
+  every word in 0..words { parity_at(a, frame, word) == parity_at(b, frame, word) }
+}
+
+inline fn take_frame_off(edit sum: [u8], parity: [u8]) -> Bool {
+  require sum.size == largest_frame
+  claim result == has_same_elements(old sum, parity, 0)
+
+  var row = [u8(0); row_bytes]
+  unpack(parity, :parity, edit row)
+  add_multiple(edit sum, row, Factor(field.prime - 1))
+  prove every word in 0..words {
+    congruent(
+      parity_at(sum, 0, word),
+      parity_at(old sum, 0, word) - parity_at(parity, 0, word) + 32_768,
+    )
+  }
+
+  is_clear(sum)
+}
+
 inline fn is_clear(sum: [u8]) -> Bool {
   require sum.size == largest_frame
 
+  claim if has_least_shift(sum, 0) {
+    result == every word in 0..words { parity_at(sum, 0, word) == 32_768 }
+  }
+
   var bits = u16(sum[0])
-  for word in 0..words { bits |= sum.load_le16(1 + 2 * word) ^ 32_768 }
+  for word in 0..words {
+    invariant (bits == 0)
+      == (sum[0] == 0 and every done in 0..word { parity_at(sum, 0, done) == 32_768 })
+
+    bits |= sum.load_le16(1 + 2 * word) ^ 32_768
+  }
+
+  prove sum[0] == 0 or frames.rules_out(sum, 0, 0) or not has_least_shift(sum, 0)
   bits == 0
 }
 

@@ -119,6 +119,14 @@ fn check_shifts(edit suspects: Suspects, number: Int, bytes: [u8]) fails TooMuch
 
 // Rebuilds each bad shard, once the search has ended well. The job's targets then include them all.
 pub fn Search.rebuild(edit self, edit shards: [List<u8>?]) {
+  claim every number, is_bad in @suspects.is_bad {
+    is_bad or identical(shards.get(number), (old shards).get(number))
+  }
+
+  claim every number, is_bad in @suspects.is_bad {
+    if is_bad { shards.get(number) is some(some(_)) }
+  }
+
   if not @suspects.is_bad.has(true) { return }
   for number, is_bad in @suspects.is_bad {
     size = @job.kind(number).shard_size(@data_size)

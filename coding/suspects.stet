@@ -149,3 +149,28 @@ simd fn Suspects.find_sums(edit self, targets: Positions, difference: pure fn(In
 inline fn reversed(index: Int, size: Int) -> Int {
   Int(u16(index).reverse_bits()) * size / field.point_count
 }
+
+// The suspects' last claim, for any way of saying which shards are lost and which are damaged.
+pub proof fn few_are_damaged(
+  found: Suspects,
+  is_lost: fn(Int) -> Bool,
+  is_damaged: fn(Int) -> Bool,
+) {
+  spec numbers = range_list(0, found.is_bad.size)
+
+  require every number, bad in found.is_bad {
+    is_lost(number) == found.is_lost[number] and is_damaged(number) == (bad and not is_lost(number))
+  }
+
+  claim numbers.count(number => is_lost(number)) + 2 * numbers.count(number => is_damaged(number))
+    < found.parity_shards()
+
+  prove every end in 0..=found.is_bad.size {
+    range_list(0, end).count(number => is_lost(number)) == found.is_lost[..end].count(lost => lost)
+  }
+
+  prove every end in 0..=found.is_bad.size {
+    range_list(0, end).count(number => is_damaged(number))
+      == found.is_bad[..end].count(bad => bad) - found.is_lost[..end].count(lost => lost)
+  }
+}
