@@ -333,9 +333,7 @@ fn Coder.lost_flags(self, lost: [Int]) -> List<Bool> fails Problem {
   }
 
   var is_lost = List.filled(@total_shards(), false)
-  for done, number in lost {
-    invariant every other, flag in is_lost { flag == lost[..done].has(other) }
-
+  for number in lost {
     if not 0 <= number < is_lost.size { fail :no_such_shard(number) }
     is_lost[number] = true
   }

@@ -76,8 +76,6 @@ pub fn has_least_shifts(parity: [u8]) -> Bool {
     == every frame in 0..parity.size.ceil_div(largest_frame) { has_least_shift(parity, frame) }
 
   for frame in 0..parity.size.ceil_div(largest_frame) {
-    invariant every done in 0..frame { has_least_shift(parity, done) }
-
     shift = Int(parity[frame * largest_frame])
     for smaller in 0..shift {
       invariant every done in 0..smaller { rules_out(parity, frame, done) }

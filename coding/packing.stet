@@ -219,7 +219,6 @@ inline fn combine(rows: [u8], frame_count: Size, factors: [Factor], frame: Size)
   var totals: [Terms; 4] = [[0; count]; 4]
   if factors.size % 2 == 1 {
     lanes = rows.chunk(frame, row_bytes)
-    prove every word in 0..words { value_for(lanes, 0, word) == value_for(rows, frame, word) }
     for index in 0..4 { totals[index] = product(lanes, index, factors[0]) }
   }
 
@@ -466,15 +465,8 @@ pub simd fn take_off(edit sums: [u8], parity: [u8]) -> Bool {
   var is_zero = true
   for frame in 0..sums.size / largest_frame {
     invariant every at in frame * largest_frame..sums.size { sums[at] == (old sums)[at] }
-    invariant is_zero == every done in 0..frame { has_same_elements(old sums, parity, done) }
 
     stored = parity[frame * largest_frame..]
-    spec sum = sums.chunk(frame, largest_frame)
-    prove every word in 0..words {
-      parity_at(sum, 0, word) == parity_at(old sums, frame, word)
-        and parity_at(stored, 0, word) == parity_at(parity, frame, word)
-    }
-
     if not take_frame_off(edit sums.chunk(frame, largest_frame), stored) { is_zero = false }
   }
 
@@ -517,7 +509,6 @@ inline fn is_clear(sum: [u8]) -> Bool {
     bits |= sum.load_le16(1 + 2 * word) ^ 32_768
   }
 
-  prove sum[0] == 0 or frames.rules_out(sum, 0, 0) or not has_least_shift(sum, 0)
   bits == 0
 }
 

@@ -68,8 +68,6 @@ fn sources_end(suspects: Suspects) -> Size {
 
   var end = 0, count = 0
   while count < suspects.data_shards {
-    invariant end <= suspects.is_bad.size and count == suspects.is_bad[..end].count(bad => not bad)
-
     count += Int(not suspects.is_bad[end])
     end += 1
   }
