@@ -10,7 +10,6 @@
 // So the first pass leaves a frame at the first word that shows nothing new, which seldom misses
 // anything. The second examines every word that still differs, so the third has nothing to find.
 
-import arrays
 import ./crew { Crew }
 import ./frames { Kind }
 import ./job { Batch, Job }
@@ -218,9 +217,9 @@ fn Search.fetch_and_compare<E>(
 
 fn Search.examine_piece(edit self, is_thorough: Bool) fails TooMuchDamage {
   @crew.each_frame((sums, stride) => {
-    differs = differing_words(@job.targets, @suspects.is_bad, sums, stride)
+    bits = differing_bits(@job.targets, @suspects.is_bad, sums, stride)
     for word in 0..frames.words {
-      if not differs[word] { continue }
+      if bits[word] == 0 { continue }
       is_new = @suspects.examine(@job.targets, index => {
         packing.difference_at(sums[index * stride..], word)
       })
@@ -230,12 +229,13 @@ fn Search.examine_piece(edit self, is_thorough: Bool) fails TooMuchDamage {
   })
 }
 
-simd fn differing_words(
+// For each word of a frame, returns zero just if every trusted target matched there.
+simd fn differing_bits(
   targets: Positions,
   is_bad: [Bool],
   sums: [u8],
   stride: Size,
-) -> [Bool; frames.words] {
+) -> [u16; frames.words] {
   var bits = [u16(0); frames.words]
   for index, target in targets.members {
     if is_bad[target] { continue }
@@ -244,5 +244,5 @@ simd fn differing_words(
     for word in 0..frames.words { bits[word] |= sum.load_le16(1 + 2 * word) ^ same }
   }
 
-  arrays.map(bits, each => each != 0)
+  bits
 }
