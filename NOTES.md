@@ -13,19 +13,23 @@ None.
 7. Parity that I wrote with an earlier version still repairs my data.
 8. If lost + 2 × damaged is less than my parity shards, I'm told exactly which shards are damaged, and healing gives me every byte back, whatever the data and the damage hold.
 9. A heal that succeeds leaves a sound group, and changes no survivor that it didn't report.
+10. My parity is the same whether I give the last data shard's size or fill it out with zeros myself.
+11. A stream never asks me for a byte past the end of a shard, and never hands me one.
 
 ## Other rules
 - A group needs at least one data shard. It may have no parity, and its shards may be empty.
+- The last data shard may have any size from 0 up to the others', and is full if I give none. Any other size is `:invalid_group`. Every call takes it and gives it back at its own size, and in a list even the full size is wrong for it.
+- A short last shard is still one shard, even if it's empty. It can be lost, it counts among the survivors that a repair uses, and a stream never fetches or delivers an empty piece of it.
 - A parity shard doesn't depend on how many others there are, so more can be added to a group later.
 - A repair uses the first shards that survive, as many as there are data shards, and trusts them. A streamed repair doesn't fetch the rest.
-- A repair fails with `:damaged` if it comes to a value that no data could have held. Most damage doesn't show in that way.
-- A group is sound if its parity is, byte for byte, what encoding its data gives. So parity that holds the right values under another shift is damaged, and parity that no data gives belongs to no sound group.
+- A repair fails with `:damaged` if it comes to a value that no data could have held. That includes anything but zeros past the end of a short last shard that it rebuilds, even an empty one. Most damage doesn't show in that way.
+- A group is sound if its parity is, byte for byte, what encoding its data gives. So parity that holds the right values under another shift is damaged, and parity that no data gives belongs to no sound group. Nor does parity that only a longer last shard would give.
 - A check or a heal succeeds just if some sound group differs from the survivors in so few shards that lost + 2 × damaged < parity shards. It reports those shards in rising order, and no lost ones.
 - In a check or a heal of a list, a shard of the wrong size counts as lost, even in the count of `:too_many_lost`. It's reported as damaged, and healed.
 - A check or a heal fails with `:too_many_lost` if more shards are lost than there are parity shards, with `:no_spare_parity` if exactly as many are, and otherwise with `:too_much_damage` if no sound group is near enough.
 - A streamed check never fetches a lost shard. It reads an undamaged group once, and a damaged one at most three times. It supposes that the shards don't change meanwhile.
 - A streamed call picks the length of its pieces, which depends on the limit and on how many shards it has to make. A piece covers at most 1 MiB of a data shard.
-- A streamed call takes a piece of each shard in turn, so no shard is finished until the last round. If the shards are empty, it fetches and delivers nothing.
+- A streamed call takes a piece of each shard in turn, so only a short last shard can be finished before the last round. If the shards are empty, it fetches and delivers nothing.
 - A streamed call that fails may already have delivered some pieces, which should be discarded.
 - A shard that's listed twice as lost counts once.
 - The memory limit covers all that one call allocates, apart from the shards that it hands back. Its threads' stacks aren't counted, and nor is freed memory that the runtime keeps.
