@@ -31,6 +31,11 @@ pub fn Kind.shard_size(self, data_size: Size) -> Int {
 
 pub fn count_in(data_size: Size) -> Size { data_size.ceil_div(2 * words) }
 
+// What's left of a shard after this many frames. The last data shard may be short, and have ended.
+pub inline fn skip(bytes: [u8], kind: Kind, frame_count: Size) -> edit [u8] {
+  bytes[min(frame_count * kind.frame_size(), bytes.size)..]
+}
+
 // Asks the cache for the frames that start at `at`, which may be past the end.
 pub inline fn prefetch(bytes: [u8], at: Int, frame_count: Int) {
   for line in 0..=frame_count * largest_frame / 64 { bytes.prefetch(at + 64 * line) }

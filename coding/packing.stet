@@ -50,9 +50,10 @@ pub inline fn unpack_sums(sums: [u8], edit row: [u8]) {
   }
 }
 
-// Fills a row from the first frames of `bytes`. The last may be short, and is padded with zeros.
+// Fills a row from the first frames of `bytes`, which is padded with zeros. Data may end anywhere,
+// but parity has to reach the last frame.
 pub inline fn unpack(bytes: [u8], kind: Kind, edit row: [u8]) {
-  require bytes.size > (row.size / row_bytes - 1) * kind.frame_size()
+  require kind is :data or bytes.size > (row.size / row_bytes - 1) * kind.frame_size()
   claim is_unpacked(row, bytes, kind, row.size / row_bytes)
 
   frame_count = row.size / row_bytes
@@ -73,7 +74,7 @@ simd fn unpack_short(bytes: [u8], kind: Kind, edit row: [u8]) {
   for frame in 0..row.size / row_bytes {
     invariant is_unpacked(row, bytes, kind, frame)
 
-    rest = bytes[frame * kind.frame_size()..]
+    rest = frames.skip(bytes, kind, frame)
     shift = if kind is :parity { rest[0] } else { 0 }
     body = rest[kind.header_size..]
     if body.size >= 2 * words {
@@ -426,14 +427,15 @@ simd fn pack_exactly(row: [u8; row_bytes], edit sum: [u8]) {
   frames.store_shifted(elements, edit sum)
 }
 
-// Returns whether data could have held these sums' elements. The data ends after `size` bytes,
-// which is in their last frame or beyond it.
+// Returns whether data that ends after `size` bytes could have held these sums' elements.
 pub inline fn can_be_data(sums: [u8], size: Size) -> Bool {
-  require size > (sums.size / largest_frame - 1) * 2 * words
-
-  // Nothing is lost by leaving off the shifts, or the upper half of an odd last byte's word.
+  // Nothing is lost by leaving off the shifts, or the bytes past the end.
   claim if result {
     every frame in 0..sums.size / largest_frame { frames.shift_at(sums, frame) == 0 }
+  }
+
+  claim if result {
+    every at in size..sums.size / largest_frame * 128 { sums[at + at / 128 + 1] == 0 }
   }
 
   claim if result and size % 2 == 1 and size / 128 < sums.size / largest_frame {
@@ -453,8 +455,21 @@ pub inline fn can_be_data(sums: [u8], size: Size) -> Bool {
     if sums[frame * largest_frame] != 0 { return false }
   }
 
-  // An odd last byte of data has no upper half.
-  size >= frame_count * 2 * words or sums[size + frame_count] == 0
+  for frame in size / (2 * words)..frame_count {
+    body = sums.chunk(frame, largest_frame)[1..]
+    if not is_blank(body[max(0, size - frame * 2 * words)..]) { return false }
+  }
+
+  true
+}
+
+// This doesn't stop early, so it can test a vector at a time.
+inline fn is_blank(bytes: [u8]) -> Bool {
+  claim result == every byte in bytes { byte == 0 }
+
+  var bits = u8(0)
+  for byte in bytes { bits |= byte }
+  bits == 0
 }
 
 // Takes the first frames of some parity off finished sums, and returns whether that left zero.
@@ -517,7 +532,7 @@ pub inline fn difference_at(sums: [u8], word: Int) -> Element {
   field.subtract(sums.load_le16(1 + 2 * word), 32_768 + u32(sums[0]))
 }
 
-// Writes finished sums to the first frames of `bytes`, the last of which may be short.
+// Writes finished sums to the first frames of `bytes`, as far as it goes.
 pub inline fn write(sums: [u8], kind: Kind, edit bytes: [u8]) {
   spec end = if kind is :parity { sums.size } else { sums.size / largest_frame * 2 * words }
 
@@ -539,7 +554,7 @@ pub inline fn write(sums: [u8], kind: Kind, edit bytes: [u8]) {
 
   for frame in 0..sums.size / largest_frame {
     body = sums.chunk(frame, largest_frame)[1..]
-    edit rest = bytes[frame * 2 * words..]
+    edit rest = frames.skip(edit bytes, :data, frame)
     if rest.size >= body.size {
       rest[..2 * words].copy_from(body)
     } else {

@@ -80,6 +80,22 @@ test "an element that data couldn't have held is refused" {
   expect stored([1, 255], :data, 3) == [1, 0, 255]
 }
 
+test "data may end anywhere in a strip, and is followed by zeros" {
+  size = each(0..=384)
+  bytes = List<u8>.filled(size, 0xff)
+  values = loaded(bytes, :data, 192)
+  expect values == loaded(bytes + List<u8>.filled(384 - size, 0), :data, 192)
+  expect stored(values, :data, size) == bytes
+}
+
+test "any byte past the end of the data is refused, however far past it is" {
+  at = each(0..384)
+  var bytes = List<u8>.filled(384, 0)
+  bytes[at] = 1
+  sums = sums_of(loaded(bytes, :data, 192))
+  for size in 0..=400 { expect can_be_data(sums, size) == (at < size) }
+}
+
 test "adding several rows at once is the same as adding each" (elements: List<Element>, seed: u64) {
   var rng = random.new(seed)
   var together = sums_of(List<u32>.filled(128, 65_536))
