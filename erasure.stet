@@ -8,7 +8,7 @@ pub module
 
 import ./coding/budget
 import ./coding/field
-import ./coding/frames { Kind }
+import ./coding/frames { Kind, Sizes }
 import ./coding/job { Job }
 import ./coding/plan { Resources }
 import ./coding/positions { Positions }
@@ -144,7 +144,7 @@ pub fn Coder.encode(self, data: [List<u8>]) -> List<List<u8>> fails Problem {
   if data.size != @data_shards { fail :wrong_count(@data_shards) }
   for number, shard in data { @check_size(number, shard) }
 
-  parity = strips.solve(@encoding_job(), @shard_size, @resources, number => data[number])
+  parity = strips.solve(@encoding_job(), @sizes(), @resources, number => data[number])
   parity else panic("parity always fits")
 }
 
@@ -174,7 +174,7 @@ pub fn Coder.repair(self, edit shards: [List<u8>?]) fails Problem {
   }
 
   job = @repair_job(number => shards[number] is none)
-  rebuilt = strips.solve(job, @shard_size, @resources, number => {
+  rebuilt = strips.solve(job, @sizes(), @resources, number => {
     shards[number] else panic("a source is lost")
   }) else fail :damaged
 
@@ -198,7 +198,7 @@ pub fn Coder.encode_streamed<E>(
   fetch: fn(Int, Int, edit [u8]) fails E,
   deliver: fn(Int, Int, [u8]) fails E,
 ) fails E {
-  if not strips.stream(@encoding_job(), @shard_size, @resources, fetch, deliver) {
+  if not strips.stream(@encoding_job(), @sizes(), @resources, fetch, deliver) {
     panic("parity always fits")
   }
 }
@@ -232,7 +232,7 @@ pub fn Coder.repair_streamed<E>(
 
   is_lost = @lost_flags(lost)
   job = @repair_job(number => is_lost[number])
-  if not strips.stream(job, @shard_size, @resources, fetch, deliver) { fail Problem.damaged }
+  if not strips.stream(job, @sizes(), @resources, fetch, deliver) { fail Problem.damaged }
 }
 
 // Takes the same list as `repair`, and returns the numbers of the damaged shards, in rising order.
@@ -310,9 +310,7 @@ pub fn Coder.check_streamed<E>(
   }
 
   first = @first_suspects(@lost_flags(lost))
-  found = search.find_damage_streamed(
-    first, @shard_size, @resources, fetch,
-  ) catch TooMuchDamage(_) {
+  found = search.find_damage_streamed(first, @sizes(), @resources, fetch) catch TooMuchDamage(_) {
     fail Problem.too_much_damage
   }
 
@@ -349,7 +347,7 @@ fn Coder.search_list(self, shards: [List<u8>?]) -> Search fails Problem {
     not (shards[number] is some(shard) and shard.size == @size_of(number))
   })
 
-  search.find_damage(@first_suspects(is_lost), @shard_size, @resources, number => {
+  search.find_damage(@first_suspects(is_lost), @sizes(), @resources, number => {
     shards[number] else panic("a trusted shard is lost")
   }) catch TooMuchDamage(_) {
     fail :too_much_damage
@@ -413,6 +411,8 @@ fn damaged(found: Suspects, is_lost: pure fn(Int) -> Bool) -> List<Int> {
 
   numbers
 }
+
+fn Coder.sizes(self) -> Sizes { Sizes { full: @shard_size, last: @shard_size } }
 
 fn Coder.size_of(self, number: Int) -> Int {
   if number < @data_shards { @shard_size } else { @parity_size() }

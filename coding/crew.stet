@@ -3,20 +3,20 @@
 
 import parallel
 import ./budget { Layout }
-import ./frames { largest_frame }
+import ./frames { Sizes, largest_frame }
 import ./job { Batch, Job }
 import ./packing
 import ./solver { Solver }
 
 // `sums` has each worker's strips in turn, and a strip has all its frames of each sum in turn.
-// The current piece has `data_size` bytes of each data shard. Each worker has a flag in `fits`,
-// since a parallel loop that could fail would allocate each time.
+// `sizes` says how much of each data shard the current piece has. Each worker has a flag in
+// `fits`, since a parallel loop that could fail would allocate each time.
 pub type Crew {
   solver: Solver,
   pub readonly layout: Layout,
   sums: List<u8>,
   fits: List<Bool>,
-  data_size: Size = 0,
+  sizes: Sizes = Sizes { full: 0, last: 0 },
 }
 
 pub fn Crew.new(take solver: Solver, layout: Layout) -> Crew {
@@ -31,7 +31,7 @@ pub fn Crew.new(take solver: Solver, layout: Layout) -> Crew {
 // Catches up with a job that has been retargeted.
 pub fn Crew.follow(edit self, job: Job) { @solver.follow(job) }
 
-pub fn Crew.start_piece(edit self, data_size: Size) { @data_size = data_size }
+pub fn Crew.start_piece(edit self, sizes: Sizes) { @sizes = sizes }
 
 // `first` is a frame of the piece, and `start..end` is where the strip is among its worker's sums.
 data Strip { first: Size, frame_count: Size, start: Size, end: Size }
@@ -66,14 +66,14 @@ pub fn Crew.absorb(
   parallel.each_index(@layout.workers, worker => {
     edit own_scratch = scratch.chunk(worker, scratch_size)
     edit own_sums = sums.chunk(worker, sum_size)
-    each_strip(@layout, @data_size, worker, strip => {
+    each_strip(@layout, @sizes.full, worker, strip => {
       edit strip_sums = own_sums[strip.start..strip.end]
       @solver.absorb(
         job,
         batch,
         @layout.needs.block,
         strip.frame_count,
-        source => piece_of(source)[strip.first * job.kind(source).frame_size()..],
+        source => frames.skip(piece_of(source), job.kind(source), strip.first),
         edit own_scratch,
         edit strip_sums,
       )
@@ -91,14 +91,13 @@ pub fn Crew.finish(edit self, job: Job, edit scratch: [u8]) -> Bool {
     edit own_scratch = scratch.chunk(worker, scratch_size)
     edit own_sums = sums.chunk(worker, sum_size)
     var all_fit = true
-    each_strip(@layout, @data_size, worker, strip => {
+    each_strip(@layout, @sizes.full, worker, strip => {
       edit strip_sums = own_sums[strip.start..strip.end]
       @solver.finish(job, strip.frame_count, edit own_scratch, edit strip_sums)
       for index in 0..job.data_targets() {
         sum = strip_sums.chunk(index, strip.frame_count * largest_frame)
-        if not packing.can_be_data(sum, @data_size - strip.first * 2 * frames.words) {
-          all_fit = false
-        }
+        left = max(0, job.target_size(index, @sizes) - strip.first * 2 * frames.words)
+        if not packing.can_be_data(sum, left) { all_fit = false }
       }
     })
 
@@ -125,7 +124,7 @@ pub fn Crew.compare(
   parallel.each_index(@layout.workers, worker => {
     edit own_sums = sums.chunk(worker, sum_size)
     var all_match = true
-    each_strip(@layout, @data_size, worker, strip => {
+    each_strip(@layout, @sizes.full, worker, strip => {
       (at, size) = (strip.first * largest_frame, strip.frame_count * largest_frame)
       for index in start..end {
         if is_bad[targets[index]] { continue }
@@ -149,7 +148,7 @@ pub fn Crew.compare(
 pub fn Crew.each_frame<E>(self, visit: fn([u8], Size) fails E) fails E {
   for worker in 0..@layout.workers {
     own_sums = @sums.chunk(worker, @layout.sum_bytes())
-    each_strip(@layout, @data_size, worker, strip => {
+    each_strip(@layout, @sizes.full, worker, strip => {
       for frame in 0..strip.frame_count {
         visit(own_sums[strip.start + frame * largest_frame..], strip.frame_count * largest_frame)
       }
@@ -162,9 +161,9 @@ pub simd fn Crew.write(self, job: Job, index: Int, edit bytes: [u8]) {
   kind = job.target_kind(index)
   for worker in 0..@layout.workers {
     own_sums = @sums.chunk(worker, @layout.sum_bytes())
-    each_strip(@layout, @data_size, worker, strip => {
+    each_strip(@layout, @sizes.full, worker, strip => {
       sum = own_sums[strip.start..].chunk(index, strip.frame_count * largest_frame)
-      packing.write(sum, kind, edit bytes[strip.first * kind.frame_size()..])
+      packing.write(sum, kind, edit frames.skip(edit bytes, kind, strip.first))
     })
   }
 }

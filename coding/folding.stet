@@ -177,7 +177,9 @@ simd fn Folding.join_leaf(
   edit rows: [u8],
 ) {
   weights = @weights[first..first + rows.size / width]
-  stand_by = strip_of(job.sources.members[job.sources.rank(first)])
+
+  // If these sources are all data, none is shorter than the last.
+  stand_by = strip_of(job.sources.members[job.sources.rank(first + weights.size) - 1])
   if weights.size == 16 and job.kind(first + 15) is :data and 2 * stand_by.size >= width {
     var strips = [stand_by; 16], later = [stand_by; 16]
     for c in 0..16 {

@@ -29,6 +29,10 @@ pub fn Kind.shard_size(self, data_size: Size) -> Int {
   }
 }
 
+// The sizes of a group's data shards. The last may be short, and stands for a full one that ends in
+// zeros.
+pub data Sizes { full: Size, last: Size } where last <= full
+
 pub fn count_in(data_size: Size) -> Size { data_size.ceil_div(2 * words) }
 
 // What's left of a shard after this many frames. The last data shard may be short, and have ended.

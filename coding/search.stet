@@ -11,7 +11,7 @@
 // anything. The second examines every word that still differs, so the third has nothing to find.
 
 import ./crew { Crew }
-import ./frames { Kind }
+import ./frames { Kind, Sizes }
 import ./job { Batch, Job }
 import ./packing
 import ./plan { Plan, Resources }
@@ -26,7 +26,7 @@ const most_passes = 3
 // parity.
 pub type Search {
   pub readonly suspects: Suspects,
-  data_size: Size,
+  sizes: Sizes,
   job: Job,
   crew: Crew,
   scratch: List<u8>,
@@ -34,7 +34,7 @@ pub type Search {
 
 pub fn Search.new(
   take suspects: Suspects,
-  data_size: Size,
+  sizes: Sizes,
   resources: Resources,
   is_streamed: Bool,
 ) -> Search {
@@ -49,13 +49,13 @@ pub fn Search.new(
 
   targets = Positions(total, number => suspects.is_bad[number] or number >= end)
   job = Job(suspects.data_shards, targets, reach: total - suspects.spare + suspects.allowance)
-  frame_count = max(1, frames.count_in(data_size))
+  frame_count = max(1, frames.count_in(sizes.full))
   Plan { method, layout } = plan.choose(job, frame_count, resources, is_streamed)
   Search {
     crew: Crew(Solver(job, method), layout),
     scratch: List<u8>.filled(layout.scratch_bytes(), 0),
     suspects,
-    data_size,
+    sizes,
     job,
   }
 }
@@ -77,7 +77,7 @@ fn sources_end(suspects: Suspects) -> Size {
 // Adds every damaged shard to the suspects. `shard_at` gives any shard that they trust.
 pub fn find_damage(
   take suspects: Suspects,
-  data_size: Size,
+  sizes: Sizes,
   resources: Resources,
   shard_at: pure fn(Int) -> [u8],
 ) -> Search fails TooMuchDamage {
@@ -88,7 +88,7 @@ pub fn find_damage(
     if not suspects.is_bad[number] { check_shifts(edit suspects, number, shard_at(number)) }
   }
 
-  var search = Search(suspects, data_size, resources, is_streamed: false)
+  var search = Search(suspects, sizes, resources, is_streamed: false)
   search.run((edit own, piece) => own.compare(piece, shard_at))
   search
 }
@@ -96,14 +96,14 @@ pub fn find_damage(
 // The same for a stream. Each pass fetches the shards that it trusts, from start to end.
 pub fn find_damage_streamed<E>(
   take suspects: Suspects,
-  data_size: Size,
+  sizes: Sizes,
   resources: Resources,
   fetch: fn(Int, Int, edit [u8]) fails E,
 ) -> Search fails E | TooMuchDamage {
   proved require plan.has_room(resources.memory, resources.method, suspects.parity_shards())
   claim if succeeds { result.suspects.began_as(old suspects) }
 
-  var search = Search(suspects, data_size, resources, is_streamed: true)
+  var search = Search(suspects, sizes, resources, is_streamed: true)
   search.run((edit own, piece) => own.fetch_and_compare(piece, fetch))
   search
 }
@@ -126,13 +126,13 @@ pub fn Search.rebuild(edit self, edit shards: [List<u8>?]) {
 
   if not @suspects.is_bad.has(true) { return }
   for number, is_bad in @suspects.is_bad {
-    size = @job.kind(number).shard_size(@data_size)
+    size = @job.size_at(number, @sizes)
     if is_bad and shards[number]?.size != size { shards[number] = List<u8>.filled(size, 0) }
   }
 
   layout = @crew.layout
-  for first in 0..frames.count_in(@data_size) by layout.piece {
-    piece = strips.piece_at(first, layout, @data_size)
+  for first in 0..frames.count_in(@sizes.full) by layout.piece {
+    piece = strips.piece_at(first, layout, @sizes)
     fits = strips.solve_piece(@job, piece, edit @crew, edit @scratch, number => {
       shards[number] else panic("a source is lost")
     })
@@ -141,7 +141,7 @@ pub fn Search.rebuild(edit self, edit shards: [List<u8>?]) {
     for index, number in @job.targets.members {
       if not @suspects.is_bad[number] { continue }
       edit shard = shards[number] else panic("every bad shard has room")
-      @crew.write(@job, index, edit shard[first * @job.kind(number).frame_size()..])
+      @crew.write(@job, index, edit frames.skip(edit shard, @job.kind(number), first))
     }
   }
 }
@@ -155,8 +155,8 @@ fn Search.run<E>(edit self, compare: fn(edit Search, Piece) -> Comparison fails 
   layout = @crew.layout
   for pass in 0..most_passes {
     var all_match = true
-    for first in 0..frames.count_in(@data_size) by layout.piece {
-      Comparison { fits, matches } = compare(edit self, strips.piece_at(first, layout, @data_size))
+    for first in 0..frames.count_in(@sizes.full) by layout.piece {
+      Comparison { fits, matches } = compare(edit self, strips.piece_at(first, layout, @sizes))
       if matches and not fits { fail TooMuchDamage {} }
       if not matches {
         all_match = false
@@ -187,14 +187,14 @@ fn Search.fetch_and_compare<E>(
   piece: Piece,
   fetch: fn(Int, Int, edit [u8]) fails E,
 ) -> Comparison fails E | TooMuchDamage {
-  @crew.start_piece(piece.data_size)
+  @crew.start_piece(piece.sizes)
   strips.fetch_sources(@job, piece, edit @crew, edit @scratch, (number, offset, edit bytes) => {
     fetch(number, offset, edit bytes)
     check_shifts(edit @suspects, number, bytes)
   })
 
   fits = @crew.finish(@job, edit @scratch)
-  (slot, size) = (@crew.layout.slot_bytes(), Kind.parity.shard_size(piece.data_size))
+  (slot, size) = (@crew.layout.slot_bytes(), Kind.parity.shard_size(piece.sizes.full))
   var matches = true
   for start in 0..@job.targets.size() by @scratch.size / slot {
     end = min(start + @scratch.size / slot, @job.targets.size())

@@ -6,7 +6,7 @@ import ./field
 test "a search's tables fit in the budget, whatever share is parity or lost" {
   set_time_limit(120s)
   total = each(2, 3, 8, 17, 64, 768, 1024, 4096)
-  step = total.ceil_div(16)
+  (step, sizes) = (total.ceil_div(16), Sizes { full: 2, last: 2 })
   for spare in 1..total by step {
     for parity in [spare, max(1, spare - 1)] {
       for lost in [0, parity / 2, parity - 1] {
@@ -14,7 +14,7 @@ test "a search's tables fit in the budget, whatever share is parity or lost" {
         var planned = 0
         allocated = sim.bytes_allocated(() => {
           suspects = Suspects(total - parity, List.filled_by(total, number => number < lost))
-          planned = Search(suspects, 2, resources, is_streamed: false).crew.layout.bytes()
+          planned = Search(suspects, sizes, resources, is_streamed: false).crew.layout.bytes()
         })
 
         // A call also returns a number for each shard that it reports.

@@ -3,7 +3,7 @@
 import parallel
 import ./budget { Layout }
 import ./crew { Crew }
-import ./frames { Kind }
+import ./frames { Kind, Sizes }
 import ./job { Batch, Job }
 import ./plan { Plan, Resources }
 import ./solver { Solver }
@@ -12,7 +12,7 @@ import ./solver { Solver }
 // gives the shard at a source's position.
 pub fn solve(
   job: Job,
-  data_size: Size,
+  sizes: Sizes,
   resources: Resources,
   shard_at: pure fn(Int) -> [u8],
 ) -> List<List<u8>>? {
@@ -22,7 +22,7 @@ pub fn solve(
   claim if result is some(made) { made.size == job.targets.size() }
 
   var shards = List.filled(job.targets.size(), List<u8>())
-  frame_count = frames.count_in(data_size)
+  frame_count = frames.count_in(sizes.full)
   if frame_count == 0 or shards.is_empty() { return shards }
 
   Plan { method, layout } = plan.choose(job, frame_count, resources, is_streamed: false)
@@ -30,17 +30,16 @@ pub fn solve(
   var scratch = List<u8>.filled(layout.scratch_bytes(), 0)
   share_size = shards.size.ceil_div(layout.workers)
   for first in 0..frame_count by layout.piece {
-    piece = piece_at(first, layout, data_size)
+    piece = piece_at(first, layout, sizes)
     if not solve_piece(job, piece, edit workers, edit scratch, shard_at) { return none }
     parallel.each_index(shards.size.ceil_div(share_size), share => {
       for offset, edit shard in shards.chunk_up_to(share, share_size) {
         index = share * share_size + offset
-        kind = job.target_kind(index)
-        if first == 0 { shard.reserve_exact(kind.shard_size(data_size)) }
+        if first == 0 { shard.reserve_exact(job.target_size(index, sizes)) }
 
         // Growing by a piece at a time brings each byte into the cache only once.
-        shard.grow_by(kind.shard_size(piece.data_size), 0)
-        workers.write(job, index, edit shard[first * kind.frame_size()..])
+        shard.grow_by(job.target_size(index, piece.sizes), 0)
+        workers.write(job, index, edit frames.skip(edit shard, job.target_kind(index), first))
       }
     })
   }
@@ -56,24 +55,24 @@ pub fn solve_piece(
   edit scratch: [u8],
   shard_at: pure fn(Int) -> [u8],
 ) -> Bool {
-  workers.start_piece(piece.data_size)
+  workers.start_piece(piece.sizes)
   workers.absorb(
     job,
     Batch { start: 0, end: job.sources.end() },
-    source => shard_at(source)[piece.first * job.kind(source).frame_size()..],
+    source => frames.skip(shard_at(source), job.kind(source), piece.first),
     edit scratch,
   )
   workers.finish(job, edit scratch)
 }
 
 // Reads the sources and writes the targets a piece at a time, each from its start to its end. The
-// closures are given a position and an offset in that shard. Stops and returns false if a source
-// shows itself to be damaged.
+// closures are given a position and an offset in that shard, and never an empty piece. Stops and
+// returns false if a source shows itself to be damaged.
 //
 // Only a batch of the sources is held at once, which leaves room for long pieces, and so few reads.
 pub fn stream<E>(
   job: Job,
-  data_size: Size,
+  sizes: Sizes,
   resources: Resources,
   fetch: fn(Int, Int, edit [u8]) fails E,
   deliver: fn(Int, Int, [u8]) fails E,
@@ -81,15 +80,15 @@ pub fn stream<E>(
   proved require job.targets.size() == 0
     or plan.has_room(resources.memory, resources.method, job.targets.size())
 
-  frame_count = frames.count_in(data_size)
+  frame_count = frames.count_in(sizes.full)
   if frame_count == 0 or job.targets.size() == 0 { return true }
 
   Plan { method, layout } = plan.choose(job, frame_count, resources, is_streamed: true)
   var workers = Crew(Solver(job, method), layout)
   var scratch = List<u8>.filled(layout.scratch_bytes(), 0)
   for first in 0..frame_count by layout.piece {
-    piece = piece_at(first, layout, data_size)
-    workers.start_piece(piece.data_size)
+    piece = piece_at(first, layout, sizes)
+    workers.start_piece(piece.sizes)
     fetch_sources(job, piece, edit workers, edit scratch, fetch)
     if not workers.finish(job, edit scratch) { return false }
     deliver_targets(job, piece, workers, edit scratch, deliver)
@@ -99,11 +98,12 @@ pub fn stream<E>(
 }
 
 // A piece starts at the frame `first`, so the pieces of a group make a group of shorter shards.
-pub data Piece { first: Size, data_size: Size }
+pub data Piece { first: Size, sizes: Sizes }
 
-pub fn piece_at(first: Size, layout: Layout, data_size: Size) -> Piece {
+pub fn piece_at(first: Size, layout: Layout, sizes: Sizes) -> Piece {
   frame = Kind.data.frame_size()
-  Piece { first, data_size: min(layout.piece * frame, data_size - first * frame) }
+  full = min(layout.piece * frame, sizes.full - first * frame)
+  Piece { first, sizes: Sizes { full, last: (sizes.last - first * frame).clamp(0, full) } }
 }
 
 // Has the workers absorb a piece of every source.
@@ -119,19 +119,16 @@ pub fn fetch_sources<E>(
   for start in 0..job.sources.end() by layout.needs.block {
     batch = Batch { start, end: min(start + layout.needs.block, job.sources.end()) }
     for source in job.sources_in(batch) {
-      kind = job.kind(source)
-      edit input = scratch.chunk(source - start, slot)[..kind.shard_size(piece.data_size)]
-      fetch(source, piece.first * kind.frame_size(), edit input)
+      edit input = scratch.chunk(source - start, slot)[..job.size_at(source, piece.sizes)]
+      if input.is_empty() { continue }
+      fetch(source, piece.first * job.kind(source).frame_size(), edit input)
     }
 
-    (data_bytes, parity_bytes) = (piece.data_size, Kind.parity.shard_size(piece.data_size))
     scratch.edit_split(held, (edit inputs, edit rest) => {
       workers.absorb(
         job,
         batch,
-        source => inputs[(source - start) * slot..][
-          ..if job.kind(source) is :data { data_bytes } else { parity_bytes }
-        ],
+        source => inputs[(source - start) * slot..][..job.size_at(source, piece.sizes)],
         edit rest,
       )
     })
@@ -154,7 +151,7 @@ fn deliver_targets<E>(
       (at, edit share) => {
         for offset in 0..share.size / slot {
           index = first + at / slot + offset
-          size = job.target_kind(index).shard_size(piece.data_size)
+          size = job.target_size(index, piece.sizes)
           workers.write(job, index, edit share.chunk(offset, slot)[..size])
         }
       },
@@ -162,7 +159,8 @@ fn deliver_targets<E>(
 
     for index in first..first + count {
       kind = job.target_kind(index)
-      output = scratch.chunk(index - first, slot)[..kind.shard_size(piece.data_size)]
+      output = scratch.chunk(index - first, slot)[..job.target_size(index, piece.sizes)]
+      if output.is_empty() { continue }
       deliver(job.targets.members[index], piece.first * kind.frame_size(), output)
     }
   }
