@@ -50,7 +50,8 @@ Problem is Shown {
   fn text(self) -> Text {
     match self {
       :invalid_group =>
-        "a group needs a data shard, no negative count or size, and at most {max_shards} shards"
+        "a group needs a data shard, no negative count or size, a last data shard that's no "
+          + "longer than the others, and at most {max_shards} shards"
       :no_threads => "the option threads has to be at least 1"
       :memory_too_small(least) => "this group needs a memory_limit of at least {least} bytes"
       :wrong_count(expected) => "there should be {expected} shards"
@@ -69,20 +70,30 @@ pub type Coder {
   pub readonly data_shards: Size,
   pub readonly parity_shards: Size,
   pub readonly shard_size: Size,
+  pub readonly last_shard_size: Size,
   resources: Resources,
-} where 1 <= data_shards and data_shards + parity_shards <= max_shards
+}
+  where 1 <= data_shards
+    and data_shards + parity_shards <= max_shards
+    and last_shard_size <= shard_size
   // The limit is enough for any losses that the parity can replace.
   claim every lost in 1..=@parity_shards {
     plan.has_room(@resources.memory, @resources.method, lost)
   }
 
-// `shard_size` is the size of each data shard, in bytes. The memory limit is checked against the
-// worst losses that the group could have, so no later call fails for want of memory.
+// `shard_size` is the size of each data shard, in bytes. The last may be given a smaller one, down
+// to
+// 0. Every call then takes it and gives it back at that size, and the parity is the same as if it
+// were filled out with zeros.
+//
+// The memory limit is checked against the worst losses that the group could have, so no later call
+// fails for want of memory.
 pub fn Coder.new(
   data_shards: Int,
   parity_shards: Int,
   shard_size: Int,
   options: Options = Options {},
+  last_shard_size: Int? = none,
 ) -> Coder fails Problem {
   // No group needs more than 41 MB.
   claim if options.memory_limit >= 41_000_000 { never fails :memory_too_small(_) }
@@ -90,13 +101,17 @@ pub fn Coder.new(
   // With that much, every group that has room in the field is accepted.
   claim if options.memory_limit >= 41_000_000 and options.threads >= 1 {
     succeeds
-      == (1 <= data_shards <= data_shards + parity_shards <= 65_536 and 0 <= shard_size <= 1 << 56)
+      == (1 <= data_shards <= data_shards + parity_shards <= 65_536
+        and 0 <= (last_shard_size else shard_size) <= shard_size <= 1 << 56)
   }
+
+  claim if last_shard_size is some(given) and not 0 <= given <= shard_size { fails :invalid_group }
 
   claim if succeeds {
     result.data_shards == data_shards
       and result.parity_shards == parity_shards
       and result.shard_size == shard_size
+      and result.last_shard_size == (last_shard_size else shard_size)
   }
 
   // What a call's plan may use, together with its tables, is within the options.
@@ -107,6 +122,8 @@ pub fn Coder.new(
   }
 
   size = Size.of(shard_size) else fail :invalid_group
+  last = last_shard_size else size
+  if not 0 <= last <= size { fail :invalid_group }
   if options.threads < 1 { fail :no_threads }
 
   total = data_shards + parity_shards
@@ -120,7 +137,7 @@ pub fn Coder.new(
     method: options.method,
   }
 
-  Coder { data_shards, parity_shards, shard_size: size, resources }
+  Coder { data_shards, parity_shards, shard_size: size, last_shard_size: last, resources }
 }
 
 spec fn Coder.keeps_to(self, options: Options) -> Bool {
@@ -139,7 +156,7 @@ pub fn Coder.parity_size(self) -> Int { Kind.parity.shard_size(@shard_size) }
 pub fn Coder.encode(self, data: [List<u8>]) -> List<List<u8>> fails Problem {
   // An extra shard or byte is never left unprotected, and data of the right shape is never refused.
   claim succeeds
-    == (data.size == @data_shards and every shard in data { shard.size == @shard_size })
+    == (data.size == @data_shards and every number, shard in data { @is_right_size(number, shard) })
 
   if data.size != @data_shards { fail :wrong_count(@data_shards) }
   for number, shard in data { @check_size(number, shard) }
@@ -183,16 +200,19 @@ pub fn Coder.repair(self, edit shards: [List<u8>?]) fails Problem {
 
 spec fn Coder.has_shape(self, shards: [List<u8>?]) -> Bool {
   shards.size == @data_shards + @parity_shards and every number, slot in shards {
-    if slot is some(shard) {
-      shard.size == if number < @data_shards { @shard_size } else { @parity_size() }
-    }
+    if slot is some(shard) { @is_right_size(number, shard) }
   }
+}
+
+spec fn Coder.is_right_size(self, number: Int, shard: [u8]) -> Bool {
+  if number >= @data_shards { return shard.size == @parity_size() }
+  shard.size == if number + 1 < @data_shards { @shard_size } else { @last_shard_size }
 }
 
 // Like `encode`, for shards that don't fit in memory. `fetch(number, offset, edit piece)` has to
 // fill the piece from that data shard, and `deliver(number, offset, piece)` is given a piece of
 // parity. Each shard is read or written once, from its start to its end, on the caller's thread.
-// The shards take turns, a piece at a time.
+// The shards take turns, a piece at a time. No piece is empty, or goes past its shard's end.
 pub fn Coder.encode_streamed<E>(
   self,
   fetch: fn(Int, Int, edit [u8]) fails E,
@@ -281,9 +301,7 @@ spec fn Coder.may_report(self, shards: [List<u8>?], numbers: [Int]) -> Bool {
 }
 
 spec fn Coder.is_usable(self, shards: [List<u8>?], number: Int) -> Bool {
-  0 <= number < shards.size
-    and shards[number] is some(shard)
-    and shard.size == if number < @data_shards { @shard_size } else { @parity_size() }
+  0 <= number < shards.size and shards[number] is some(shard) and @is_right_size(number, shard)
 }
 
 spec fn is_rising(numbers: [Int]) -> Bool {
@@ -412,9 +430,10 @@ fn damaged(found: Suspects, is_lost: pure fn(Int) -> Bool) -> List<Int> {
   numbers
 }
 
-fn Coder.sizes(self) -> Sizes { Sizes { full: @shard_size, last: @shard_size } }
+fn Coder.sizes(self) -> Sizes { Sizes { full: @shard_size, last: @last_shard_size } }
 
 fn Coder.size_of(self, number: Int) -> Int {
+  if number == @data_shards - 1 { return @last_shard_size }
   if number < @data_shards { @shard_size } else { @parity_size() }
 }
 

@@ -1,6 +1,8 @@
 import erasure { Coder, Method, Options, Problem }
 import random { Rng }
-import ./groups { Filling, least_memory, make_data, pick_losses, without }
+import ./groups {
+  Filling, bytes, coder_for, group_b, least_memory, make_data, pick_losses, without,
+}
 import ./model
 
 type Answer = found(List<Int>) | refused(Problem)
@@ -35,7 +37,8 @@ fn answer(coder: Coder, shards: [List<u8>?]) -> Answer {
 
 fn without_wrong_sizes(coder: Coder, shards: [List<u8>?]) -> List<List<u8>?> {
   List.filled_by(shards.size, number => {
-    size = if number < coder.data_shards { coder.shard_size } else { coder.parity_size() }
+    var size = if number < coder.data_shards { coder.shard_size } else { coder.parity_size() }
+    if number == coder.data_shards - 1 { size = coder.last_shard_size }
     if shards[number]?.size == size { shards[number] } else { none }
   })
 }
@@ -46,6 +49,7 @@ fn streamed_answer(coder: Coder, shards: [List<u8>?]) -> (Answer, Int) {
   var ends = List.filled(shards.size, 0), reads = List.filled(shards.size, 0)
   streamed = Answer.found(coder.check_streamed(lost, (number, offset, edit piece) => {
     shard = shards[number] else panic("a lost shard was fetched")
+    expect not piece.is_empty()
     if offset == 0 { reads[number] += 1 } else { expect offset == ends[number] }
     ends[number] = offset + piece.size
     piece.copy_from(shard[offset..offset + piece.size])
@@ -70,14 +74,6 @@ fn restores(coder: Coder, group: [List<u8>], shards: [List<u8>?], damaged: [Int]
   _ = coder.heal(edit healed)
   healed == without(group, [])
 }
-
-fn coder_for(count: Int, spare: Int, size: Int) -> Coder {
-  method = each(Method.all)
-  memory_limit = each(least_memory(count, spare, method), 1 << 20)
-  Coder(count, spare, size, Options { memory_limit, method })
-}
-
-fn bytes(text: Str) -> List<u8> { copy text.bytes }
 
 fn group_a() -> List<List<u8>> {
   [
@@ -172,6 +168,46 @@ test "a value that overflows a word isn't damage, and an odd last byte can be" {
 
 test "empty shards can only be lost or of the wrong size" {
   expect answer(Coder(2, 3, 0), changed(make_data(5, 0), [1], [(3, [0])])) == :found([3])
+}
+
+test "damage is found in a short last shard, and beside one" {
+  coder = coder_for(3, 3, 4, last: 2)
+  expect restores(coder, group_b(), without(group_b(), []), [])
+  expect restores(coder, group_b(), changed(group_b(), [], [(2, bytes("Ox"))]), [2])
+  expect restores(coder, group_b(), changed(group_b(), [], [(0, bytes("Toby"))]), [0])
+}
+
+test "a short last shard that's been filled out has the wrong size, and is cut back" {
+  (coder, filled) = (coder_for(3, 3, 4, last: 2), [(2, bytes("Oz") + [0, 0])])
+  expect restores(coder, group_b(), changed(group_b(), [], filled), [2])
+  expect answer(coder, changed(group_b(), [0, 1], filled)) == :refused(:no_spare_parity)
+}
+
+test "an empty last shard still counts as one, if it's lost or of the wrong size" {
+  coder = coder_for(3, 3, 4, last: 0)
+  data = group_b()[..2] + [bytes("")]
+  group = data + coder.encode(data)
+  expect restores(coder, group, changed(group, [], [(0, bytes("Toby"))]), [0])
+  expect restores(coder, group, without(group, [2, 3]), [])
+  expect restores(coder, group, changed(group, [], [(2, [0])]), [2])
+  expect answer(coder, changed(group, [2], [(0, bytes("Toby"))])) == :refused(:too_much_damage)
+  expect answer(coder, without(group, [0, 1, 2])) == :refused(:no_spare_parity)
+  expect answer(coder, without(group, [0, 1, 2, 3])) == :refused(:too_many_lost(4))
+}
+
+// Filled out with zeros, the last shard would be the only damaged one. But mending it would take a
+// byte that it doesn't have.
+test "parity of a longer last shard is too much damage, whether that shard is lost or not" {
+  (last, at) = each((0, 0), (0, 299), (1, 1), (128, 128), (130, 131), (130, 256), (299, 299))
+  coder = coder_for(2, 3, 300, last)
+  var group = make_data(2, 300)
+  group[1][last..].fill(0)
+  group[1][at] = 1
+  group += model.parity(group, 3)
+  group[1].truncate(last)
+  for lost in [List<Int>(), [1], [0, 1]] {
+    expect answer(coder, without(group, lost)) == :refused(:too_much_damage)
+  }
 }
 
 // `other` takes a shard from another sound group, and `shift` keeps the values of a frame of

@@ -1,0 +1,167 @@
+// Encodes and repairs groups whose last data shard is short. damage.tests checks and heals them.
+import erasure { Coder }
+import ./groups { bytes, coder_for, group_b, make_data, without }
+import ./model
+
+// How many bytes a stream fetched from each shard, and what it delivered to each. It has to go
+// through a shard in order, with no empty pieces.
+data Traffic { fetched: List<Int>, delivered: List<List<u8>> }
+
+fn Traffic.new(coder: Coder) -> Traffic {
+  total = coder.total_shards()
+  Traffic { fetched: List.filled(total, 0), delivered: List.filled(total, List<u8>()) }
+}
+
+fn fetch(group: [List<u8>], edit fetched: [Int], number: Int, offset: Int, edit piece: [u8]) {
+  expect offset == fetched[number] and 1 <= piece.size <= group[number].size - offset
+  piece.copy_from(group[number][offset..offset + piece.size])
+  fetched[number] += piece.size
+}
+
+fn deliver(edit shard: List<u8>, offset: Int, piece: [u8]) {
+  expect offset == shard.size and not piece.is_empty()
+  shard.extend(piece)
+}
+
+fn stream_encoding(coder: Coder, data: [List<u8>]) -> Traffic {
+  var traffic = Traffic(coder)
+  coder.encode_streamed(
+    (number, offset, edit piece) => fetch(data, edit traffic.fetched, number, offset, edit piece),
+    (number, offset, piece) => deliver(edit traffic.delivered[number], offset, piece),
+  )
+  traffic
+}
+
+fn stream_repair(coder: Coder, group: [List<u8>], lost: [Int]) -> Traffic {
+  var traffic = Traffic(coder)
+  coder.repair_streamed(
+    lost,
+    (number, offset, edit piece) => fetch(group, edit traffic.fetched, number, offset, edit piece),
+    (number, offset, piece) => deliver(edit traffic.delivered[number], offset, piece),
+  )
+  traffic
+}
+
+// Both encodings give the group's parity.
+fn expect_parity(coder: Coder, group: [List<u8>]) {
+  (data, parity) = (group[..coder.data_shards], group[coder.data_shards..])
+  expect coder.encode(data) == parity
+  expect stream_encoding(coder, data).delivered == List.filled(data.size, List<u8>()) + parity
+}
+
+// Both repairs give back just the lost shards.
+fn expect_restored(coder: Coder, group: [List<u8>], lost: [Int]) {
+  var shards = without(group, lost)
+  coder.repair(edit shards)
+  expect shards == without(group, [])
+  for number, shard in stream_repair(coder, group, lost).delivered {
+    expect shard == if lost.has(number) { group[number] } else { [] }
+  }
+}
+
+fn filled_b() -> List<List<u8>> {
+  var group = group_b()
+  group[2] = [0x4f, 0x7a, 0x00, 0x00]
+  group
+}
+
+test "a short last shard has the parity of one that's filled out with zeros" {
+  coder = coder_for(3, 3, 4, last: 2)
+  expect_parity(coder, group_b())
+  expect_parity(Coder(3, 3, 4), filled_b())
+  expect stream_encoding(coder, group_b()[..3]).fetched.sum() == 10
+}
+
+test "it's repaired at its own size" {
+  expect_restored(coder_for(3, 3, 4, last: 2), group_b(), [0, 2, 4])
+}
+
+test "any other size is wrong for it, even the full size" {
+  var group = filled_b()
+  group[2].truncate(each(0, 1, 3, 4))
+  var shards = without(group, [0])
+  coder = Coder(3, 3, 4, last_shard_size: 2)
+  expect coder.encode(group[..3]) fails :wrong_size(2)
+  expect coder.repair(edit shards) fails :wrong_size(2)
+  expect shards == without(group, [0])
+}
+
+test "its size is wrong for any other shard" {
+  data = [bytes("Moby"), bytes("Oz"), bytes("Oz")]
+  expect Coder(3, 3, 4, last_shard_size: 2).encode(data) fails :wrong_size(1)
+}
+
+test "zeros at its end are kept, though the parity doesn't show them" {
+  last = each(bytes("O") + [0, 0], bytes("O"))
+  group: List<List<u8>> = [
+    bytes("Moby"),
+    bytes("Emma"),
+    last,
+    [0x00, 0x4d, 0x08, 0xe9, 0xf4],
+    [0x00, 0xf1, 0xfb, 0xa8, 0xa1],
+    [0x00, 0x11, 0x7c, 0x27, 0x53],
+  ]
+
+  coder = coder_for(3, 3, 4, last.size)
+  expect_parity(coder, group)
+  expect_restored(coder, group, [2])
+}
+
+test "an empty one is never fetched or delivered, but counts as lost" {
+  group: List<List<u8>> = [
+    bytes("Moby"),
+    bytes("Emma"),
+    [],
+    [0x00, 0xfe, 0x07, 0xe9, 0xf4],
+    [0x00, 0x49, 0x54, 0xa8, 0xa1],
+    [0x00, 0x6a, 0xd4, 0x27, 0x53],
+  ]
+
+  coder = coder_for(3, 3, 4, last: 0)
+  expect_parity(coder, group)
+  expect_restored(coder, group, [0, 1, 2])
+  expect stream_repair(coder, group, [0]).fetched == [0, 4, 0, 5, 0, 0]
+
+  var shards = without(group, [0, 1, 2, 3])
+  expect coder.repair(edit shards) fails :too_many_lost(4)
+  expect stream_repair(coder, group, [0, 1, 2, 3]) fails :too_many_lost(4)
+}
+
+test "its size has to be from 0 up to the others', which is the default" {
+  for last in [5, -1, Int.max_value(), Int.min_value()] {
+    expect Coder(3, 3, 4, last_shard_size: last) fails :invalid_group
+  }
+
+  expect Coder(3, 3, 4).last_shard_size == 4
+  expect_parity(Coder(3, 3, 4, last_shard_size: 4), filled_b())
+  expect Coder(3, 3, 0, last_shard_size: 0) succeeds
+}
+
+test "a wide group streams only the bytes that it has" {
+  set_time_limit(120s)
+  coder = Coder(20_000, 2000, 1000, last_shard_size: 129)
+  var group = make_data(20_000, 1000)
+  group[19_999].truncate(129)
+  encoding = stream_encoding(coder, group)
+  expect encoding.fetched.sum() == 19_999_129
+
+  group.extend(encoding.delivered[20_000..])
+  rebuilt = stream_repair(coder, group, List.filled_by(2000, i => 18_000 + i)).delivered
+  expect rebuilt.sum(shard => shard.size) == 1_999_129
+  expect rebuilt[18_000..20_000] == group[18_000..20_000]
+}
+
+test "a repair that comes to a byte past its end fails, and changes nothing" {
+  (last, at) = each((0, 0), (0, 699), (1, 1), (128, 128), (130, 131), (130, 512), (699, 699))
+  coder = coder_for(2, 2, 700, last)
+  var group = make_data(2, 700)
+  group[1][last..].fill(0)
+  group[1][at] = 1
+  group += model.parity(group, 2)
+  for lost in [[1, 3], [0, 1]] {
+    var shards = without(group, lost)
+    expect coder.repair(edit shards) fails :damaged
+    expect shards == without(group, lost)
+    expect stream_repair(coder, group, lost) fails :damaged
+  }
+}
