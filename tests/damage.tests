@@ -1,7 +1,7 @@
 import erasure { Coder, Method, Options, Problem }
 import random { Rng }
 import ./groups {
-  Filling, bytes, coder_for, group_b, least_memory, make_data, pick_losses, without,
+  Filling, bytes, coder_for, group_b, least_memory, make_data, pick_last_size, pick_losses, without,
 }
 import ./model
 
@@ -215,6 +215,10 @@ test "parity of a longer last shard is too much damage, whether that shard is lo
 type Harm = lose | resize | bit | byte | noise | zeros | other | shift
 
 fn harmed(take shard: List<u8>, other: [u8], harm: Harm, edit rng: Rng) -> List<u8>? {
+  if shard.is_empty() {
+    return if harm is :resize { [0] } else if harm is :lose { none } else { shard }
+  }
+
   at = rng.below(shard.size)
   match harm {
     :lose => return none
@@ -241,7 +245,7 @@ fn modeled_answer(coder: Coder, shards: [List<u8>?]) -> Answer {
   lost = usable.count(shard => shard is none)
   if lost > coder.parity_shards { return :refused(:too_many_lost(lost)) }
   if lost == coder.parity_shards { return :refused(:no_spare_parity) }
-  group = model.nearest_group(usable, coder.data_shards, coder.shard_size)
+  group = model.nearest_group(usable, coder.data_shards, coder.shard_size, coder.last_shard_size)
     else return :refused(:too_much_damage)
   numbers = List.filled_by(shards.size, number => number)
   :found(numbers.filter(number => shards[number] is some(shard) and shard != group[number]))
@@ -267,6 +271,30 @@ test "any harm to a small group gets the plain checker's answer" (seed: u64) {
   }
 }
 
+// The other group's last shard is full, so shards that are taken from it may agree on data that
+// goes past the end.
+test "so does any harm to a small group with a short last shard" (seed: u64) {
+  set_time_limit(120s)
+  var rng = random.new(seed)
+  for _ in 0..10 {
+    (count, spare, size) = (1 + rng.below(3), rng.below(6), [1, 2, 4, 131][rng.below(4)])
+    last = pick_last_size(size, edit rng)
+    coder = Coder(count, spare, size, Options { method: Method.all[rng.below(2)] }, last)
+    others = make_data(count, size, Filling.all[rng.below(4)], seed)
+    var data = copy others
+    data[count - 1].truncate(last)
+    group = data + model.parity(model.filled_out(data, size), spare)
+    other = others + model.parity(others, spare)
+    var shards = without(group, []), harm = Harm.other
+    for number in pick_losses(group.size, rng.below(group.size + 1), rng.next()) {
+      if rng.below(3) == 0 { harm = Harm.all[rng.below(Harm.all.size)] }
+      shards[number] = harmed(group[number], other[number], harm, edit rng)
+    }
+
+    expect answer(coder, shards) == modeled_answer(coder, shards)
+  }
+}
+
 type Count = Int where 1 <= it <= 40
 type ShardSize = Int where 1 <= it <= 700
 type Threads = Int where 1 <= it <= 5
@@ -282,10 +310,12 @@ test "as much harm as the rule allows is found, under any options" (
   seed: u64,
 ) {
   memory_limit = least_memory(count, spare, method) + 4 * Int(extra)
-  coder = Coder(count, spare, size, Options { memory_limit, threads, method })
-  data = make_data(count, size, filling, seed)
+  var rng = random.new(seed), data = make_data(count, size, filling, seed)
+  last = each(size, pick_last_size(size, edit rng))
+  coder = Coder(count, spare, size, Options { memory_limit, threads, method }, last)
+  data[count - 1].truncate(last)
   group = data + coder.encode(data)
-  var rng = random.new(seed), shards = without(group, []), room = spare - 1, damaged = List<Int>()
+  var shards = without(group, []), room = spare - 1, damaged = List<Int>()
   for number in pick_losses(group.size, group.size, seed) {
     (shard, harm) = (group[number], Harm.all[rng.below(Harm.all.size)])
     slot = harmed(shard, shard, harm, edit rng)

@@ -20,6 +20,12 @@ pub fn make_data(
   }))
 }
 
+// Any size that a last shard can have, with those at the edges of frames and shards the likeliest.
+pub fn pick_last_size(size: Int, edit rng: random.Rng) -> Int {
+  at = rng.below(size + 1)
+  [0, size, max(0, size - 1), at / 128 * 128, at, at][rng.below(6)]
+}
+
 pub fn pick_losses(total: Int, count: Int, seed: u64) -> List<Int> {
   var rng = random.new(seed), numbers = List.filled_by(total, number => number)
   rng.shuffle(edit numbers)

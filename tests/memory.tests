@@ -229,3 +229,27 @@ test "checks and heals fit in the limit on any number of threads" {
   coder = Coder(2, 4, 64_000, Options { memory_limit, threads, method })
   expect most_for_checks(coder, 1, 1) <= memory_limit
 }
+
+// A copy of the last shard that was filled out would be far over the limit.
+test "a short last shard takes no more memory, whether it's read or made" {
+  (last, method) = (each(0, 20_001), each(Method.all))
+  memory_limit = least_memory(2, 3, method)
+  coder = Coder(2, 3, 40_000, Options { memory_limit, method }, last)
+  var group = make_data(2, 40_000, :ones), parity = List<List<u8>>()
+  group[1].truncate(last)
+  encoding = sim.bytes_allocated(() => { parity = coder.encode(group) })
+  expect encoding - 3 * coder.parity_size() <= memory_limit
+  expect most_for_streams(coder, [1]) <= memory_limit
+
+  group += parity
+  var shards = without(group, [1])
+  expect sim.bytes_allocated(() => coder.repair(edit shards)) - last <= memory_limit
+  expect sim.bytes_allocated(() => { _ = coder.check(shards) }) <= memory_limit
+  expect sim.bytes_allocated(() => {
+    _ = coder.check_streamed([], (_, _, edit piece) => piece.fill(0))
+  }) <= memory_limit
+
+  shards[1] = none
+  expect sim.bytes_allocated(() => { _ = coder.heal(edit shards) }) - last <= memory_limit
+  expect shards == without(group, [])
+}

@@ -37,9 +37,9 @@ pub fn shares_among(sources: [Int], number: Int) -> List<Int> {
   })
 }
 
+// Data has zeros past its end.
 fn word(shard: [u8], index: Int) -> Int {
-  Int(shard[2 * index])
-    + if 2 * index + 1 < shard.size { 256 * Int(shard[2 * index + 1]) } else { 0 }
+  Int(shard.get(2 * index) else 0) + 256 * Int(shard.get(2 * index + 1) else 0)
 }
 
 fn pack(values: [Int]) -> List<u8> {
@@ -65,6 +65,11 @@ pub fn parity(data: [List<u8>], parity_shards: Int) -> List<List<u8>> {
   })
 }
 
+// A short last shard has the parity of one that's filled out with zeros.
+pub fn filled_out(data: [List<u8>], size: Int) -> List<List<u8>> {
+  data.map(shard => shard + List<u8>.filled(size - shard.size, 0))
+}
+
 fn value(shard: [u8], is_parity: Bool, at: Int) -> Int {
   if not is_parity { return word(shard, at) }
   frame = shard[at / 64 * 129..]
@@ -72,7 +77,7 @@ fn value(shard: [u8], is_parity: Bool, at: Int) -> Int {
 }
 
 // The only data that could agree with these shards. If no data does, this is some that doesn't.
-fn data_from(shards: [List<u8>?], sources: [Int], size: Int) -> List<List<u8>> {
+fn data_from(shards: [List<u8>?], sources: [Int], size: Int, last: Int) -> List<List<u8>> {
   List.filled_by(sources.size, number => {
     weights = shares_among(sources, number)
     var bytes = List<u8>()
@@ -86,20 +91,25 @@ fn data_from(shards: [List<u8>?], sources: [Int], size: Int) -> List<List<u8>> {
       bytes.put_le16(u16.wrap(sum % 65_537))
     }
 
-    bytes.truncate(size)
+    bytes.truncate(if number == sources.size - 1 { last } else { size })
     bytes
   })
 }
 
 // Returns the sound group that's near enough to the shards that aren't none, if there is one. It
 // has to agree with as many of them as there are data shards, so this tries every such set.
-pub fn nearest_group(shards: [List<u8>?], data_shards: Int, size: Int) -> List<List<u8>>? {
+pub fn nearest_group(
+  shards: [List<u8>?],
+  data_shards: Int,
+  size: Int,
+  last: Int,
+) -> List<List<u8>>? {
   (numbers, lost) = (List.filled_by(shards.size, i => i), shards.count(shard => shard is none))
   for mask in 0..1 << shards.size {
     sources = numbers.filter(number => (mask >> number) & 1 == 1)
     if sources.size != data_shards or sources.any(source => shards[source] is none) { continue }
-    data = data_from(shards, sources, size)
-    group = data + parity(data, shards.size - data_shards)
+    data = data_from(shards, sources, size, last)
+    group = data + parity(filled_out(data, size), shards.size - data_shards)
     damaged = numbers.count(number => shards[number] is some(shard) and shard != group[number])
     if lost + 2 * damaged < shards.size - data_shards { return group }
   }

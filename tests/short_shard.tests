@@ -1,6 +1,9 @@
 // Encodes and repairs groups whose last data shard is short. damage.tests checks and heals them.
-import erasure { Coder }
-import ./groups { bytes, coder_for, group_b, make_data, without }
+import erasure { Coder, Method, Options }
+import random
+import ./groups {
+  Filling, bytes, coder_for, group_b, least_memory, make_data, pick_last_size, pick_losses, without,
+}
 import ./model
 
 // How many bytes a stream fetched from each shard, and what it delivered to each. It has to go
@@ -164,4 +167,32 @@ test "a repair that comes to a byte past its end fails, and changes nothing" {
     expect shards == without(group, lost)
     expect stream_repair(coder, group, lost) fails :damaged
   }
+}
+
+type Count = Int where 1 <= it <= 36
+type ShardSize = Int where 0 <= it <= 900
+type Threads = Int where 1 <= it <= 5
+
+test "any last size gives the plain encoder's parity and is restored, under any options" (
+  count: Count,
+  spare: Count,
+  size: ShardSize,
+  filling: Filling,
+  method: Method?,
+  threads: Threads,
+  extra: u16,
+  seed: u64,
+) {
+  var rng = random.new(seed), data = make_data(count, size, filling, seed)
+  last = pick_last_size(size, edit rng)
+  data[count - 1].truncate(last)
+  memory_limit = least_memory(count, spare, method) + 4 * Int(extra)
+  coder = Coder(count, spare, size, Options { memory_limit, threads, method }, last)
+  group = data + model.parity(model.filled_out(data, size), spare)
+  expect_parity(coder, group)
+
+  var lost = pick_losses(group.size, spare, seed)
+  expect_restored(coder, group, lost)
+  lost[0] = count - 1
+  expect_restored(coder, group, lost)
 }
