@@ -2,7 +2,9 @@
 // vector instructions and threads.
 import erasure { Coder, Method, Options }
 import random
-import ./full_size { check, draw, draw_losses, least_memory, overflowing_group }
+import ./full_size {
+  check, draw, draw_last_size, draw_losses, least_memory, overflowing_group, with_last_shard,
+}
 import ./known_groups
 
 // Expects all three calls to report `damaged`, or with none to find too much damage. The shards
@@ -53,7 +55,8 @@ fn damage(edit shard: [u8], edit rng: random.Rng) {
 // Loses some of these shards, and damages as many more of them as can be found.
 fn check_damage(coder: Coder, group: [List<u8>], numbers: [Int], edit rng: random.Rng) {
   lost = rng.below(numbers.size) * rng.below(2)
-  damaged = numbers[lost..].first_items((coder.parity_shards - lost - 1) / 2)
+  damageable = numbers[lost..].filter(number => not group[number].is_empty())
+  damaged = damageable.first_items((coder.parity_shards - lost - 1) / 2)
   var shards = group.map(shard => some(shard))
   for number in numbers[..lost] { shards[number] = none }
   for number in damaged {
@@ -64,21 +67,32 @@ fn check_damage(coder: Coder, group: [List<u8>], numbers: [Int], edit rng: rando
 }
 
 // Draws the options and the damage.
-fn check_group(data_shards: Int, group: [List<u8>], edit rng: random.Rng) {
+fn check_group(data_shards: Int, shard_size: Int, group: [List<u8>], edit rng: random.Rng) {
   parity_shards = group.size - data_shards
   for method in Method.all {
     // Direct solving would take too long.
     if method is :direct and data_shards * parity_shards > 1 << 17 { continue }
     memory_limit = least_memory(data_shards, parity_shards, method) + draw(28, edit rng) - 1
     options = Options { memory_limit, threads: draw(6, edit rng), method }
-    coder = Coder(data_shards, parity_shards, group[0].size, options)
+    coder = Coder(data_shards, parity_shards, shard_size, options, group[data_shards - 1].size)
     check_damage(coder, group, draw_losses(coder, edit rng), edit rng)
+    if coder.last_shard_size < shard_size {
+      numbers = with_last_shard(coder, draw_losses(coder, edit rng), edit rng)
+      check_damage(coder, group, numbers, edit rng)
+    }
   }
 }
 
-fn check_known_group(data_shards: Int, parity_shards: Int, shard_size: Int, edit rng: random.Rng) {
-  group = known_groups.make(data_shards, parity_shards, shard_size, edit rng)
-  check_group(data_shards, group, edit rng)
+fn check_known_group(
+  data_shards: Int,
+  parity_shards: Int,
+  shard_size: Int,
+  edit rng: random.Rng,
+  last_size: Int? = none,
+) {
+  group =
+    known_groups.make(data_shards, parity_shards, shard_size, last_size else shard_size, edit rng)
+  check_group(data_shards, shard_size, group, edit rng)
 }
 
 // With 1,000 shards lost, 1,999 can be damaged but not 2,000, each in a byte of its own.
@@ -99,8 +113,22 @@ fn check_scattered_damage() {
   }
 }
 
+fn check_short_last_shards() {
+  var rng = random.new(2)
+  check_known_group(60_000, 5536, 385, edit rng, last_size: 129)
+  check_known_group(16, 5, (5 << 19) + 77, edit rng, last_size: (1 << 20) + 1)
+  for _ in 0..50 {
+    data_shards = min(draw(16, edit rng), 65_535)
+    parity_shards = min(draw(16, edit rng), 65_536 - data_shards)
+    shard_size = 1 + rng.below((1 << 22) / (data_shards + parity_shards + 64))
+    last_size = draw_last_size(shard_size, edit rng)
+    check_known_group(data_shards, parity_shards, shard_size, edit rng, last_size)
+  }
+}
+
 fn main() {
   check_scattered_damage()
+  check_short_last_shards()
 
   var rng = random.new(1)
   for data_shards in [1, 20_000, 32_768, 32_769, 60_000, 65_533] {
@@ -108,7 +136,8 @@ fn main() {
   }
 
   for parity_shards in [16, 16_384] {
-    check_group(65_536 - parity_shards, overflowing_group(parity_shards, edit rng), edit rng)
+    group = overflowing_group(parity_shards, edit rng)
+    check_group(65_536 - parity_shards, group[0].size, group, edit rng)
   }
 
   // A stream's longest piece is 1 MiB.

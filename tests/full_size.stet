@@ -73,6 +73,7 @@ fn Progress.deliver(edit self, group: [List<u8>], number: Int, offset: Int, piec
 
 fn Progress.advance(edit self, number: Int, offset: Int, size: Int) {
   if offset != @done[number] { panic("shard {number}'s piece at {offset} is out of order") }
+  if size == 0 { panic("shard {number}'s piece at {offset} is empty") }
   @done[number] += size
 
   // This is a megabyte of data, as parity.
@@ -243,19 +244,43 @@ pub fn draw_losses(coder: Coder, edit rng: random.Rng) -> List<Int> {
   numbers
 }
 
+// Puts the last data shard among these, if it isn't already.
+pub fn with_last_shard(coder: Coder, take numbers: List<Int>, edit rng: random.Rng) -> List<Int> {
+  last = coder.data_shards - 1
+  if not numbers.has(last) { numbers[rng.below(numbers.size)] = last }
+  numbers
+}
+
+// Half are near the start of the shard, which leaves whole pieces of it empty.
+pub fn draw_last_size(shard_size: Int, edit rng: random.Rng) -> Int {
+  if rng.below(2) == 0 { rng.below(shard_size) } else { (draw(9, edit rng) - 1) % shard_size }
+}
+
 // Compares every byte that the four calls make with a known group's, under drawn options.
-fn check_known_group(data_shards: Int, parity_shards: Int, shard_size: Int, edit rng: random.Rng) {
-  group = known_groups.make(data_shards, parity_shards, shard_size, edit rng)
+fn check_known_group(
+  data_shards: Int,
+  parity_shards: Int,
+  shard_size: Int,
+  edit rng: random.Rng,
+  last_size: Int? = none,
+) {
+  group =
+    known_groups.make(data_shards, parity_shards, shard_size, last_size else shard_size, edit rng)
   for method in Method.all {
     // Direct solving would take too long.
     if method is :direct and data_shards * parity_shards > 1 << 20 { continue }
     memory_limit = least_memory(data_shards, parity_shards, method) + draw(28, edit rng) - 1
     options = Options { memory_limit, threads: draw(6, edit rng), method }
-    coder = Coder(data_shards, parity_shards, shard_size, options)
+    coder = Coder(data_shards, parity_shards, shard_size, options, last_size)
     check(coder.encode(group[..data_shards]) == group[data_shards..], coder, "an encoding is wrong")
     check_stream(coder, group, none)
     check_repair(coder, group, draw_losses(coder, edit rng))
     check_stream(coder, group, draw_losses(coder, edit rng))
+    if last_size is not none {
+      lost = with_last_shard(coder, draw_losses(coder, edit rng), edit rng)
+      check_repair(coder, group, lost)
+      check_stream(coder, group, lost)
+    }
   }
 }
 
@@ -270,6 +295,25 @@ fn check_known_groups() {
     parity_shards = min(draw(16, edit rng), 65_536 - data_shards)
     shard_size = 1 + rng.below((1 << 23) / (data_shards + parity_shards + 64))
     check_known_group(data_shards, parity_shards, shard_size, edit rng)
+  }
+}
+
+fn check_short_last_shards() {
+  var rng = random.new(2)
+  for data_shards in [1, 32_768, 32_769, 65_535] {
+    check_known_group(data_shards, 65_536 - data_shards, 385, edit rng, last_size: 129)
+  }
+
+  for last_size in [0, 1 << 20, (1 << 20) + 1] {
+    check_known_group(16, 5, (5 << 19) + 77, edit rng, last_size)
+  }
+
+  for _ in 0..50 {
+    data_shards = min(draw(16, edit rng), 65_535)
+    parity_shards = min(draw(16, edit rng), 65_536 - data_shards)
+    shard_size = 1 + rng.below((1 << 23) / (data_shards + parity_shards + 64))
+    last_size = draw_last_size(shard_size, edit rng)
+    check_known_group(data_shards, parity_shards, shard_size, edit rng, last_size)
   }
 }
 
@@ -301,4 +345,5 @@ fn main() {
   for size in [1 << 20, (1 << 20) + 1, (5 << 19) + 77] { check_long_shards(18, 5, size) }
 
   check_known_groups()
+  check_short_last_shards()
 }

@@ -8,21 +8,33 @@ pub fn make(
   data_shards: Int,
   parity_shards: Int,
   shard_size: Int,
+  last_size: Int,
   edit rng: Rng,
 ) -> List<List<u8>> {
   require parity_shards >= 1
 
   // A column has each shard's value at one word. The first suits an odd last byte.
   total = data_shards + parity_shards
-  columns = [rng.below(256), 0, 32_768, 65_535].map(value => List.filled(total, value))
+  var columns = [rng.below(256), 0, 32_768, 65_535].map(value => List.filled(total, value))
     + List.filled_by(7, _ => random_column(data_shards, total, edit rng))
-  picks = List.filled_by(shard_size.ceil_div(2), word => {
+  var picks = List.filled_by(shard_size.ceil_div(2), word => {
     if 2 * word + 1 == shard_size { 0 } else { rng.below(columns.size) }
   })
 
+  // Past its end, a short last shard has to be zero. Only the first two columns suit an odd byte.
+  if last_size < shard_size {
+    for _ in 0..3 { columns.push(zeroed_column(data_shards, total, edit rng)) }
+    for word in last_size / 2..picks.size {
+      picks[word] = columns.size - 1 - rng.below(3)
+      if 2 * word + 1 == shard_size { picks[word] = 1 }
+      if 2 * word + 1 == last_size { picks[word] = 0 }
+    }
+  }
+
   List.filled_by(total, number => {
     values = picks.map(pick => columns[pick][number])
-    if number < data_shards { as_data(values, shard_size) } else { as_parity(values) }
+    size = if number == data_shards - 1 { last_size } else { shard_size }
+    if number < data_shards { as_data(values, size) } else { as_parity(values) }
   })
 }
 
@@ -37,6 +49,16 @@ fn random_column(data_shards: Int, total: Int, edit rng: Rng) -> List<Int> {
   var constant = 65_536 - values[data_shards + rng.below(total - data_shards)]
   while is_taken[constant] { constant = (constant + 1) % prime }
   values[..total].map(value => (value + constant) % prime)
+}
+
+// This one is zero in the last data shard. At least a third of the tries leave a word in each
+// other.
+fn zeroed_column(data_shards: Int, total: Int, edit rng: Rng) -> List<Int> {
+  loop {
+    drawn = random_column(data_shards, total, edit rng)
+    values = drawn.map(value => (value - drawn[data_shards - 1]).floor_mod(prime))
+    if not values[..data_shards].has(65_536) { return values }
+  }
 }
 
 // The textbook transform, which leaves its values in bit-reversed order, as the shards are.
