@@ -45,7 +45,7 @@ Shards are numbered from 0, with the data first. Each call fails with a `Problem
 
 The limit is on a call, and not on the process. Stet's runtime keeps some of the memory that earlier calls freed, so a process that makes many calls can hold about twice the limit, or a few MB more if the limit is small.
 
-This protects a file of 3.3 GB in 64 MiB. The file has to be exactly 50,000 shards of 64 KiB, and the program checks that, since a stream can't. It has to be allowed to read `collection` and edit `parity`. It reads about 7 KiB of a shard at a time. More memory, or fewer shards to make, means longer pieces and so fewer reads.
+This protects a file of 3.3 GB in 64 MiB. The file has to be exactly 3,276,750,000 bytes, which is 50,000 shards of 64 KiB with 15,536 bytes in the last, and the program checks that, since a stream can't. It has to be allowed to read `collection` and edit `parity`. It reads about 7 KiB of a shard at a time. More memory, or fewer shards to make, means longer pieces and so fewer reads.
 ```stet
 import library/erasure { Coder, Options }
 import file_changes
@@ -55,7 +55,7 @@ data WrongSize { expected: Int }
 
 fn protect(coder: Coder) {
   collection = io.open("collection")
-  expected = coder.data_shards * coder.shard_size
+  expected = (coder.data_shards - 1) * coder.shard_size + coder.last_shard_size
   if collection.size() != expected { fail WrongSize { expected } }
 
   // The old parity is kept until the new one is complete.
@@ -76,7 +76,7 @@ fn protect(coder: Coder) {
 }
 
 fn main() {
-  protect(Coder(50_000, 5000, 65_536, Options { memory_limit: 64 << 20 }))
+  protect(Coder(50_000, 5000, 65_536, Options { memory_limit: 64 << 20 }, last_shard_size: 15_536))
 }
 ```
 
@@ -97,7 +97,7 @@ It has two limits:
 - **Far heavier damage can look like another sound group.** Most of it fails with `:too_much_damage`. But if the shards have come near enough to some other sound group, a check blames the ones that differ from that, and a heal overwrites them. For example, a group that has been zeroed throughout is sound.
 - **A deliberate edit looks like damage,** and a heal undoes it. So encode the group again after each edit.
 
-This checks and restores the files of the example above, and is demo/restore.stet. Run with `check`, it prints the lost and damaged shards, and exits with 1 if there are any. With `restore` it also mends them, which takes disk room for a second copy of each file that it changes. It has to be allowed to edit both files and sync their folder, and nothing else should write them meanwhile.
+This checks and restores the files of the example above, and is demo/restore.stet. Run with `check`, it prints the lost and damaged shards, and exits with 1 if there are any. With `restore` it also mends them, each to its exact length, which takes disk room for a second copy of each file that it changes. It has to be allowed to edit both files and sync their folder, and nothing else should write them meanwhile.
 ```stet
 import library/erasure { Coder, Options }
 import file_changes
@@ -107,18 +107,20 @@ data TooLong { name: Text }
 data CutShort { name: Text }
 data Usage { expected: Text = "check or restore" }
 
-// A file that should hold the shards from `first` up to `end`, with `size` bytes in each.
-type Stored { file: io.File, name: Path, first: Int, end: Int, size: Int }
+// A file that should hold the shards from `first` up to `end`, with `size` bytes in each but the
+// last, which has `last_size`.
+type Stored { file: io.File, name: Path, first: Int, end: Int, size: Int, last_size: Int }
 
-fn Stored.new(name: Path, first: Int, end: Int, size: Int) -> Stored {
-  Stored { file: io.open(name), name, first, end, size }
+fn Stored.new(name: Path, first: Int, end: Int, size: Int, last_size: Int) -> Stored {
+  Stored { file: io.open(name), name, first, end, size, last_size }
 }
 
 // The shards that the file is too short for. One that's too long is refused, since restoring it
 // would drop the extra bytes.
 fn Stored.lost(self) -> List<Int> {
-  if @file.size() > (@end - @first) * @size { fail TooLong { name: @file.name } }
-  present = @first + @file.size() / @size
+  (found, expected) = (@file.size(), (@end - @first - 1) * @size + @last_size)
+  if found > expected { fail TooLong { name: @file.name } }
+  present = if found == expected { @end } else { @first + found / @size }
   List.filled_by(@end - present, index => present + index)
 }
 
@@ -135,6 +137,7 @@ fn Stored.restore(self, coder: Coder, files: [Stored], bad: [Int]) {
   file_changes.save_by_writer(@name, f: (edit mended) => {
     var shard = List<u8>.filled(@size, 0)
     for number in @first..@end {
+      if number == @end - 1 { shard.truncate(@last_size) }
       if not bad.has(number) { fetch(files, number, 0, edit shard) }
       mended.add(shard)
     }
@@ -156,8 +159,8 @@ fn run(coder: Coder) -> u8 {
 
   (count, total) = (coder.data_shards, coder.total_shards())
   files = [
-    Stored("collection", 0, count, coder.shard_size),
-    Stored("parity", count, total, coder.parity_size()),
+    Stored("collection", 0, count, coder.shard_size, coder.last_shard_size),
+    Stored("parity", count, total, coder.parity_size(), coder.parity_size()),
   ]
 
   lost = files[0].lost() + files[1].lost()
@@ -178,7 +181,7 @@ fn run(coder: Coder) -> u8 {
 }
 
 fn main() -> u8 {
-  run(Coder(50_000, 5000, 65_536, Options { memory_limit: 64 << 20 }))
+  run(Coder(50_000, 5000, 65_536, Options { memory_limit: 64 << 20 }, last_shard_size: 15_536))
 }
 ```
 

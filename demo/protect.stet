@@ -7,7 +7,7 @@ data WrongSize { expected: Int }
 
 fn protect(coder: Coder) {
   collection = io.open("collection")
-  expected = coder.data_shards * coder.shard_size
+  expected = (coder.data_shards - 1) * coder.shard_size + coder.last_shard_size
   if collection.size() != expected { fail WrongSize { expected } }
 
   // The old parity is kept until the new one is complete.
@@ -28,5 +28,5 @@ fn protect(coder: Coder) {
 }
 
 fn main() {
-  protect(Coder(50_000, 5000, 65_536, Options { memory_limit: 64 << 20 }))
+  protect(Coder(50_000, 5000, 65_536, Options { memory_limit: 64 << 20 }, last_shard_size: 15_536))
 }

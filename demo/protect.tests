@@ -2,8 +2,8 @@ import server/scenarios { check_all_or_nothing, read_file_bytes, run_command, wr
 import /tests/groups { least_memory, make_data }
 
 // Under the least limit, this streams in several pieces.
-fn small_coder() -> Coder {
-  Coder(3, 2, 1000, Options { memory_limit: least_memory(3, 2, none) })
+fn small_coder(last_size: Int = 1000) -> Coder {
+  Coder(3, 2, 1000, Options { memory_limit: least_memory(3, 2, none) }, last_size)
 }
 
 fn protect_small() -> u8 {
@@ -59,6 +59,26 @@ test "a run succeeds just if its parity covers the whole file" (drawn: FileSize)
     }
 
     expect outcome == (0, some(parity.flatten()))
+  })
+}
+
+fn protect_short() -> u8 {
+  protect(small_coder(last_size: 237)) catch _ { return 1 }
+  0
+}
+
+test "a file with a short last shard is protected, at just that length" with scenarios {
+  collection = collection_of(2237, 1)
+  filled = collection + List<u8>.filled(763, 0)
+  parity = small_coder().encode(filled.chunks(1000).map(shard => copy shard)).flatten()
+  scenarios.run(protect_short, autostart: false, () => {
+    write_file("collection", collection)
+    expect run_command("").exit_code == 0
+    expect read_file_bytes("parity") == parity
+
+    write_file("collection", collection_of(each(2000, 2236, 2238, 3000), 2))
+    expect run_command("").exit_code == 1
+    expect read_file_bytes("parity") == parity
   })
 }
 

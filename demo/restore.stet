@@ -7,18 +7,20 @@ data TooLong { name: Text }
 data CutShort { name: Text }
 data Usage { expected: Text = "check or restore" }
 
-// A file that should hold the shards from `first` up to `end`, with `size` bytes in each.
-type Stored { file: io.File, name: Path, first: Int, end: Int, size: Int }
+// A file that should hold the shards from `first` up to `end`, with `size` bytes in each but the
+// last, which has `last_size`.
+type Stored { file: io.File, name: Path, first: Int, end: Int, size: Int, last_size: Int }
 
-fn Stored.new(name: Path, first: Int, end: Int, size: Int) -> Stored {
-  Stored { file: io.open(name), name, first, end, size }
+fn Stored.new(name: Path, first: Int, end: Int, size: Int, last_size: Int) -> Stored {
+  Stored { file: io.open(name), name, first, end, size, last_size }
 }
 
 // The shards that the file is too short for. One that's too long is refused, since restoring it
 // would drop the extra bytes.
 fn Stored.lost(self) -> List<Int> {
-  if @file.size() > (@end - @first) * @size { fail TooLong { name: @file.name } }
-  present = @first + @file.size() / @size
+  (found, expected) = (@file.size(), (@end - @first - 1) * @size + @last_size)
+  if found > expected { fail TooLong { name: @file.name } }
+  present = if found == expected { @end } else { @first + found / @size }
   List.filled_by(@end - present, index => present + index)
 }
 
@@ -35,6 +37,7 @@ fn Stored.restore(self, coder: Coder, files: [Stored], bad: [Int]) {
   file_changes.save_by_writer(@name, f: (edit mended) => {
     var shard = List<u8>.filled(@size, 0)
     for number in @first..@end {
+      if number == @end - 1 { shard.truncate(@last_size) }
       if not bad.has(number) { fetch(files, number, 0, edit shard) }
       mended.add(shard)
     }
@@ -56,8 +59,8 @@ fn run(coder: Coder) -> u8 {
 
   (count, total) = (coder.data_shards, coder.total_shards())
   files = [
-    Stored("collection", 0, count, coder.shard_size),
-    Stored("parity", count, total, coder.parity_size()),
+    Stored("collection", 0, count, coder.shard_size, coder.last_shard_size),
+    Stored("parity", count, total, coder.parity_size(), coder.parity_size()),
   ]
 
   lost = files[0].lost() + files[1].lost()
@@ -78,5 +81,5 @@ fn run(coder: Coder) -> u8 {
 }
 
 fn main() -> u8 {
-  run(Coder(50_000, 5000, 65_536, Options { memory_limit: 64 << 20 }))
+  run(Coder(50_000, 5000, 65_536, Options { memory_limit: 64 << 20 }, last_shard_size: 15_536))
 }

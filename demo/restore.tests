@@ -2,19 +2,20 @@ import server/scenarios { check_all_or_nothing, read_file_bytes, run_command, wr
 import /tests/groups { least_memory, make_data }
 
 // Under the least limit, this streams in several pieces.
-fn small_coder() -> Coder {
-  Coder(3, 5, 300, Options { memory_limit: least_memory(3, 5, none) })
+fn small_coder(last_size: Int = 300) -> Coder {
+  Coder(3, 5, 300, Options { memory_limit: least_memory(3, 5, none) }, last_size)
 }
 
-fn run_small() -> u8 {
-  run(small_coder()) catch _ { 2 }
+fn run_small(last_size: Int) -> u8 {
+  run(small_coder(last_size)) catch _ { 2 }
 }
 
 data Files { collection: List<u8>, parity: List<u8> }
 
-fn sound_files() -> Files {
-  data = make_data(3, 300)
-  parity = small_coder().encode(data) catch _ { panic("the data has the right shape") }
+fn sound_files(last_size: Int = 300) -> Files {
+  var data = make_data(3, 300)
+  data[2].truncate(last_size)
+  parity = small_coder(last_size).encode(data) catch _ { panic("the data has the right shape") }
   Files { collection: data.flatten(), parity: parity.flatten() }
 }
 
@@ -25,8 +26,8 @@ fn stored_files() -> Files {
   }
 }
 
-fn with_files(files: Files, scene: fn()) {
-  scenarios.run(run_small, autostart: false, () => {
+fn with_files(files: Files, scene: fn(), last_size: Int = 300) {
+  scenarios.run(() => run_small(last_size), autostart: false, () => {
     write_file("collection", files.collection)
     write_file("parity", files.parity)
     scene()
@@ -79,6 +80,34 @@ test "whatever fails, a file is the old one or the restored one" with scenarios 
   var files = sound_files()
   files.collection.truncate(100)
   with_files(files, () => check_all_or_nothing("restore"))
+}
+
+test "a file with a short last shard is checked, and restored to just its length" with scenarios {
+  last_size = each(0, 1, 137)
+  (sound, length) = (sound_files(last_size), 600 + last_size)
+  var files = copy sound
+  match each(0..4) {
+    0 => files.collection[0] ^= 1
+    1 => files.collection[length - 1] ^= 1
+    2 => files.collection.truncate(length - 1)
+    else => files.collection.truncate(100)
+  }
+
+  with_files(files, last_size: last_size, scene: () => {
+    expect run_command("check").exit_code == 1
+    expect run_command("restore").exit_code == 0
+    expect stored_files() == sound
+    expect run_command("check").stdout == "Lost: []. Damaged: [].\n"
+  })
+}
+
+test "a file that goes on past its short last shard is left alone" with scenarios {
+  var files = sound_files(137)
+  files.collection.grow_to(each(738, 900), 0)
+  with_files(files, last_size: 137, scene: () => {
+    expect run_command("restore").exit_code == 2
+    expect stored_files() == files
+  })
 }
 
 const readme: Str = embed "../README.md"
