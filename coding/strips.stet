@@ -101,9 +101,22 @@ pub fn stream<E>(
 pub data Piece { first: Size, sizes: Sizes }
 
 pub fn piece_at(first: Size, layout: Layout, sizes: Sizes) -> Piece {
+  // It has every byte of a shard that's in its frames, and none past the shard's end.
+  claim result.first == first
+  claim result.sizes.last == bytes_in(sizes.last, :data, first, first + layout.piece)
+  claim every kind: Kind {
+    kind.shard_size(result.sizes.full)
+      == bytes_in(kind.shard_size(sizes.full), kind, first, first + layout.piece)
+  }
+
   frame = Kind.data.frame_size()
   full = min(layout.piece * frame, sizes.full - first * frame)
   Piece { first, sizes: Sizes { full, last: (sizes.last - first * frame).clamp(0, full) } }
+}
+
+// How much of a shard of this size is in the frames `first..end`.
+spec fn bytes_in(size: Int, kind: Kind, first: Int, end: Int) -> Int {
+  min(size, end * kind.frame_size()) - min(size, first * kind.frame_size())
 }
 
 // Has the workers absorb a piece of every source.
