@@ -20,14 +20,14 @@ fn main() {
 ```
 demo/main.stet does the same with 22,000 shards.
 
-**A repair trusts the shards that survive,** so one flipped bit in them can make every rebuilt shard wrong. If they may have rotted, call `heal` instead. Keep the group's three numbers and each shard's number too, since the shards don't record them.
+**A repair trusts the shards that survive,** so one flipped bit in them can make every rebuilt shard wrong. If they may have rotted, call `heal` instead. Keep the group's three numbers, any size that you gave its last data shard, and each shard's number too, since the shards don't record them.
 
 ## Calls
 Shards are numbered from 0, with the data first. Each call fails with a `Problem` if it's given something wrong.
 
 | Call | What it does |
 |-|-|
-| `Coder(data_shards, parity_shards, shard_size, options)` | Describes a group. All its data shards have the same size, which can be any. |
+| `Coder(data_shards, parity_shards, shard_size, options, last_shard_size)` | Describes a group. Its data shards have the same size, which can be any, but the last may be shorter. The last two arguments can be left out. |
 | `parity_size()` | The size of a parity shard: whole 2-byte words, and one more byte for each 128. |
 | `encode(data)` | Returns the parity shards. |
 | `repair(edit shards)` | Fills in each shard that's `none`, data or parity. |
@@ -36,6 +36,8 @@ Shards are numbered from 0, with the data first. Each call fails with a `Problem
 | `check(shards)` | Returns the numbers of the damaged shards, in rising order, and changes nothing. |
 | `check_streamed(lost, fetch)` | The same for a stream. It reads an undamaged group once, and a damaged one up to three times. Give `repair_streamed` the lost and damaged shards together to restore it. |
 | `heal(edit shards)` | Returns what `check` would, and rebuilds every lost and damaged shard. If it fails, it changes nothing. |
+
+If the data isn't a whole number of shards, give the last one's size, from 0 up to the others', as in `Coder(3, 2, 4, last_shard_size: 2)`. The parity is the same as if you had filled that shard out with zeros. Every call takes it and gives it back at its own size, so in a list even the full size is wrong for it. A stream fetches and delivers only the bytes that it has, and never an empty piece. It counts as one shard when it's lost or damaged, even if it's empty.
 
 | Option | Default | Meaning |
 |-|-|-|
@@ -220,7 +222,7 @@ Near the least limit, a stream's pieces may be only 128 bytes long, and it can b
 The inner loops are only fast once the compiler has proved that they can't overflow. So if your program's build says that it keeps every guard, expect them to be many times slower until that's mended.
 
 ## The format
-Shards are little-endian 16-bit words, and an odd last byte is a word by itself. At each word, the group is the values of one polynomial modulo 65,537, of degree below the number of data shards. Shard i is at the point 3^r, where r is i's 16 bits in reverse order.
+Shards are little-endian 16-bit words, and an odd last byte is a word by itself. A short last data shard stands for a full one that ends in zeros. At each word, the group is the values of one polynomial modulo 65,537, of degree below the number of data shards. Shard i is at the point 3^r, where r is i's 16 bits in reverse order.
 
 A value of parity can be 65,536, which overflows a word. So parity is stored in frames of up to 64 values. A frame is one byte, its shift, and then each value plus that shift, modulo 65,537. The shift is the smallest that leaves no 65,536.
 
@@ -233,22 +235,24 @@ No proof follows a whole call from its shards to the bytes that it makes. These 
 |-|-|
 | `repair` never changes a shard that survived. It fills in every lost one, or else fails and changes nothing. | This doesn't say what it fills them with. |
 | Both repairs fail if more shards are lost than there are parity shards, and `repair_streamed` does so before it starts to stream. With no more than that, `repair` only fails if the shards have the wrong number or size, or the solver finds damage. `repair_streamed` then starts a stream for just the lost shards, if they're all in the group. | That a sound group is never called `:damaged` rests on the solvers being right. What a stream fetches, delivers and reports is only tested. |
-| `encode` and `repair` refuse shards of the wrong number or size, and `encode` refuses nothing else. Given 41 MB and a thread, `Coder` accepts every group of up to 65,536 shards that has a data shard. | That `parity_size()` is right, and which `Problem` is reported, are only tested. |
+| `encode` and `repair` refuse shards of the wrong number or size, going by the last data shard's own size, and `encode` refuses nothing else. Given 41 MB and a thread, `Coder` accepts every group of up to 65,536 shards that has a data shard and a last size in range. It always refuses a last size that's out of range. | That `parity_size()` is right, and which `Problem` is reported, are only tested. |
 | `heal` changes no survivor that it didn't report. It fills in every lost shard, or else fails and changes nothing. | This doesn't say what it fills them with. That it leaves a sound group is only tested. |
 | If a check or a heal succeeds, it reports only survivors, in rising order, and so few that lost + 2 × damaged is less than the parity shards. In a list, they include every shard of the wrong size. | That they're the damaged ones, that a call succeeds whenever it should, which `Problem` it reports, and what a stream fetches are only tested. |
 | A strip of stored parity is said to match just if it has the elements that were worked out, and to have the right shifts just if they're the smallest. | That every strip is compared, and finding the damaged shards from the differences, are only tested. |
+| A piece's sizes cover just the bytes of each shard that are in its frames, so they never go past the end of a short last shard. | That each shard is given its own size and offset, and so what a stream really fetches and delivers, are only tested. |
 | The formula in coding/job.stet restores any lost element, whatever the data holds, from any shards that are as many as the data shards. | It supposes that the encoding read the data shards, that the repair has that many sources, and that the weights of both are Lagrange's. Those don't depend on the data, and finding them is only tested. |
 | Direct solving adds just that formula's terms to each target, from the bytes of up to 16 sources to the bytes of the sums. | Telling data from parity, cutting a call into pieces, strips and batches, and joining the results are only tested. |
 | Sums, products and inverses of elements are right, and no two shards share a point. Each lane's sums and products are right, for every lane and factor. So are the butterflies of 2, 4, 8 and 16 vectors. | The points' values and powers are only tested. So are running butterflies over rows, building transforms from them and solving by those. |
-| Frames of data and of parity are read exactly, even short ones. Each frame of sums is packed exactly and with the smallest shift, on the fast path and the slow one, and is copied out unchanged. The check on rebuilt data refuses sums that would lose something as data, and accepts those of any real data. | That each is given the right frames is only tested. So is that the unused words of a short last frame stay zero, which keeps its shift the smallest. |
+| Frames of data and of parity are read exactly, even short ones, and data is read as zeros past its end. Each frame of sums is packed exactly and with the smallest shift, on the fast path and the slow one, and is copied out unchanged. The check on rebuilt data refuses sums that would lose something as data, such as a byte past its end, and accepts those of any real data. | That each is given the right frames is only tested. So is that the unused words of a short last frame stay zero, which keeps its shift the smallest. |
 | A limit that `Coder` accepts leaves room for a plan, for any losses that can be repaired and for any check, and no group needs over 41 MB. The plan that's picked has the method that was asked for and no more threads than it may use, and fits in the limit beside the tables. | This goes by the package's own formulas. That they cover what's really allocated is only tested. Nothing counts the threads that really run. |
 
 The rest is tested in these ways:
 - **Losses are restored byte for byte.** The tests try every set of losses in small groups, and generated groups. Weights are compared with Lagrange's formula in every job of up to 10 shards, and sampled in the widest.
 - **Both methods give the same bytes,** under any limit and threads, in memory or streamed. They're compared with a plain encoder that shares no code with the package, and with fixed bytes. In 200 groups of drawn widths up to 65,536, with drawn limits, threads and losses, every byte is compared with known polynomials. Where direct solving would take too long, it only makes a few of a group's shards, or none.
 - **Damage is found and healed exactly.** In small groups, with any amount of harm, all three calls are compared with a plain search for the nearest sound group that shares no code with the package. In larger ones, as much damage as the rule allows has to be reported and restored, under drawn limits, threads and methods. That includes 200 groups of drawn widths up to 65,536, in the optimized build. A stream's reads are counted.
+- **A short last shard** has the parity of a plain encoder that fills it out with zeros, and all seven calls take it and give it back at its own size. That's tried with drawn sizes, losses and damage, and in the optimized build at widths up to 65,536. Each piece of a stream is checked against its shard's end. Parity that only a longer shard would give has to be refused by a check, a heal, and a repair that rebuilds that shard.
 - **The optimized build,** with and without AVX-512, makes every call under limits from the least up. It runs groups of up to 65,536 shards, every size of transform, parity that overflows in every frame, and shards of 2.5 MiB.
 - **Memory.** Every allocation of all seven calls is counted, in groups of up to 65,536 shards at the least limit, and in smaller ones at other limits. All but `repair` are also counted with up to 1,000 threads allowed. That's in the tests' build, and leaves out threads' stacks.
-- **The examples with files** are demo/protect.stet and demo/restore.stet. Each is run on a small group, with files of other sizes, and with a kill, a power loss or a failing disk at each step.
+- **The examples with files** are demo/protect.stet and demo/restore.stet. Each is run on a small group, with a full last shard and a short one, with files of other sizes, and with a kill, a power loss or a failing disk at each step.
 
 Indexes and sums that the compiler can't prove safe are checked as the code runs.
