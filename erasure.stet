@@ -82,9 +82,8 @@ pub type Coder {
   }
 
 // `shard_size` is the size of each data shard, in bytes. The last may be given a smaller one, down
-// to
-// 0. Every call then takes it and gives it back at that size, and the parity is the same as if it
-// were filled out with zeros.
+// to 0. Every call then takes it and gives it back at that size, and the parity is the same as if
+// it were filled out with zeros.
 //
 // The memory limit is checked against the worst losses that the group could have, so no later call
 // fails for want of memory.
