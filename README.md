@@ -229,22 +229,31 @@ A value of parity can be 65,536, which overflows a word. So parity is stored in 
 coding/job.stet and coding/folding.stet explain the algebra, and coding/vectors.stet the arithmetic. coding/search.stet and coding/suspects.stet explain how damage is found.
 
 ## What's proved and what's tested
-No proof follows a whole call from its shards to the bytes that it makes. These parts are proved, for calls that return.
+**That a call gives the right bytes, or finds the right damage, is only tested.** No proof follows a whole call from its shards to its answer. Nor is it proved that a call always returns. A bug could make it panic, and what follows says nothing about a call that does.
 
-| Proved | Where the proof stops |
-|-|-|
-| `repair` never changes a shard that survived. It fills in every lost one, or else fails and changes nothing. | This doesn't say what it fills them with. |
-| Both repairs fail if more shards are lost than there are parity shards, and `repair_streamed` does so before it starts to stream. With no more than that, `repair` only fails if the shards have the wrong number or size, or the solver finds damage. `repair_streamed` then starts a stream for just the lost shards, if they're all in the group. | That a sound group is never called `:damaged` rests on the solvers being right. What a stream fetches, delivers and reports is only tested. |
-| `encode` and `repair` refuse shards of the wrong number or size, going by the last data shard's own size, and `encode` refuses nothing else. Given 41 MB and a thread, `Coder` accepts every group of up to 65,536 shards that has a data shard and a last size in range. It always refuses a last size that's out of range. | That `parity_size()` is right, and which `Problem` is reported, are only tested. |
-| `heal` changes no survivor that it didn't report. It fills in every lost shard, or else fails and changes nothing. | This doesn't say what it fills them with. That it leaves a sound group is only tested. |
-| If a check or a heal succeeds, it reports only survivors, in rising order, and so few that lost + 2 × damaged is less than the parity shards. In a list, they include every shard of the wrong size. | That they're the damaged ones, that a call succeeds whenever it should, which `Problem` it reports, and what a stream fetches are only tested. |
-| A strip of stored parity is said to match just if it has the elements that were worked out, and to have the right shifts just if they're the smallest. | That every strip is compared, and finding the damaged shards from the differences, are only tested. |
-| A piece's sizes cover just the bytes of each shard that are in its frames, so they never go past the end of a short last shard. | That each shard is given its own size and offset, and so what a stream really fetches and delivers, are only tested. |
-| The formula in coding/job.stet restores any lost element, whatever the data holds, from any shards that are as many as the data shards. | It supposes that the encoding read the data shards, that the repair has that many sources, and that the weights of both are Lagrange's. Those don't depend on the data, and finding them is only tested. |
-| Direct solving adds just that formula's terms to each target, from the bytes of up to 16 sources to the bytes of the sums. | Telling data from parity, cutting a call into pieces, strips and batches, and joining the results are only tested. |
-| Sums, products and inverses of elements are right, and no two shards share a point. Each lane's sums and products are right, for every lane and factor. So are the butterflies of 2, 4, 8 and 16 vectors. | The points' values and powers are only tested. So are running butterflies over rows, building transforms from them and solving by those. |
-| Frames of data and of parity are read exactly, even short ones, and data is read as zeros past its end. Each frame of sums is packed exactly and with the smallest shift, on the fast path and the slow one, and is copied out unchanged. The check on rebuilt data refuses sums that would lose something as data, such as a byte past its end, and accepts those of any real data. | That each is given the right frames is only tested. So is that the unused words of a short last frame stay zero, which keeps its shift the smallest. |
-| A limit that `Coder` accepts leaves room for a plan, for any losses that can be repaired and for any check, and no group needs over 41 MB. The plan that's picked has the method that was asked for and no more threads than it may use, and fits in the limit beside the tables. | This goes by the package's own formulas. That they cover what's really allocated is only tested. Nothing counts the threads that really run. |
+These rules are proved:
+- **`Coder`** accepts every group of up to 65,536 shards that has a data shard and sizes in range, given 41 MB and a thread. It always refuses a last size that's out of range.
+- **`encode` and `repair`** refuse shards of the wrong number or size, going by the last data shard's own size. `encode` refuses nothing else.
+- **`repair`** never changes a shard that survived. It fills in every lost one, or else fails and changes nothing.
+- **Both repairs** fail if more shards are lost than there are parity shards, and `repair_streamed` does so before it starts to stream. With no more lost than that, and shards of the right number and size, `repair` only fails if it decides that they're damaged. `repair_streamed` then starts a stream for just the lost shards, if they're all in the group.
+- **`heal`** changes no survivor that it didn't report. It fills in every lost shard, or else fails and changes nothing.
+- **A check or a heal that succeeds** reports only survivors, in rising order, and so few that lost + 2 × damaged is less than the parity shards. In a list, they include every shard of the wrong size.
+- **Memory and threads.** A limit that `Coder` accepts is enough to plan any call. The plan fits in that limit, has the method that you asked for, and has no more threads than you allowed. That goes by the package's own count of bytes. What a call really allocates is only tested, and nothing counts the threads that really run.
+
+Those rules don't say that a repair, a check or a heal succeeds whenever it should, or that a heal leaves a sound group. Those are only tested. So are which `Problem` you get, `parity_size()`, and what a stream really fetches and delivers.
+
+These steps inside a call are proved too, each by itself. That each step is given the right part of the right shard, and that its answer is used rightly, are only tested.
+
+| Step | Proved | Only tested |
+|-|-|-|
+| The formula in coding/job.stet | With the right weights, it restores any lost value, whatever the data holds, from any shards that are as many as the data shards. | Choosing those shards and finding the weights, neither of which depends on the data. |
+| Direct solving | For up to 16 shards at a time, it adds just that formula's terms. | Joining those into the whole sum. |
+| Transforms | The smallest ones, of 2, 4, 8 and 16 values, are right. | Building larger ones from them, and solving by those. |
+| Arithmetic | Sums, products and inverses modulo 65,537 are right, as are sums and products in vectors. No two shards share a point. | The points' values and powers. |
+| Reading and writing frames | Data and parity are read exactly, even from a short frame, and data reads as zeros past its end. Each frame is packed exactly, with the smallest shift, and is copied out unchanged. | That the unused words of a short last frame stay zero, which keeps its shift the smallest. |
+| Checking rebuilt data | It refuses values that the shard couldn't hold, such as a nonzero byte past its end, and accepts those of any real data. | That the call then fails. |
+| Comparing parity | Stored parity is said to match just if it has the values that were worked out, and to have the right shifts just if they're the smallest. | That all of it is compared, and finding the damaged shards from the differences. |
+| Cutting shards into pieces | A piece's size covers just the bytes that a shard has in those frames, so it never goes past the end of a short last shard. | That each shard is given its own size and offset. |
 
 The rest is tested in these ways:
 - **Losses are restored byte for byte.** The tests try every set of losses in small groups, and generated groups. Weights are compared with Lagrange's formula in every job of up to 10 shards, and sampled in the widest.
