@@ -55,7 +55,7 @@ import io
 
 data WrongSize { expected: Int }
 
-fn protect(coder: Coder) {
+pub fn protect(coder: Coder) {
   collection = io.open("collection")
   expected = (coder.data_shards - 1) * coder.shard_size + coder.last_shard_size
   if collection.size() != expected { fail WrongSize { expected } }
@@ -155,7 +155,7 @@ fn Stored.restore(self, coder: Coder, files: [Stored], bad: [Int]) {
 }
 
 // Returns 0 if the files are sound when it ends.
-fn run(coder: Coder) -> u8 {
+pub fn run(coder: Coder) -> u8 {
   [command] = Env.args() else fail Usage {}
   if command.text() is not "check" | "restore" { fail Usage {} }
 

@@ -5,7 +5,7 @@ import io
 
 data WrongSize { expected: Int }
 
-fn protect(coder: Coder) {
+pub fn protect(coder: Coder) {
   collection = io.open("collection")
   expected = (coder.data_shards - 1) * coder.shard_size + coder.last_shard_size
   if collection.size() != expected { fail WrongSize { expected } }

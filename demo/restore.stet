@@ -53,7 +53,7 @@ fn Stored.restore(self, coder: Coder, files: [Stored], bad: [Int]) {
 }
 
 // Returns 0 if the files are sound when it ends.
-fn run(coder: Coder) -> u8 {
+pub fn run(coder: Coder) -> u8 {
   [command] = Env.args() else fail Usage {}
   if command.text() is not "check" | "restore" { fail Usage {} }
 
