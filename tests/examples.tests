@@ -39,10 +39,10 @@ pub fn run_protect() -> CommandResult { run_command("", program: "protect") }
 
 pub fn contents(name: Str) -> List<u8> { read_file_bytes(name) else panic("the file is gone") }
 
-// Every name in the folder, with what it holds.
-pub fn all_files() -> List<(Text, List<u8>?)> {
+// Every file in the folder, with what it holds.
+pub fn all_files() -> List<(Text, List<u8>)> {
   names = main_host().run_function(() => io.list_names(".") catch _ { panic("it can be listed") })
-  names.map(name => (name, read_file_bytes(name)))
+  names.filter_map(name => (name, try read_file_bytes(name)))
 }
 
 pub fn overwrite(name: Str, at: Int, bytes: [u8]) {

@@ -1,8 +1,9 @@
 // The file examples, when their files' names are links.
 import file_details
 import io
-import server/scenarios { main_host, run_command, write_file }
-import ./examples { all_files, contents, noise, run_protect, small_coder, with_examples }
+import system
+import server/scenarios { main_host, remove_file, run_command, write_file }
+import ./examples { all_files, contents, run_protect, small_coder, with_examples, with_protected }
 
 fn symlink(name: Path, target: Path) {
   main_host().run_function(() => {
@@ -34,5 +35,38 @@ test "the parity can be a link to a file in another folder" with scenarios {
     expect run_protect().exit_code == 0
     expect run_command("check").exit_code == 0
     expect contents("elsewhere/parity").size == 15
+  })
+}
+
+type Link = symbolic | chained | hard
+
+fn relink(name: Path, target: Path, kind: Link) {
+  remove_file(name.display())
+  match kind {
+    :symbolic => symlink(name, target)
+    :chained => {
+      symlink("between", target)
+      symlink(name, "between")
+    }
+    :hard => main_host().run_function(() => {
+      file_details.make_hard_link(target, name) catch _ { panic("the name is free") }
+    })
+  }
+}
+
+// The names are whichever a run leaves, so this covers any file that's added later. The collection
+// is all zeros, so that it also passes for parity that has lost its end.
+test "if any two of the examples' files are one, they refuse and change nothing" with scenarios {
+  with_protected(small_coder(2, 5, 4), List<u8>.filled(8, 0), () => {
+    names = all_files().map(((name, _)) => name)
+    (name, target) = (names[each(0..names.size)], names[each(0..names.size)])
+    if name == target { return }
+    if name == "collection" { write_file(target, contents("collection")) }
+    relink(system.any_path(name), system.any_path(target), each(Link.all))
+
+    before = all_files()
+    outcome = if each(true, false) { run_command("restore") } else { run_protect() }
+    expect all_files() == before
+    expect outcome.exit_code == 2
   })
 }
