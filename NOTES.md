@@ -15,6 +15,7 @@ None.
 9. A heal that succeeds leaves a sound group, and changes no survivor that it didn't report.
 10. My parity is the same whether I give the last data shard's size or fill it out with zeros myself.
 11. A stream never asks me for a byte past the end of a shard, and never hands me one.
+12. In the file examples, protecting never changes my collection. If it fails or is killed, the earlier protection or the new one is whole and works.
 
 ## Other rules
 - A group needs at least one data shard. It may have no parity, and its shards may be empty.
@@ -34,3 +35,6 @@ None.
 - A shard that's listed twice as lost counts once.
 - The memory limit covers all that one call allocates, apart from the shards that it hands back. Its threads' stacks aren't counted, and nor is freed memory that the runtime keeps.
 - The least memory limit is the same for every call, and doesn't depend on the shards' size. It's lower if the method is `:direct`, and a limit that only fits direct solving is refused unless that method is named.
+
+## Other rules of the file examples
+- Protecting, a check and a restore all refuse to start if any two of their files are one, even by a hard link.

@@ -52,10 +52,12 @@ This protects a file of 3.3 GB in 64 MiB. The file has to be exactly 3,276,750,0
 import library/erasure { Coder, Options }
 import file_changes
 import io
+import ./safeguards
 
 data WrongSize { expected: Int }
 
 pub fn protect(coder: Coder) {
+  safeguards.refuse_shared_files()
   collection = io.open("collection")
   expected = (coder.data_shards - 1) * coder.shard_size + coder.last_shard_size
   if collection.size() != expected { fail WrongSize { expected } }
@@ -104,6 +106,7 @@ This checks and restores the files of the example above, and is demo/restore.ste
 import library/erasure { Coder, Options }
 import file_changes
 import io
+import ./safeguards
 
 data TooLong { name: Text }
 data CutShort { name: Text }
@@ -159,6 +162,7 @@ pub fn run(coder: Coder) -> u8 {
   [command] = Env.args() else fail Usage {}
   if command.text() is not "check" | "restore" { fail Usage {} }
 
+  safeguards.refuse_shared_files()
   (count, total) = (coder.data_shards, coder.total_shards())
   files = [
     Stored("collection", 0, count, coder.shard_size, coder.last_shard_size),
@@ -184,6 +188,29 @@ pub fn run(coder: Coder) -> u8 {
 
 fn main() -> u8 {
   run(Coder(50_000, 5000, 65_536, Options { memory_limit: 64 << 20 }, last_shard_size: 15_536))
+}
+```
+
+Both programs import this, which is demo/safeguards.stet. A name may be a link, but they refuse to run if two of their names lead to the same file.
+```stet
+import io
+
+pub data SameFile { first: Text, second: Text }
+
+SameFile is Shown {
+  fn text(self) -> LogLine { "{@first} and {@second} are the same file" }
+}
+
+// A save follows links, so saving one of these could destroy another.
+pub fn refuse_shared_files() {
+  names: [Path] = ["collection", "parity"]
+  for index, first in names {
+    for second in names[index + 1..] {
+      if io.is_same_file(first, second) {
+        fail SameFile { first: first.display(), second: second.display() }
+      }
+    }
+  }
 }
 ```
 

@@ -2,10 +2,12 @@
 import erasure { Coder, Options }
 import file_changes
 import io
+import ./safeguards
 
 data WrongSize { expected: Int }
 
 pub fn protect(coder: Coder) {
+  safeguards.refuse_shared_files()
   collection = io.open("collection")
   expected = (coder.data_shards - 1) * coder.shard_size + coder.last_shard_size
   if collection.size() != expected { fail WrongSize { expected } }

@@ -2,6 +2,7 @@
 import erasure { Coder, Options }
 import file_changes
 import io
+import ./safeguards
 
 data TooLong { name: Text }
 data CutShort { name: Text }
@@ -57,6 +58,7 @@ pub fn run(coder: Coder) -> u8 {
   [command] = Env.args() else fail Usage {}
   if command.text() is not "check" | "restore" { fail Usage {} }
 
+  safeguards.refuse_shared_files()
   (count, total) = (coder.data_shards, coder.total_shards())
   files = [
     Stored("collection", 0, count, coder.shard_size, coder.last_shard_size),
