@@ -38,3 +38,4 @@ None.
 
 ## Other rules of the file examples
 - Protecting, a check and a restore all refuse to start if any two of their files are one, even by a hard link.
+- Protecting also fails as for a changed collection if another file takes its name meanwhile.

@@ -58,6 +58,7 @@ data WrongSize { expected: Int }
 
 pub fn protect(coder: Coder) {
   safeguards.refuse_shared_files()
+  before = io.stat("collection")
   collection = io.open("collection")
   expected = (coder.data_shards - 1) * coder.shard_size + coder.last_shard_size
   if collection.size() != expected { fail WrongSize { expected } }
@@ -70,12 +71,16 @@ pub fn protect(coder: Coder) {
     coder.encode_streamed(
       (number, offset, edit piece) => {
         at = number * coder.shard_size + offset
-        if collection.read_at(at, edit piece) < piece.size { fail WrongSize { expected } }
+        if collection.read_at(at, edit piece) < piece.size { fail safeguards.Changed {} }
       },
       (number, offset, piece) => {
         parity.rewrite((number - coder.data_shards) * coder.parity_size() + offset, piece)
       },
     )
+
+    // The sync is slow, so it comes first, to leave little time for a write that isn't noticed.
+    parity.sync()
+    safeguards.fail_if_changed(before)
   })
 }
 
@@ -83,6 +88,14 @@ fn main() {
   protect(Coder(50_000, 5000, 65_536, Options { memory_limit: 64 << 20 }, last_shard_size: 15_536))
 }
 ```
+
+If the collection's size or time of modification changes during the run, or another file takes its name, the run fails and keeps the earlier protection. **That can miss a write,** so stop other writers first. It misses one that keeps the size and:
+- puts the time back, as `cp -p` or `touch -r` can
+- comes in the same tick of the disk's clock as the write before it, which is a few milliseconds, or 2 s on FAT
+- goes through a memory mapping, or was already under way when the run began
+- is made by another machine, on a network disk that's slow to report it.
+
+Nor does it notice any write in its last moments, as it puts the finished files in place. That one counts as an edit after the run.
 
 ## Finding damage
 A group is sound if its parity is, byte for byte, what encoding its data gives. A check or a heal succeeds just if some sound group differs from the survivors in so few shards that
@@ -211,6 +224,17 @@ pub fn refuse_shared_files() {
       }
     }
   }
+}
+
+pub data Changed {}
+
+Changed is Shown {
+  fn text(self) -> LogLine { "the collection changed while it was being read" }
+}
+
+// This goes by the name, so it also notices another file that has taken the collection's place.
+pub fn fail_if_changed(before: io.Stat?) {
+  if io.stat("collection") != before { fail Changed {} }
 }
 ```
 

@@ -8,6 +8,7 @@ data WrongSize { expected: Int }
 
 pub fn protect(coder: Coder) {
   safeguards.refuse_shared_files()
+  before = io.stat("collection")
   collection = io.open("collection")
   expected = (coder.data_shards - 1) * coder.shard_size + coder.last_shard_size
   if collection.size() != expected { fail WrongSize { expected } }
@@ -20,12 +21,16 @@ pub fn protect(coder: Coder) {
     coder.encode_streamed(
       (number, offset, edit piece) => {
         at = number * coder.shard_size + offset
-        if collection.read_at(at, edit piece) < piece.size { fail WrongSize { expected } }
+        if collection.read_at(at, edit piece) < piece.size { fail safeguards.Changed {} }
       },
       (number, offset, piece) => {
         parity.rewrite((number - coder.data_shards) * coder.parity_size() + offset, piece)
       },
     )
+
+    // The sync is slow, so it comes first, to leave little time for a write that isn't noticed.
+    parity.sync()
+    safeguards.fail_if_changed(before)
   })
 }
 

@@ -18,3 +18,14 @@ pub fn refuse_shared_files() {
     }
   }
 }
+
+pub data Changed {}
+
+Changed is Shown {
+  fn text(self) -> LogLine { "the collection changed while it was being read" }
+}
+
+// This goes by the name, so it also notices another file that has taken the collection's place.
+pub fn fail_if_changed(before: io.Stat?) {
+  if io.stat("collection") != before { fail Changed {} }
+}
