@@ -1,6 +1,8 @@
 // The file examples, with damage that the shards alone can't settle.
-import server/scenarios { CommandResult, run_command }
+import erasure { Coder }
+import server/scenarios { CommandResult, run_command, write_file }
 import ./examples { all_files, contents, overwrite, run_protect, small_coder, with_protected }
+import ./groups { Filling, make_data }
 
 fn zeros(size: Int) -> List<u8> { List<u8>.filled(size, 0) }
 
@@ -43,5 +45,55 @@ test "damage to one shard of such a run is restored" with scenarios {
     overwrite("collection", 32, zeros(4))
     expect run_command("restore") == CommandResult { stdout: "Lost: []. Damaged: [8].\n" }
     expect contents("collection") == flash_image()
+  })
+}
+
+type Count = Int where 1 <= it <= 6
+
+fn group_of(coder: Coder, fillings: [Filling]) -> List<List<u8>> {
+  data = List.filled_by(coder.data_shards, number => {
+    make_data(1, 4, fillings.get(number) else :zeros, u64(number))[0]
+  })
+
+  data + (coder.encode(data) catch _ { panic("the data has the right shape") })
+}
+
+// Some of the shards are replaced by those of another sound group, which is the damage that's
+// likeliest to fool the package.
+test "whatever the damage, only the protected bytes pass a check or are restored" (
+  count: Count,
+  spare: Count,
+  fillings: List<Filling>,
+  others: List<Filling>,
+  kept: u16,
+) with scenarios {
+  coder = small_coder(count, spare, 4)
+  (sound, other) = (group_of(coder, fillings), group_of(coder, others))
+  shards =
+    List.filled_by(sound.size, at => if (kept >> at) & 1 == 1 { sound[at] } else { other[at] })
+  damaged = List.filled_by(sound.size, at => at).filter(at => shards[at] != sound[at])
+  report = "Lost: []. Damaged: {damaged}.\n"
+
+  with_protected(coder, sound[..count].flatten(), () => {
+    protected = all_files()
+    write_file("collection", shards[..count].flatten())
+    write_file("parity", shards[count..].flatten())
+    harmed = all_files()
+
+    checked = run_command("check")
+    expect (checked.exit_code == 0) == damaged.is_empty()
+    expect all_files() == harmed
+
+    restored = run_command("restore")
+    expect all_files() == if restored.exit_code == 0 { protected } else { harmed }
+    for outcome in [checked, restored] {
+      if 2 * damaged.size < spare {
+        expect outcome.stdout == report and restored.exit_code == 0
+      } else if damaged[0] >= count {
+        expect outcome.stdout == "" and outcome.stderr.contains(intact)
+      } else {
+        expect not outcome.stderr.contains(intact) and restored.exit_code != 0
+      }
+    }
   })
 }
