@@ -47,7 +47,7 @@ If the data isn't a whole number of shards, give the last one's size, from 0 up 
 
 The limit is on a call, and not on the process. Stet's runtime keeps some of the memory that earlier calls freed, so a process that makes many calls can hold about twice the limit, or a few MB more if the limit is small.
 
-This protects a file of 3.3 GB in 64 MiB. The file has to be exactly 3,276,750,000 bytes, which is 50,000 shards of 64 KiB with 15,536 bytes in the last, and the program checks that, since a stream can't. It has to be allowed to read `collection` and edit `parity`. It reads about 7 KiB of a shard at a time. More memory, or fewer shards to make, means longer pieces and so fewer reads.
+This protects a file of 3.3 GB in 64 MiB. The file has to be exactly 3,276,750,000 bytes, which is 50,000 shards of 64 KiB with 15,536 bytes in the last, and the program checks that, since a stream can't. It has to be allowed to read `collection`, and edit `parity` and `collection.checksum`. Keep those two together. It reads about 7 KiB of a shard at a time. More memory, or fewer shards to make, means longer pieces and so fewer reads.
 ```stet
 import library/erasure { Coder, Options }
 import file_changes
@@ -56,6 +56,10 @@ import ./safeguards
 
 data WrongSize { expected: Int }
 
+fn read(collection: io.File, at: Int, edit piece: [u8]) {
+  if collection.read_at(at, edit piece) < piece.size { fail safeguards.Changed {} }
+}
+
 pub fn protect(coder: Coder) {
   safeguards.refuse_shared_files()
   before = io.stat("collection")
@@ -63,16 +67,26 @@ pub fn protect(coder: Coder) {
   expected = (coder.data_shards - 1) * coder.shard_size + coder.last_shard_size
   if collection.size() != expected { fail WrongSize { expected } }
 
+  checksum = safeguards.combine(
+    safeguards.digest_shards(
+      coder.data_shards,
+      coder.shard_size,
+      coder.last_shard_size,
+      (number, edit shard) => read(collection, number * coder.shard_size, edit shard),
+    )
+  )
+
   // The old parity is kept until the new one is complete.
   file_changes.save_by_writer("parity", f: (edit parity) => {
     // The pieces of different shards arrive in turn, so this first makes room for them all.
     blank = List<u8>.filled(coder.parity_size(), 0)
     for _ in 0..coder.parity_shards { parity.add(blank) }
     coder.encode_streamed(
-      (number, offset, edit piece) => {
-        at = number * coder.shard_size + offset
-        if collection.read_at(at, edit piece) < piece.size { fail safeguards.Changed {} }
-      },
+      (number, offset, edit piece) => read(
+        collection,
+        number * coder.shard_size + offset,
+        edit piece,
+      ),
       (number, offset, piece) => {
         parity.rewrite((number - coder.data_shards) * coder.parity_size() + offset, piece)
       },
@@ -81,7 +95,14 @@ pub fn protect(coder: Coder) {
     // The sync is slow, so it comes first, to leave little time for a write that isn't noticed.
     parity.sync()
     safeguards.fail_if_changed(before)
+
+    // Two files can't be replaced at once, so both checksums are kept until the parity is in place.
+    var checksums = safeguards.read_checksums()
+    checksums.push_unique(checksum)
+    safeguards.save_checksums(checksums)
   })
+
+  safeguards.save_checksums([checksum])
 }
 
 fn main() {
@@ -204,9 +225,10 @@ fn main() -> u8 {
 }
 ```
 
-Both programs import this, which is demo/safeguards.stet. A name may be a link, but they refuse to run if two of their names lead to the same file.
+Both programs import this, which is demo/safeguards.stet. A name may be a link, but they refuse to run if two of their names lead to the same file. The checksum is the SHA-256 of the data shards' SHA-256 digests, and its file holds that and then the SHA-256 of that, so that rot in it shows.
 ```stet
 import io
+import sha256
 
 pub data SameFile { first: Text, second: Text }
 
@@ -216,7 +238,7 @@ SameFile is Shown {
 
 // A save follows links, so saving one of these could destroy another.
 pub fn refuse_shared_files() {
-  names: [Path] = ["collection", "parity"]
+  names: [Path] = ["collection", "parity", "collection.checksum"]
   for index, first in names {
     for second in names[index + 1..] {
       if io.is_same_file(first, second) {
@@ -235,6 +257,62 @@ Changed is Shown {
 // This goes by the name, so it also notices another file that has taken the collection's place.
 pub fn fail_if_changed(before: io.Stat?) {
   if io.stat("collection") != before { fail Changed {} }
+}
+
+pub type Digest = [u8; 32]
+
+// Has `fill` give each of a file's shards in turn, and returns their digests.
+pub fn digest_shards<E>(
+  count: Int,
+  size: Int,
+  last_size: Int,
+  fill: fn(Int, edit [u8]) fails E,
+) -> List<Digest> fails E {
+  var shard = List<u8>.filled(size, 0), digests = List<Digest>()
+  digests.reserve_exact(count)
+  for index in 0..count {
+    if index == count - 1 { shard.truncate(last_size) }
+    fill(index, edit shard)
+    digests.push(sha256.sha256(shard))
+  }
+
+  digests
+}
+
+// A checksum is made from the shards' digests, since a restore rebuilds many shards at once, and so
+// never has the file's bytes in order.
+pub fn combine(digests: [Digest]) -> Digest {
+  var hash = sha256.Sha256()
+  for digest in digests { hash.add(digest) }
+  hash.digest()
+}
+
+// This stands for a checksum that's missing or has rotted. No collection has it.
+pub const unknown: Digest = [0; 32]
+
+// There's one checksum, unless protecting was interrupted. The file ends with a digest of the rest.
+pub fn read_checksums() -> List<Digest> {
+  saved = io.read("collection.checksum", max_bytes: 1 << 20) catch io.Error {
+    reason: :missing | :too_large | :other,
+    ..,
+  } {
+    return [unknown]
+  }
+
+  if saved.size < 64 or saved.size % 32 != 0 { return [unknown] }
+  var checksums = List.filled(saved.size / 32, unknown)
+  for at, byte in saved { checksums[at / 32][at % 32] = byte }
+  seal = checksums.pop()
+  if seal == combine(checksums) { checksums } else { [unknown] }
+}
+
+pub fn save_checksums(checksums: [Digest]) {
+  // A link may have led nowhere when the run began.
+  refuse_shared_files()
+  io.save_with("collection.checksum", add => {
+    for checksum in checksums { add(checksum) }
+    add(combine(checksums))
+  })
 }
 ```
 

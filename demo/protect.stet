@@ -1,10 +1,15 @@
-// Protects the file `collection`, and writes its parity to the file `parity`. README.md shows this.
+// Protects the file `collection`, by writing `parity` and `collection.checksum`. README.md shows
+// this.
 import erasure { Coder, Options }
 import file_changes
 import io
 import ./safeguards
 
 data WrongSize { expected: Int }
+
+fn read(collection: io.File, at: Int, edit piece: [u8]) {
+  if collection.read_at(at, edit piece) < piece.size { fail safeguards.Changed {} }
+}
 
 pub fn protect(coder: Coder) {
   safeguards.refuse_shared_files()
@@ -13,16 +18,26 @@ pub fn protect(coder: Coder) {
   expected = (coder.data_shards - 1) * coder.shard_size + coder.last_shard_size
   if collection.size() != expected { fail WrongSize { expected } }
 
+  checksum = safeguards.combine(
+    safeguards.digest_shards(
+      coder.data_shards,
+      coder.shard_size,
+      coder.last_shard_size,
+      (number, edit shard) => read(collection, number * coder.shard_size, edit shard),
+    )
+  )
+
   // The old parity is kept until the new one is complete.
   file_changes.save_by_writer("parity", f: (edit parity) => {
     // The pieces of different shards arrive in turn, so this first makes room for them all.
     blank = List<u8>.filled(coder.parity_size(), 0)
     for _ in 0..coder.parity_shards { parity.add(blank) }
     coder.encode_streamed(
-      (number, offset, edit piece) => {
-        at = number * coder.shard_size + offset
-        if collection.read_at(at, edit piece) < piece.size { fail safeguards.Changed {} }
-      },
+      (number, offset, edit piece) => read(
+        collection,
+        number * coder.shard_size + offset,
+        edit piece,
+      ),
       (number, offset, piece) => {
         parity.rewrite((number - coder.data_shards) * coder.parity_size() + offset, piece)
       },
@@ -31,7 +46,14 @@ pub fn protect(coder: Coder) {
     // The sync is slow, so it comes first, to leave little time for a write that isn't noticed.
     parity.sync()
     safeguards.fail_if_changed(before)
+
+    // Two files can't be replaced at once, so both checksums are kept until the parity is in place.
+    var checksums = safeguards.read_checksums()
+    checksums.push_unique(checksum)
+    safeguards.save_checksums(checksums)
   })
+
+  safeguards.save_checksums([checksum])
 }
 
 fn main() {
