@@ -16,6 +16,7 @@ None.
 10. My parity is the same whether I give the last data shard's size or fill it out with zeros myself.
 11. A stream never asks me for a byte past the end of a shard, and never hands me one.
 12. In the file examples, protecting never changes my collection. If it fails or is killed, the earlier protection or the new one is whole and works.
+13. Unless I tell it to go without the checksum, the example's restore never replaces my collection with anything but the bytes that I protected, and its check passes no others.
 
 ## Other rules
 - A group needs at least one data shard. It may have no parity, and its shards may be empty.
@@ -39,3 +40,6 @@ None.
 ## Other rules of the file examples
 - Protecting, a check and a restore all refuse to start if any two of their files are one, even by a hard link.
 - Protecting also fails as for a changed collection if another file takes its name meanwhile.
+- If protecting is interrupted as it replaces the parity, the earlier checksum and the new one both count, until a run finishes. A collection that has either is intact, so a restore doesn't turn one into the other. If there was no earlier checksum, `--without-checksum` still works.
+- If the shards blame no data and the collection doesn't have its checksum, a check or a restore fails and lists nothing.
+- A check or a restore fails, and says so, if the collection changes while it looks for damage, or while it mends only the parity.

@@ -1,3 +1,4 @@
+import sha256
 import server/scenarios { check_all_or_nothing, read_file_bytes, run_command, write_file }
 import /tests/groups { least_memory, make_data }
 
@@ -19,6 +20,13 @@ fn sound_files(last_size: Int = 300) -> Files {
   Files { collection: data.flatten(), parity: parity.flatten() }
 }
 
+fn sound_checksum(last_size: Int) -> List<u8> {
+  var shards = make_data(3, 300)
+  shards[2].truncate(last_size)
+  checksum = sha256.sha256(shards.flat_map(shard => copy sha256.sha256(shard)[..]))
+  concat([checksum, sha256.sha256(checksum)])
+}
+
 fn stored_files() -> Files {
   Files {
     collection: read_file_bytes("collection") else panic("the collection is gone"),
@@ -30,6 +38,7 @@ fn with_files(files: Files, scene: fn(), last_size: Int = 300) {
   scenarios.run(() => run_small(last_size), autostart: false, () => {
     write_file("collection", files.collection)
     write_file("parity", files.parity)
+    write_file("collection.checksum", sound_checksum(last_size))
     scene()
   })
 }

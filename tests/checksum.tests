@@ -1,7 +1,9 @@
 // The file examples, with damage that the shards alone can't settle.
 import erasure { Coder }
-import server/scenarios { CommandResult, run_command, write_file }
-import ./examples { all_files, contents, overwrite, run_protect, small_coder, with_protected }
+import server/scenarios { CommandResult, remove_file, run_command, write_file }
+import ./examples {
+  all_files, contents, noise, overwrite, run_protect, small_coder, with_protected,
+}
 import ./groups { Filling, make_data }
 
 fn zeros(size: Int) -> List<u8> { List<u8>.filled(size, 0) }
@@ -95,5 +97,49 @@ test "whatever the damage, only the protected bytes pass a check or are restored
         expect not outcome.stderr.contains(intact) and restored.exit_code != 0
       }
     }
+  })
+}
+
+// Parity from before there were checksums has the same bytes, so it's the first of these cases.
+test "with a checksum that's missing or has rotted, both go on only when told to" with scenarios {
+  with_protected(small_coder(12, 4, 4), noise(48), () => {
+    match each(0..3) {
+      0 => remove_file("collection.checksum")
+      1 => overwrite("collection.checksum", 0, zeros(64))
+      else => overwrite("collection.checksum", 0, noise(64))
+    }
+
+    sound = all_files()
+    expect run_command("check").stderr.contains("--without-checksum")
+    overwrite("collection", 44, "rot!")
+    harmed = all_files()
+    for command in ["check", "restore"] {
+      refused = run_command(command)
+      expect refused.exit_code == 2 and refused.stderr.contains("--without-checksum")
+    }
+
+    stdout = "Lost: []. Damaged: [11].\n"
+    expect run_command("check --without-checksum") == CommandResult { exit_code: 1, stdout }
+    expect all_files() == harmed
+    expect run_command("restore --without-checksum") == CommandResult { stdout }
+    expect all_files() == sound
+    expect run_command("check --without-checksum").exit_code == 0
+  })
+}
+
+test "a sound checksum is used even if it isn't needed" with scenarios {
+  with_protected(small_coder(3, 3, 4), concat(["Moby", zeros(8)]), () => {
+    overwrite("parity", 0, zeros(15))
+    if each(true, false) { overwrite("collection", 0, "Dick") }
+    before = all_files()
+    expect run_command("restore --without-checksum").exit_code == 2
+    expect all_files() == before
+  })
+}
+
+test "any other words are refused" with scenarios {
+  with_protected(small_coder(3, 3, 4), "MobyEmmaRuth", () => {
+    words = each("", "mend", "--without-checksum", "restore --force", "check --without-checksum x")
+    expect run_command(words).stderr.contains("Usage")
   })
 }
