@@ -42,4 +42,4 @@ None.
 - Protecting also fails as for a changed collection if another file takes its name meanwhile.
 - If protecting is interrupted as it replaces the parity, the earlier checksum and the new one both count, until a run finishes. A collection that has either is intact, so a restore doesn't turn one into the other. If there was no earlier checksum, `--without-checksum` still works.
 - If the shards blame no data and the collection doesn't have its checksum, a check or a restore fails and lists nothing.
-- A check or a restore fails, and says so, if the collection changes while it looks for damage, or while it mends only the parity.
+- A check or a restore fails, and says so, if the collection changes while it looks for damage, or while it mends the parity.

@@ -222,6 +222,7 @@ fn Stored.restore<E>(self, coder: Coder, files: [Stored], bad: [Int], approve: f
     )
 
     for number, hash in rebuilt { digests[number - @first] = hash.digest() }
+    mended.sync()
     approve(safeguards.combine(digests))
   })
 }
@@ -237,7 +238,7 @@ fn Request.approve(self, checksums: [Digest], checksum: Digest) {
 
 // Returns 0 if the files are sound when it ends.
 fn check_or_restore(coder: Coder, request: Request) -> u8 {
-  before = io.stat("collection")
+  var before = io.stat("collection")
   (count, total) = (coder.data_shards, coder.total_shards())
   files = [
     Stored("collection", 0, count, coder.shard_size, coder.last_shard_size),
@@ -271,12 +272,11 @@ fn check_or_restore(coder: Coder, request: Request) -> u8 {
   if not request.restores { return u8(not bad.is_empty()) }
   if is_data_bad {
     files[0].restore(coder, files, bad, checksum => request.approve(checksums, checksum))
+    before = io.stat("collection")
   }
 
   if bad.any(number => files[1].has(number)) {
-    files[1].restore(coder, files, bad, _ => if not is_data_bad {
-      safeguards.fail_if_changed(before)
-    })
+    files[1].restore(coder, files, bad, _ => safeguards.fail_if_changed(before))
   }
 
   // An earlier run may have replaced a file, and failed before that was safely on the disk.

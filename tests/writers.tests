@@ -72,3 +72,26 @@ test "a write at any step of protecting is noticed, unless it comes too early or
     expect run_command("check").exit_code == 0
   })
 }
+
+test "whenever a write comes, a restore that succeeds leaves the protected bytes" with scenarios {
+  with_protected(small_coder(2, 3, 4), "MobyEmma", () => {
+    protected = all_files()
+    overwrite(each("collection", "parity"), 1, "x")
+    operation = each(1..=operations)
+    (outcome, was_complete) = sim.pause_at_file_operation(
+      operation,
+      1m,
+      () => run_command("restore"),
+      _ => {
+        was_complete =
+          protected.all(((_, sound)) => all_files().any(((_, bytes)) => bytes == sound))
+        overwrite("collection", 6, "y")
+        was_complete
+      },
+    )
+
+    if operation == operations { expect was_complete is none }
+    if outcome.exit_code == 0 and was_complete != true { expect all_files() == protected }
+    expect not outcome.stderr.contains("intact")
+  })
+}
