@@ -1,6 +1,10 @@
 // The file examples, with damage that the shards alone can't settle.
 import erasure { Coder }
-import server/scenarios { CommandResult, remove_file, run_command, write_file }
+import io
+import sim
+import server/scenarios {
+  CommandResult, main_host, power_loss, remove_file, run_command, write_file,
+}
 import ./examples {
   all_files, contents, noise, overwrite, run_protect, small_coder, with_protected,
 }
@@ -141,5 +145,61 @@ test "any other words are refused" with scenarios {
   with_protected(small_coder(3, 3, 4), "MobyEmmaRuth", () => {
     words = each("", "mend", "--without-checksum", "restore --force", "check --without-checksum x")
     expect run_command(words).stderr.contains("Usage")
+  })
+}
+
+// Returns whether this version of the collection is the one that's protected, which it then has to
+// restore too.
+fn is_protected(version: [u8], flag: Str) -> Bool {
+  write_file("collection", version)
+  if run_command("check {flag}").exit_code != 0 { return false }
+
+  overwrite("collection", 5, "rot")
+  expect run_command("restore {flag}").exit_code == 0
+  expect contents("collection") == version
+  true
+}
+
+test "whatever stops protecting, the earlier protection or the new one works" with scenarios {
+  with_protected(small_coder(3, 3, 4), "MobyEmmaRuth", () => {
+    had_checksum = each(true, false)
+    if not had_checksum { remove_file("collection.checksum") }
+    write_file("collection", "DickJaneKing")
+    outcome = simulate(() => run_protect())
+
+    // A run that was cut short may have left a rename that isn't on the disk yet.
+    if each(true, false) {
+      power_loss()
+    } else {
+      main_host().run_function(() => io.sync(".") catch _ {})
+    }
+
+    if is_protected("DickJaneKing", "") { return }
+    expect outcome.exit_code != 0
+    expect is_protected("MobyEmmaRuth", if had_checksum { "" } else { "--without-checksum" })
+    if not had_checksum {
+      expect run_command("check").stderr.contains("--without-checksum")
+    }
+  })
+}
+
+fn kill_protecting_at_each_step(version: [u8]) {
+  write_file("collection", version)
+  operation = each(1..=60)
+  (_, killed) =
+    sim.pause_at_file_operation(operation, 1m, () => run_protect(), caller => { sim.kill(caller) })
+
+  if operation == 60 { expect killed is none }  // So no step was left out.
+}
+
+test "a protection works if a second run is killed, after one that left two checksums"
+    with scenarios {
+  set_time_limit(120s)
+  versions: [Str] = ["MobyEmmaRuth", "DickJaneKing", "LearKimSilas"]
+  with_protected(small_coder(3, 3, 4), versions[0], () => {
+    kill_protecting_at_each_step(versions[1])
+    if contents("collection.checksum").size == 64 { return }
+    kill_protecting_at_each_step(versions[2])
+    expect versions.count(version => is_protected(version, "")) == 1
   })
 }
