@@ -4,6 +4,7 @@ import io
 import server/scenarios { CommandResult, main_host, read_file_bytes, run_command, write_file }
 import /demo/protect as protecting
 import /demo/restore as restoring
+import ./bad_disk { BadDisk, BadSpot }
 import ./groups { least_memory, make_data }
 
 // Under the least limit, this streams in several pieces.
@@ -14,10 +15,16 @@ pub fn small_coder(count: Int, spare: Int, size: Int, last: Int? = none) -> Code
 
 pub fn noise(size: Int, seed: u64 = 1) -> List<u8> { make_data(1, size, seed: seed)[0] }
 
-// A failure exits with 2 here, so that a test can tell it from a check that found damage.
-pub fn with_examples(coder: Coder, scene: fn()) {
+// A failure exits with 2 here, so that a test can tell it from a check that found damage. Only a
+// check or a restore meets the bad spots.
+pub fn with_examples(coder: Coder, scene: fn(), spots: [BadSpot] = []) {
   scenarios.run(
-    () => restoring.run(coder) catch e { io.report(2, "{e}") },
+    () => {
+      var disk = BadDisk(spots) catch _ { panic("the disk works") }
+      with Disk = edit disk {
+        restoring.run(coder) catch e { io.report(2, "{e}") }
+      }
+    },
     autostart: false,
     other_programs: _ => {
       protecting.protect(coder) catch e { return io.report(2, "{e}") }
@@ -27,8 +34,8 @@ pub fn with_examples(coder: Coder, scene: fn()) {
   )
 }
 
-pub fn with_protected(coder: Coder, collection: [u8], scene: fn()) {
-  with_examples(coder, () => {
+pub fn with_protected(coder: Coder, collection: [u8], scene: fn(), spots: [BadSpot] = []) {
+  with_examples(coder, spots: spots, scene: () => {
     write_file("collection", collection)
     expect run_protect().exit_code == 0
     scene()
