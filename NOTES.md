@@ -41,5 +41,8 @@ None.
 - Protecting, a check and a restore all refuse to start if any two of their files are one, even by a hard link.
 - Protecting also fails as for a changed collection if another file takes its name meanwhile.
 - If protecting is interrupted as it replaces the parity, the earlier checksum and the new one both count, until a run finishes. A collection that has either is intact, so a restore doesn't turn one into the other. If there was no earlier checksum, `--without-checksum` still works.
-- If the shards blame no data and the collection doesn't have its checksum, a check or a restore fails and lists nothing.
+- If the shards blame no data and the collection doesn't have its checksum, a check or a restore fails.
+- A check or a restore that fails to find the damage lists any lost shards, and no damaged ones.
+- A shard that becomes unreadable during a check or a restore is lost too. The run starts again without it, so a restore may print a second list.
+- A checksum that the disk can't read has rotted.
 - A check or a restore fails, and says so, if the collection changes while it looks for damage, or while it mends the parity.

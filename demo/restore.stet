@@ -7,6 +7,7 @@ import ./safeguards { Digest }
 
 data TooLong { name: Text }
 data CutShort { name: Text }
+data Unreadable { number: Int }
 data Usage { expected: Text = "check or restore, and then perhaps --without-checksum" }
 type Refusal = no_checksum | wrong_checksum | intact
 
@@ -44,13 +45,22 @@ fn Stored.has(self, number: Int) -> Bool { @first <= number < @end }
 fn fetch(files: [Stored], number: Int, offset: Int, edit piece: [u8]) {
   stored = files.first_where(each => each.has(number)) else panic("every shard has a file")
   at = (number - stored.first) * stored.size + offset
-  if stored.file.read_at(at, edit piece) < piece.size { fail CutShort { name: stored.file.name } }
+  size = stored.file.read_at(at, edit piece) catch io.Error { reason: :other, .. } {
+    fail Unreadable { number }
+  }
+
+  if size < piece.size { fail CutShort { name: stored.file.name } }
 }
 
-// Returns none if a shard is lost.
-fn Stored.checksum(self, files: [Stored], lost: [Int]) -> Digest? {
-  if lost.any(number => @has(number)) { return none }
-  safeguards.combine(@digests((number, edit shard) => fetch(files, number, 0, edit shard)))
+// Reads the file once, and adds every shard that can't be read to those that are lost. Returns its
+// checksum, or none if any of it is lost.
+fn Stored.survey(self, files: [Stored], edit lost: Set<Int>) -> Digest? {
+  digests = @digests((number, edit shard) => {
+    if lost.has(number) { return }
+    fetch(files, number, 0, edit shard) catch Unreadable(_) { _ = lost.add(number) }
+  })
+
+  if lost.any(number => @has(number)) { none } else { safeguards.combine(digests) }
 }
 
 fn Stored.digests<E>(self, fill: fn(Int, edit [u8]) fails E) -> List<Digest> fails E {
@@ -84,17 +94,43 @@ fn Stored.restore<E>(self, coder: Coder, files: [Stored], bad: [Int], approve: f
   })
 }
 
-data Request { restores: Bool, needs_checksum: Bool }
+data Request { restores: Bool, needs_checksum: Bool, checksums: List<Digest> }
 
 // Fails unless the collection may be left with this checksum.
-fn Request.approve(self, checksums: [Digest], checksum: Digest) {
-  if checksums.has(checksum) { return }
-  if not checksums.has(safeguards.unknown) { fail Refusal.wrong_checksum }
+fn Request.approve(self, checksum: Digest) {
+  if @checksums.has(checksum) { return }
+  if not @checksums.has(safeguards.unknown) { fail Refusal.wrong_checksum }
   if @needs_checksum { fail Refusal.no_checksum }
 }
 
+// The shards may have come near some other sound group, and only the checksum can show that.
+// `found` is the collection's, unless some of it is lost.
+fn find_damage(
+  coder: Coder,
+  files: [Stored],
+  lost: [Int],
+  found: Digest?,
+  request: Request,
+) -> List<Int> {
+  is_intact = found is some(checksum) and request.checksums.has(checksum)
+  damaged = coder.check_streamed(lost, (number, offset, edit piece) => {
+    fetch(files, number, offset, edit piece)
+  }) catch Problem(problem) {
+    if is_intact { fail Refusal.intact }
+    fail problem
+  }
+
+  if damaged.any(number => files[0].has(number)) {
+    if is_intact { fail Refusal.intact }
+  } else if found is some(checksum) {
+    request.approve(checksum)
+  }
+
+  damaged
+}
+
 // Returns 0 if the files are sound when it ends.
-fn check_or_restore(coder: Coder, request: Request) -> u8 {
+fn check_or_restore(coder: Coder, request: Request, unreadable: [Int]) -> u8 {
   var before = io.stat("collection")
   (count, total) = (coder.data_shards, coder.total_shards())
   files = [
@@ -102,33 +138,23 @@ fn check_or_restore(coder: Coder, request: Request) -> u8 {
     Stored("parity", count, total, coder.parity_size(), coder.parity_size()),
   ]
 
-  checksums = safeguards.read_checksums()
-  if checksums == [safeguards.unknown] and request.needs_checksum { fail Refusal.no_checksum }
-
-  lost = files[0].lost() + files[1].lost()
-  found = files[0].checksum(files, lost)
-  is_intact = found is some(checksum) and checksums.has(checksum)
-  damaged = coder.check_streamed(lost, (number, offset, edit piece) => {
-    fetch(files, number, offset, edit piece)
-  }) catch Problem(problem) {
+  var missing = Set.of(files[0].lost() + files[1].lost() + unreadable)
+  found = files[0].survey(files, edit missing)
+  _ = files[1].survey(files, edit missing)
+  lost = missing.keys().sorted()
+  damaged = find_damage(coder, files, lost, found, request) catch failure {
     safeguards.fail_if_changed(before)
-    if is_intact { fail Refusal.intact }
-    fail problem
+    if failure is Problem(_) | Refusal(_) and not lost.is_empty() { Console.print("Lost: {lost}.") }
+    fail failure
   }
 
-  // The shards may have come near some other sound group, and only the checksum can show that.
   safeguards.fail_if_changed(before)
-  bad = lost + damaged
-  is_data_bad = bad.any(number => files[0].has(number))
-  if is_data_bad and is_intact { fail Refusal.intact }
-  if not is_data_bad {
-    request.approve(checksums, found else panic("no data is lost"))
-  }
-
   Console.print("Lost: {lost}. Damaged: {damaged}.")
-  if not request.restores { return u8(not bad.is_empty()) }
-  if is_data_bad {
-    files[0].restore(coder, files, bad, checksum => request.approve(checksums, checksum))
+  if not request.restores { return u8(lost.size + damaged.size > 0) }
+
+  bad = lost + damaged
+  if bad.any(number => files[0].has(number)) {
+    files[0].restore(coder, files, bad, checksum => request.approve(checksum))
     before = io.stat("collection")
   }
 
@@ -150,7 +176,18 @@ pub fn run(coder: Coder) -> u8 {
 
   if command is not "check" | "restore" { fail Usage {} }
   safeguards.refuse_shared_files()
-  check_or_restore(coder, Request { restores: command == "restore", needs_checksum })
+  checksums = safeguards.read_checksums()
+  if checksums == [safeguards.unknown] and needs_checksum { fail Refusal.no_checksum }
+  request = Request { restores: command == "restore", needs_checksum, checksums }
+
+  // If a shard only becomes unreadable after the survey, this starts again without it.
+  var unreadable = List<Int>()
+  loop {
+    return check_or_restore(coder, request, unreadable) catch Unreadable { number } {
+      unreadable.push(number)
+      continue
+    }
+  }
 }
 
 fn main() -> u8 {
