@@ -70,3 +70,15 @@ test "if any two of the examples' files are one, they refuse and change nothing"
     expect outcome.exit_code == 2
   })
 }
+
+// The next save takes a file with this name for one that a killed run left, and removes it.
+test "a collection that's a link to the parity's unfinished copy is left alone" with scenarios {
+  with_examples(small_coder(3, 3, 4), () => {
+    draft = ".parity.fd514cd7b5839794.saving~"
+    write_file(draft, "MobyEmmaRuth")
+    symlink("collection", system.any_path(draft))
+    before = all_files()
+    expect run_protect().exit_code == 2
+    expect all_files() == before
+  })
+}

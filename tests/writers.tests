@@ -95,3 +95,24 @@ test "whenever a write comes, a restore that succeeds leaves the protected bytes
     expect not outcome.stderr.contains("intact")
   })
 }
+
+test "if two runs protect different versions at once, one of them is protected" with scenarios {
+  with_protected(small_coder(2, 3, 4), "MobyEmma", () => {
+    write_file("collection", "DickJane")
+    operation = each(1..=operations)
+    (_, second) = sim.pause_at_file_operation(
+      operation,
+      1m,
+      () => run_protect(),
+      _ => {
+        write_file("collection", "LearRuth")
+        run_protect()
+      },
+    )
+
+    if operation == operations { expect second is none }
+    if run_command("check").exit_code == 0 { return }
+    write_file("collection", "DickJane")
+    expect run_command("check").exit_code == 0
+  })
+}
