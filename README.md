@@ -341,6 +341,7 @@ fn main() -> u8 {
 
 Both programs import this, which is demo/safeguards.stet. A name may be a link, but they refuse to run if two of their names lead to the same file. The checksum is the SHA-256 of the data shards' SHA-256 digests, and its file holds that and then the SHA-256 of that, so that rot in it shows.
 ```stet
+import file_trees
 import io
 import sha256
 
@@ -359,6 +360,12 @@ pub fn refuse_shared_files() {
         fail SameFile { first: first.display(), second: second.display() }
       }
     }
+  }
+
+  // A save also removes the unfinished copy that a killed run may have left.
+  path = io.real_path("collection")
+  if path.cut_last('/').1 is some(name) and file_trees.is_unfinished(name) {
+    fail SameFile { first: "collection", second: name }
   }
 }
 

@@ -1,4 +1,5 @@
 // What protect.stet and restore.stet share. README.md shows this.
+import file_trees
 import io
 import sha256
 
@@ -17,6 +18,12 @@ pub fn refuse_shared_files() {
         fail SameFile { first: first.display(), second: second.display() }
       }
     }
+  }
+
+  // A save also removes the unfinished copy that a killed run may have left.
+  path = io.real_path("collection")
+  if path.cut_last('/').1 is some(name) and file_trees.is_unfinished(name) {
+    fail SameFile { first: "collection", second: name }
   }
 }
 

@@ -1,7 +1,13 @@
 import codec
 import system { FakeDisk }
 
-with Fs, Disk, FileInfo, FileControl = FakeDisk.new()
+fn disk_with_collection() -> FakeDisk {
+  var disk = FakeDisk.new()
+  disk.write_file("collection", "MobyEmmaOz")
+  disk
+}
+
+with Fs, Disk, FileInfo, FileControl = disk_with_collection()
 
 // Checksums that have been saved depend on these bytes, which are from Python's hashlib.
 test "a checksum is saved in the format that README.md gives" {

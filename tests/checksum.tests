@@ -185,11 +185,11 @@ test "whatever stops protecting, the earlier protection or the new one works" wi
 
 fn kill_protecting_at_each_step(version: [u8]) {
   write_file("collection", version)
-  operation = each(1..=60)
+  operation = each(1..=70)
   (_, killed) =
     sim.pause_at_file_operation(operation, 1m, () => run_protect(), caller => { sim.kill(caller) })
 
-  if operation == 60 { expect killed is none }  // So no step was left out.
+  if operation == 70 { expect killed is none }  // So no step was left out.
 }
 
 test "a protection works if a second run is killed, after one that left two checksums"
