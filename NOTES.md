@@ -39,6 +39,7 @@ None.
 
 ## Other rules of the file examples
 - Protecting, a check and a restore all refuse to start if any two of their files are one, even by a hard link. So they do if the collection's name leads to a save's unfinished copy.
+- Protecting locks the folder, so a second run there waits for the first.
 - Protecting also fails as for a changed collection if another file takes its name meanwhile.
 - If protecting is interrupted as it replaces the parity, the earlier checksum and the new one both count, until a run finishes. A collection that has either is intact, so a restore doesn't turn one into the other. If there was no earlier checksum, `--without-checksum` still works.
 - If the shards blame no data and the collection doesn't have its checksum, a check or a restore fails.

@@ -12,6 +12,8 @@ fn read(collection: io.File, at: Int, edit piece: [u8]) {
 }
 
 pub fn protect(coder: Coder) {
+  // Otherwise two runs could leave one's parity beside the other's checksum.
+  _lock = io.lock("./")
   safeguards.refuse_shared_files()
   before = io.stat("collection")
   collection = io.open("collection")
