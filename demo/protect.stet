@@ -1,5 +1,4 @@
-// Protects the file `collection`, by writing `parity` and `collection.checksum`. README.md shows
-// this.
+// Protects `collection`, by writing `parity` and `collection.checksum`. README.md shows this.
 import erasure { Coder, Options }
 import file_changes
 import io
@@ -7,7 +6,8 @@ import ./safeguards
 
 data WrongSize { expected: Int }
 
-fn read(collection: io.File, at: Int, edit piece: [u8]) {
+fn fetch(collection: io.File, coder: Coder, number: Int, offset: Int, edit piece: [u8]) {
+  at = number * coder.shard_size + offset
   if collection.read_at(at, edit piece) < piece.size { fail safeguards.Changed {} }
 }
 
@@ -25,7 +25,7 @@ pub fn protect(coder: Coder) {
       coder.data_shards,
       coder.shard_size,
       coder.last_shard_size,
-      (number, edit shard) => read(collection, number * coder.shard_size, edit shard),
+      (number, edit shard) => fetch(collection, coder, number, 0, edit shard),
     )
   )
 
@@ -35,11 +35,7 @@ pub fn protect(coder: Coder) {
     blank = List<u8>.filled(coder.parity_size(), 0)
     for _ in 0..coder.parity_shards { parity.add(blank) }
     coder.encode_streamed(
-      (number, offset, edit piece) => read(
-        collection,
-        number * coder.shard_size + offset,
-        edit piece,
-      ),
+      (number, offset, edit piece) => fetch(collection, coder, number, offset, edit piece),
       (number, offset, piece) => {
         parity.rewrite((number - coder.data_shards) * coder.parity_size() + offset, piece)
       },

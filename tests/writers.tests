@@ -96,7 +96,7 @@ test "whenever a write comes, a restore that succeeds leaves the protected bytes
   })
 }
 
-test "if two runs protect different versions at once, one of them is protected" with scenarios {
+test "if two runs protect different versions at once, the later one is protected" with scenarios {
   with_protected(small_coder(2, 3, 4), "MobyEmma", () => {
     write_file("collection", "DickJane")
     operation = each(1..=operations)
@@ -111,8 +111,6 @@ test "if two runs protect different versions at once, one of them is protected" 
     )
 
     if operation == operations { expect second is none }
-    if run_command("check").exit_code == 0 { return }
-    write_file("collection", "DickJane")
     expect run_command("check").exit_code == 0
   })
 }
