@@ -47,7 +47,7 @@ If the data isn't a whole number of shards, give the last one's size, from 0 up 
 
 The limit is on a call, and not on the process. Stet's runtime keeps some of the memory that earlier calls freed, so a process that makes many calls can hold about twice the limit, or a few MB more if the limit is small.
 
-This protects a file of 3.3 GB in 64 MiB. The file has to be exactly 3,276,750,000 bytes, which is 50,000 shards of 64 KiB with 15,536 bytes in the last, and the program checks that, since a stream can't. It has to be allowed to read `collection`, edit `parity` and `collection.checksum`, and lock their folder. Keep the checksum with the parity. It reads about 7 KiB of a shard at a time. More memory, or fewer shards to make, means longer pieces and so fewer reads.
+This protects a file of 3.3 GB in 64 MiB. The file has to be exactly 3,276,750,000 bytes, which is 50,000 shards of 64 KiB with 15,536 bytes in the last, and the program checks that, since a stream can't. It has to be allowed to read `collection`, edit `parity` and `collection.checksum`, and lock their folder. Keep the checksum with the parity. It imports safeguards.stet, which is further down. After one pass for the checksum, it reads about 7 KiB of a shard at a time. More memory, or fewer shards to make, means longer pieces and so fewer reads.
 ```stet
 import library/erasure { Coder, Options }
 import file_changes
@@ -138,7 +138,7 @@ It has two limits:
 
 This checks and restores the files of the example above, and is demo/restore.stet. Run with `check`, it prints the lost and damaged shards, and exits with 1 if there are any. With `restore` it also mends them, each to its exact length, which takes disk room for a second copy of each file that it changes. It has to be allowed to read the checksum, edit both files and sync their folder, and nothing else should write them meanwhile.
 - **A check only passes, and a restore only succeeds, if the collection then has its checksum.** A restore that wouldn't get there changes no file. A check doesn't rebuild anything, so it can list damage that a restore then refuses to mend.
-- **A collection that has its checksum is never blamed.** If the parity is then past mending, both fail, and say that the collection is intact and needs protecting again.
+- **A collection that has its checksum is never blamed.** If the parity is then past mending, both fail, and say that the collection is intact and needs protecting again. If protecting was interrupted, both the earlier checksum and the new one may count, until it's run again.
 - **If `collection.checksum` is missing or has rotted,** as it is for parity from before there was one, both fail. `check --without-checksum` and `restore --without-checksum` go on, and can then be fooled as above, so copy the collection first. They still use a checksum that's sound. Only protecting again makes a new one.
 - **A shard that the disk can't read is lost,** like one past the end of a file that's cut short. One pass finds them all. A file that can't be opened is an error.
 ```stet
@@ -452,7 +452,9 @@ This is a collection of 3.3 GB, as 50,000 + 5,000 shards of 64 KiB, on 4 threads
 | Find 2,499 shards with a bit flipped, each in a different place | 1.7 s | 3.0 s |
 | Find and heal those | 2.4 s | |
 
-To repeat that, run `stet build bench/collection.stet -o tmp/collection`, and then `tmp/collection memory` or `tmp/collection files`. With only AVX2, the times in memory are about 1.6 times as long. The checks were timed on a day when encoding in memory took about 0.5 s.
+Those leave out the file examples' checksum, which takes about 4 s each time that it's worked out. That's once to protect or check, and twice to restore the collection. It adds 2 to 4 MB to their memory.
+
+To repeat the table, run `stet build bench/collection.stet -o tmp/collection`, and then `tmp/collection memory` or `tmp/collection files`. With only AVX2, the times in memory are about 1.6 times as long. The checks were timed on a day when encoding in memory took about 0.5 s.
 
 Each pass of a check costs about as much as encoding, however little is wrong, and a heal makes one more pass to rebuild. Working out which shards are damaged runs on one thread, and takes 0.2 to 1 ms in the widest groups for each word that it has to examine. That's usually about one word for each damaged shard or each 128 bytes. So at 32,768 + 32,768 shards of 64 KiB, finding 16,383 that are damaged in different places takes 15 s. Damage that's arranged so that every word has to be examined took 5 s at 50,000 + 5,000. One step grows as damaged shards times parity shards, and takes about half a second for 32,766 of them.
 
@@ -511,6 +513,6 @@ The rest is tested in these ways:
 - **A short last shard** has the parity of a plain encoder that fills it out with zeros, and all seven calls take it and give it back at its own size. That's tried with drawn sizes, losses and damage, and in the optimized build at widths up to 65,536. Each piece of a stream is checked against its shard's end. Parity that only a longer shard would give has to be refused by a check, a heal, and a repair that rebuilds that shard.
 - **The optimized build,** with and without AVX-512, makes every call under limits from the least up. It runs groups of up to 65,536 shards, every size of transform, parity that overflows in every frame, and shards of 2.5 MiB.
 - **Memory.** Every allocation of all seven calls is counted, in groups of up to 65,536 shards at the least limit, and in smaller ones at other limits. All but `repair` are also counted with up to 1,000 threads allowed. That's in the tests' build, and leaves out threads' stacks.
-- **The examples with files** are demo/protect.stet and demo/restore.stet. Each is run on a small group, with a full last shard and a short one, with files of other sizes, and with a kill, a power loss or a failing disk at each step.
+- **The examples with files** are demo/protect.stet and demo/restore.stet, and nothing about them is proved. Each is run on a small group, with a full last shard and a short one, with files of other sizes, and with a kill, a power loss or a failing disk at each step. Together they're run with shards from other sound groups, with links between their files, with a write to the collection at each step, and with reads that begin to fail in any pass. slow/full_files.sh runs the built programs on 3.3 GB, without read errors, and has to be run by hand.
 
 Indexes and sums that the compiler can't prove safe are checked as the code runs.
