@@ -24,7 +24,12 @@ pub BadDisk is Disk {
     Disk.read_at(file, at, edit into)
   }
 
-  fn read_at_yielding(edit self, file: OpenFile, at: Int, edit into: [u8]) -> Disk.read_at_yielding {
+  fn read_at_yielding(
+    edit self,
+    file: OpenFile,
+    at: Int,
+    edit into: [u8],
+  ) -> Disk.read_at_yielding {
     if @is_bad(file, at, at + into.size) { return :failed(:other) }
     Disk.read_at_yielding(file, at, edit into)
   }
