@@ -47,7 +47,7 @@ If the data isn't a whole number of shards, give the last one's size, from 0 up 
 
 The limit is on a call, and not on the process. Stet's runtime keeps some of the memory that earlier calls freed, so a process that makes many calls can hold about twice the limit, or a few MB more if the limit is small.
 
-This protects a file of 3.3 GB in 64 MiB. The file has to be exactly 3,276,750,000 bytes, which is 50,000 shards of 64 KiB with 15,536 bytes in the last, and the program checks that, since a stream can't. It has to be allowed to read `collection`, edit `parity` and `collection.checksum`, and lock their folder. Keep the checksum with the parity. It imports safeguards.stet, which is further down. After one pass for the checksum, it reads about 7 KiB of a shard at a time. More memory, or fewer shards to make, means longer pieces and so fewer reads.
+This protects a file of 3.3 GB in 64 MiB. The file has to be exactly 3,276,750,000 bytes, which is 50,000 shards of 64 KiB with 15,536 bytes in the last, and the program checks that, since a stream can't. It has to be allowed to read `collection`, and to edit `parity`, `collection.checksum` and their folder, which it locks. Keep the checksum with the parity. It imports safeguards.stet, which is further down. After one pass for the checksum, it reads about 7 KiB of a shard at a time. More memory, or fewer shards to make, means longer pieces and so fewer reads.
 ```stet
 import library/erasure { Coder, Options }
 import file_changes
