@@ -31,7 +31,7 @@ test "the parity survives a run on a collection that has lost its end" with scen
   })
 }
 
-// The checksum has a state in between, which tests/checksum.tests covers.
+// The checksum has a state in between, which demo/tests/checksum.tests covers.
 test "whatever fails, the parity is the old one or the new one" with scenarios {
   with_parity(() => {
     write_file("collection", collection_of(3000, 2))

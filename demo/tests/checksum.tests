@@ -5,10 +5,11 @@ import sim
 import server/scenarios {
   CommandResult, main_host, power_loss, remove_file, run_command, write_file,
 }
-import ./examples {
-  all_files, contents, noise, overwrite, run_protect, small_coder, with_protected,
+import ./harness {
+  all_files, contents, interrupt_each_step, noise, overwrite, run_protect, small_coder,
+  with_protected,
 }
-import ./groups { Filling, make_data }
+import /tests/groups { Filling, make_data }
 
 fn zeros(size: Int) -> List<u8> { List<u8>.filled(size, 0) }
 
@@ -185,11 +186,7 @@ test "whatever stops protecting, the earlier protection or the new one works" wi
 
 fn kill_protecting_at_each_step(version: [u8]) {
   write_file("collection", version)
-  operation = each(1..=70)
-  (_, killed) =
-    sim.pause_at_file_operation(operation, 1m, () => run_protect(), caller => { sim.kill(caller) })
-
-  if operation == 70 { expect killed is none }  // So no step was left out.
+  _ = interrupt_each_step(() => run_protect(), caller => { sim.kill(caller) })
 }
 
 test "a protection works if a second run is killed, after one that left two checksums"

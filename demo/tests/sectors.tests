@@ -1,7 +1,7 @@
 // The file examples, on a disk with bad sectors.
 import server/scenarios { CommandResult, remove_file, run_command }
 import ./bad_disk { BadSpot }
-import ./examples { all_files, contents, noise, overwrite, small_coder, with_protected }
+import ./harness { all_files, contents, noise, overwrite, small_coder, with_protected }
 
 test "a shard of either file with a bad sector is lost, and is restored" with scenarios {
   (spot, stdout) = each(

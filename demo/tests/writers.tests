@@ -2,8 +2,9 @@
 import io
 import sim
 import server/scenarios { CommandResult, main_host, run_command, write_file }
-import ./examples {
-  all_files, contents, noise, overwrite, run_protect, small_coder, with_protected,
+import ./harness {
+  all_files, contents, interrupt_each_step, noise, overwrite, run_protect, small_coder,
+  with_protected,
 }
 
 test "a write halfway through protecting is noticed, and can be undone" with scenarios {
@@ -34,9 +35,6 @@ fn write_collection(kind: Write) {
   }
 }
 
-// More than a run has in these tests.
-const operations = 70
-
 fn protection() -> List<(Text, List<u8>)> {
   all_files().filter(((name, _)) => name != "collection")
 }
@@ -48,10 +46,8 @@ test "a write at any step of protecting is noticed, unless it comes too early or
   with_protected(coder, noise(600), () => {
     earlier = protection()
     write_file("collection", noise(600, 2))
-    (operation, kind) = (each(1..=operations), each(Write.all))
-    (outcome, was_complete) = sim.pause_at_file_operation(
-      operation,
-      1m,
+    kind = each(Write.all)
+    (outcome, was_complete) = interrupt_each_step(
       () => run_protect(),
       _ => {
         write_collection(kind)
@@ -59,7 +55,6 @@ test "a write at any step of protecting is noticed, unless it comes too early or
       },
     )
 
-    if operation == operations { expect was_complete is none }
     if outcome.exit_code != 0 {
       is_refused_at_start = kind is :longer | :shorter and outcome.stderr.contains("WrongSize")
       expect is_refused_at_start or outcome.stderr.contains("the collection changed")
@@ -77,10 +72,7 @@ test "whenever a write comes, a restore that succeeds leaves the protected bytes
   with_protected(small_coder(2, 3, 4), "MobyEmma", () => {
     protected = all_files()
     overwrite(each("collection", "parity"), 1, "x")
-    operation = each(1..=operations)
-    (outcome, was_complete) = sim.pause_at_file_operation(
-      operation,
-      1m,
+    (outcome, was_complete) = interrupt_each_step(
       () => run_command("restore"),
       _ => {
         was_complete =
@@ -90,7 +82,6 @@ test "whenever a write comes, a restore that succeeds leaves the protected bytes
       },
     )
 
-    if operation == operations { expect was_complete is none }
     if outcome.exit_code == 0 and was_complete != true { expect all_files() == protected }
     expect not outcome.stderr.contains("intact")
   })
@@ -99,10 +90,7 @@ test "whenever a write comes, a restore that succeeds leaves the protected bytes
 test "if two runs protect different versions at once, the later one is protected" with scenarios {
   with_protected(small_coder(2, 3, 4), "MobyEmma", () => {
     write_file("collection", "DickJane")
-    operation = each(1..=operations)
-    (_, second) = sim.pause_at_file_operation(
-      operation,
-      1m,
+    (_, second) = interrupt_each_step(
       () => run_protect(),
       _ => {
         write_file("collection", "LearRuth")
@@ -110,7 +98,6 @@ test "if two runs protect different versions at once, the later one is protected
       },
     )
 
-    if operation == operations { expect second is none }
     expect run_command("check").exit_code == 0
   })
 }

@@ -1,11 +1,12 @@
 // Helpers that run both file examples on one simulated disk.
 import erasure { Coder, Options }
 import io
+import sim
 import server/scenarios { CommandResult, main_host, read_file_bytes, run_command, write_file }
 import /demo/protect as protecting
 import /demo/restore as restoring
 import ./bad_disk { BadDisk, BadSpot }
-import ./groups { least_memory, make_data }
+import /tests/groups { least_memory, make_data }
 
 // Under the least limit, this streams in several pieces.
 pub fn small_coder(count: Int, spare: Int, size: Int, last: Int? = none) -> Coder {
@@ -43,6 +44,21 @@ pub fn with_protected(coder: Coder, collection: [u8], scene: fn(), spots: [BadSp
 }
 
 pub fn run_protect() -> CommandResult { run_command("", program: "protect") }
+
+// More file operations than a run makes on the groups that `interrupt_each_step` is used with.
+const most_steps = 70
+
+// Has a test run once for each of a command's file operations, with `interrupt` just before it.
+// Returns the command's outcome, and what `interrupt` returned, or none if the command ended first.
+pub fn interrupt_each_step<T>(
+  command: concurrent fn() -> CommandResult,
+  interrupt: concurrent fn(Int) -> T,
+) -> (CommandResult, T?) {
+  step = each(1..=most_steps)
+  (outcome, interruption) = sim.pause_at_file_operation(step, 1m, command, interrupt)
+  if step == most_steps { expect interruption is none }  // So no step was left out.
+  (outcome, interruption)
+}
 
 pub fn contents(name: Str) -> List<u8> { read_file_bytes(name) else panic("the file is gone") }
 

@@ -3,7 +3,7 @@ import file_details
 import io
 import system
 import server/scenarios { main_host, remove_file, run_command, write_file }
-import ./examples { all_files, contents, run_protect, small_coder, with_examples, with_protected }
+import ./harness { all_files, contents, run_protect, small_coder, with_examples, with_protected }
 
 fn symlink(name: Path, target: Path) {
   main_host().run_function(() => {
