@@ -47,67 +47,7 @@ If the data isn't a whole number of shards, give the last one's size, from 0 up 
 
 The limit is on a call, and not on the process. Stet's runtime keeps some of the memory that earlier calls freed, so a process that makes many calls can hold about twice the limit, or a few MB more if the limit is small.
 
-This protects a file of 3.3 GB in 64 MiB. The file has to be exactly 3,276,750,000 bytes, which is 50,000 shards of 64 KiB with 15,536 bytes in the last, and the program checks that, since a stream can't. It has to be allowed to read `collection`, and to edit `parity`, `collection.checksum` and their folder, which it locks. Keep the checksum with the parity. It imports safeguards.stet, which is further down. After one pass for the checksum, it reads about 7 KiB of a shard at a time. More memory, or fewer shards to make, means longer pieces and so fewer reads.
-```stet
-import library/erasure { Coder, Options }
-import file_changes
-import io
-import ./safeguards
-
-data WrongSize { expected: Int }
-
-fn fetch(collection: io.File, coder: Coder, number: Int, offset: Int, edit piece: [u8]) {
-  at = number * coder.shard_size + offset
-  if collection.read_at(at, edit piece) < piece.size { fail safeguards.Changed {} }
-}
-
-pub fn protect(coder: Coder) {
-  // Otherwise two runs could leave one's parity beside the other's checksum.
-  _lock = io.lock("./")
-  safeguards.refuse_shared_files()
-  before = io.stat("collection")
-  collection = io.open("collection")
-  expected = (coder.data_shards - 1) * coder.shard_size + coder.last_shard_size
-  if collection.size() != expected { fail WrongSize { expected } }
-
-  checksum = safeguards.combine(
-    safeguards.digest_shards(
-      coder.data_shards,
-      coder.shard_size,
-      coder.last_shard_size,
-      (number, edit shard) => fetch(collection, coder, number, 0, edit shard),
-    )
-  )
-
-  // The old parity is kept until the new one is complete.
-  file_changes.save_by_writer("parity", f: (edit parity) => {
-    // The pieces of different shards arrive in turn, so this first makes room for them all.
-    blank = List<u8>.filled(coder.parity_size(), 0)
-    for _ in 0..coder.parity_shards { parity.add(blank) }
-    coder.encode_streamed(
-      (number, offset, edit piece) => fetch(collection, coder, number, offset, edit piece),
-      (number, offset, piece) => {
-        parity.rewrite((number - coder.data_shards) * coder.parity_size() + offset, piece)
-      },
-    )
-
-    // The sync is slow, so it comes first, to leave little time for a write that isn't noticed.
-    parity.sync()
-    safeguards.fail_if_changed(before)
-
-    // Two files can't be replaced at once, so both checksums are kept until the parity is in place.
-    var checksums = safeguards.read_checksums()
-    checksums.push_unique(checksum)
-    safeguards.save_checksums(checksums)
-  })
-
-  safeguards.save_checksums([checksum])
-}
-
-fn main() {
-  protect(Coder(50_000, 5000, 65_536, Options { memory_limit: 64 << 20 }, last_shard_size: 15_536))
-}
-```
+demo/protect.stet protects a file of 3.3 GB in 64 MiB. The file has to be exactly 3,276,750,000 bytes, which is 50,000 shards of 64 KiB with 15,536 bytes in the last, and the program checks that, since a stream can't. It has to be allowed to read `collection`, and to edit `parity`, `collection.checksum` and their folder, which it locks. Keep the checksum with the parity. After one pass for the checksum, it reads about 7 KiB of a shard at a time. More memory, or fewer shards to make, means longer pieces and so fewer reads.
 
 If the collection's size or time of modification changes during the run, or another file takes its name, the run fails and keeps the earlier protection. **That can miss a write,** so stop other writers first. It misses one that keeps the size and:
 - puts the time back, as `cp -p` or `touch -r` can
@@ -136,305 +76,13 @@ It has two limits:
   - Zeroing a long run of identical shards can leave the parity right. In 12 + 4 shards whose first 8 are all `ff`, a check finds nothing once those 8 are zeroed. At 50,000 + 5,000, a GiB can go that way.
 - **A deliberate edit looks like damage,** and a heal undoes it. So encode the group again after each edit.
 
-This checks and restores the files of the example above, and is demo/restore.stet. Run with `check`, it prints the lost and damaged shards, and exits with 1 if there are any. With `restore` it also mends them, each to its exact length, which takes disk room for a second copy of each file that it changes. It has to be allowed to read the checksum, edit both files and sync their folder, and nothing else should write them meanwhile.
+demo/restore.stet checks and restores the files of the example above. Run with `check`, it prints the lost and damaged shards, and exits with 1 if there are any. With `restore` it also mends them, each to its exact length, which takes disk room for a second copy of each file that it changes. It has to be allowed to read the checksum, edit both files and sync their folder, and nothing else should write them meanwhile.
 - **A check only passes, and a restore only succeeds, if the collection then has its checksum.** A restore that wouldn't get there changes no file. A check doesn't rebuild anything, so it can list damage that a restore then refuses to mend.
 - **A collection that has its checksum is never blamed.** If the parity is then past mending, both fail, and say that the collection is intact and needs protecting again. If protecting was interrupted, both the earlier checksum and the new one may count, until it's run again.
 - **If `collection.checksum` is missing or has rotted,** as it is for parity from before there was one, both fail. `check --without-checksum` and `restore --without-checksum` go on, and can then be fooled as above, so copy the collection first. They still use a checksum that's sound. Only protecting again makes a new one.
 - **A shard that the disk can't read is lost,** like one past the end of a file that's cut short. One pass finds them all. A file that can't be opened is an error.
-```stet
-import library/erasure { Coder, Options, Problem }
-import file_changes
-import io
-import sha256 { Sha256 }
-import ./safeguards { Digest }
 
-data TooLong { name: Text }
-data CutShort { name: Text }
-data Unreadable { number: Int }
-data Usage { expected: Text = "check or restore, and then perhaps --without-checksum" }
-type Refusal = no_checksum | wrong_checksum | intact
-
-Refusal is Shown {
-  fn text(self) -> LogLine {
-    match self {
-      :no_checksum =>
-        "the checksum is missing or has rotted; to trust the shards alone, add --without-checksum"
-      :wrong_checksum => "the collection isn't what was protected, and the parity can't restore it"
-      :intact =>
-        "the parity is past mending, but the collection is intact and needs protecting again"
-    }
-  }
-}
-
-// A file that should hold the shards from `first` up to `end`, with `size` bytes in each but the
-// last, which has `last_size`.
-type Stored { file: io.File, name: Path, first: Int, end: Int, size: Int, last_size: Int }
-
-fn Stored.new(name: Path, first: Int, end: Int, size: Int, last_size: Int) -> Stored {
-  Stored { file: io.open(name), name, first, end, size, last_size }
-}
-
-// The shards that the file is too short for. One that's too long is refused, since restoring it
-// would drop the extra bytes.
-fn Stored.lost(self) -> List<Int> {
-  (found, expected) = (@file.size(), (@end - @first - 1) * @size + @last_size)
-  if found > expected { fail TooLong { name: @file.name } }
-  present = if found == expected { @end } else { @first + found / @size }
-  List.filled_by(@end - present, index => present + index)
-}
-
-fn Stored.has(self, number: Int) -> Bool { @first <= number < @end }
-
-fn fetch(files: [Stored], number: Int, offset: Int, edit piece: [u8]) {
-  stored = files.first_where(each => each.has(number)) else panic("every shard has a file")
-  at = (number - stored.first) * stored.size + offset
-  size = stored.file.read_at(at, edit piece) catch io.Error { reason: :other, .. } {
-    fail Unreadable { number }
-  }
-
-  if size < piece.size { fail CutShort { name: stored.file.name } }
-}
-
-// Reads the file once, and adds every shard that can't be read to those that are lost. Returns its
-// checksum, or none if any of it is lost.
-fn Stored.survey(self, files: [Stored], edit lost: Set<Int>) -> Digest? {
-  digests = @digests((number, edit shard) => {
-    if lost.has(number) { return }
-    fetch(files, number, 0, edit shard) catch Unreadable(_) { _ = lost.add(number) }
-  })
-
-  if lost.any(number => @has(number)) { none } else { safeguards.combine(digests) }
-}
-
-fn Stored.digests<E>(self, fill: fn(Int, edit [u8]) fails E) -> List<Digest> fails E {
-  safeguards.digest_shards(@end - @first, @size, @last_size, (index, edit shard) => {
-    fill(@first + index, edit shard)
-  })
-}
-
-// This mends a copy, which only replaces the file if `approve` accepts the copy's checksum.
-fn Stored.restore<E>(self, coder: Coder, files: [Stored], bad: [Int], approve: fn(Digest) fails E) {
-  file_changes.save_by_writer(@name, f: (edit mended) => {
-    var digests = @digests((number, edit shard) => {
-      if not bad.has(number) { fetch(files, number, 0, edit shard) }
-      mended.add(shard)
-    })
-
-    var rebuilt = Map.of(bad.filter(number => @has(number)), number => (number, Sha256()))
-    coder.repair_streamed(
-      bad,
-      (number, offset, edit piece) => fetch(files, number, offset, edit piece),
-      (number, offset, piece) => {
-        edit hash = rebuilt.get(number) else return
-        hash.add(piece)
-        mended.rewrite((number - @first) * @size + offset, piece)
-      },
-    )
-
-    for number, hash in rebuilt { digests[number - @first] = hash.digest() }
-    mended.sync()
-    approve(safeguards.combine(digests))
-  })
-}
-
-data Request { restores: Bool, needs_checksum: Bool, checksums: List<Digest> }
-
-// Fails unless the collection may be left with this checksum.
-fn Request.approve(self, checksum: Digest) {
-  if @checksums.has(checksum) { return }
-  if not @checksums.has(safeguards.unknown) { fail Refusal.wrong_checksum }
-  if @needs_checksum { fail Refusal.no_checksum }
-}
-
-// The shards may have come near some other sound group, and only the checksum can show that.
-// `found` is the collection's, unless some of it is lost.
-fn find_damage(
-  coder: Coder,
-  files: [Stored],
-  lost: [Int],
-  found: Digest?,
-  request: Request,
-) -> List<Int> {
-  is_intact = found is some(checksum) and request.checksums.has(checksum)
-  damaged = coder.check_streamed(lost, (number, offset, edit piece) => {
-    fetch(files, number, offset, edit piece)
-  }) catch Problem(problem) {
-    if is_intact { fail Refusal.intact }
-    fail problem
-  }
-
-  if damaged.any(number => files[0].has(number)) {
-    if is_intact { fail Refusal.intact }
-  } else if found is some(checksum) {
-    request.approve(checksum)
-  }
-
-  damaged
-}
-
-// Returns 0 if the files are sound when it ends.
-fn check_or_restore(coder: Coder, request: Request, unreadable: [Int]) -> u8 {
-  var before = io.stat("collection")
-  (count, total) = (coder.data_shards, coder.total_shards())
-  files = [
-    Stored("collection", 0, count, coder.shard_size, coder.last_shard_size),
-    Stored("parity", count, total, coder.parity_size(), coder.parity_size()),
-  ]
-
-  var missing = Set.of(files[0].lost() + files[1].lost() + unreadable)
-  found = files[0].survey(files, edit missing)
-  _ = files[1].survey(files, edit missing)
-  lost = missing.keys().sorted()
-  damaged = find_damage(coder, files, lost, found, request) catch failure {
-    safeguards.fail_if_changed(before)
-    if failure is Problem(_) | Refusal(_) and not lost.is_empty() { Console.print("Lost: {lost}.") }
-    fail failure
-  }
-
-  safeguards.fail_if_changed(before)
-  Console.print("Lost: {lost}. Damaged: {damaged}.")
-  if not request.restores { return u8(lost.size + damaged.size > 0) }
-
-  bad = lost + damaged
-  if bad.any(number => files[0].has(number)) {
-    files[0].restore(coder, files, bad, checksum => request.approve(checksum))
-    before = io.stat("collection")
-  }
-
-  if bad.any(number => files[1].has(number)) {
-    files[1].restore(coder, files, bad, _ => safeguards.fail_if_changed(before))
-  }
-
-  // An earlier run may have replaced a file, and failed before that was safely on the disk.
-  io.sync(".")
-  0
-}
-
-pub fn run(coder: Coder) -> u8 {
-  (command, needs_checksum) = match Env.args().map(word => word.text()) {
-    [command] => (command, true)
-    [command, "--without-checksum"] => (command, false)
-    else => fail Usage {}
-  }
-
-  if command is not "check" | "restore" { fail Usage {} }
-  safeguards.refuse_shared_files()
-  checksums = safeguards.read_checksums()
-  if checksums == [safeguards.unknown] and needs_checksum { fail Refusal.no_checksum }
-  request = Request { restores: command == "restore", needs_checksum, checksums }
-
-  // If a shard only becomes unreadable after the survey, this starts again without it.
-  var unreadable = List<Int>()
-  loop {
-    return check_or_restore(coder, request, unreadable) catch Unreadable { number } {
-      unreadable.push(number)
-      continue
-    }
-  }
-}
-
-fn main() -> u8 {
-  run(Coder(50_000, 5000, 65_536, Options { memory_limit: 64 << 20 }, last_shard_size: 15_536))
-}
-```
-
-Both programs import this, which is demo/safeguards.stet. A name may be a link, but they refuse to run if two of their names lead to the same file. The checksum is the SHA-256 of the data shards' SHA-256 digests, and its file holds that and then the SHA-256 of that, so that rot in it shows.
-```stet
-import file_trees
-import io
-import sha256
-
-pub data SameFile { first: Text, second: Text }
-
-SameFile is Shown {
-  fn text(self) -> LogLine { "{@first} and {@second} are the same file" }
-}
-
-// A save follows links, so saving one of these could destroy another.
-pub fn refuse_shared_files() {
-  names: [Path] = ["collection", "parity", "collection.checksum"]
-  for index, first in names {
-    for second in names[index + 1..] {
-      if io.is_same_file(first, second) {
-        fail SameFile { first: first.display(), second: second.display() }
-      }
-    }
-  }
-
-  // A save also removes the unfinished copy that a killed run may have left.
-  path = io.real_path("collection")
-  if path.cut_last('/').1 is some(name) and file_trees.is_unfinished(name) {
-    fail SameFile { first: "collection", second: name }
-  }
-}
-
-pub data Changed {}
-
-Changed is Shown {
-  fn text(self) -> LogLine { "the collection changed while it was being read" }
-}
-
-// This goes by the name, so it also notices another file that has taken the collection's place.
-pub fn fail_if_changed(before: io.Stat?) {
-  if io.stat("collection") != before { fail Changed {} }
-}
-
-pub type Digest = [u8; 32]
-
-// Has `fill` give each of a file's shards in turn, and returns their digests.
-pub fn digest_shards<E>(
-  count: Int,
-  size: Int,
-  last_size: Int,
-  fill: fn(Int, edit [u8]) fails E,
-) -> List<Digest> fails E {
-  var shard = List<u8>.filled(size, 0), digests = List<Digest>()
-  digests.reserve_exact(count)
-  for index in 0..count {
-    if index == count - 1 { shard.truncate(last_size) }
-    fill(index, edit shard)
-    digests.push(sha256.sha256(shard))
-  }
-
-  digests
-}
-
-// A checksum is made from the shards' digests, since a restore rebuilds many shards at once, and so
-// never has the file's bytes in order.
-pub fn combine(digests: [Digest]) -> Digest {
-  var hash = sha256.Sha256()
-  for digest in digests { hash.add(digest) }
-  hash.digest()
-}
-
-// This stands for a checksum that's missing or has rotted. No collection has it.
-pub const unknown: Digest = [0; 32]
-
-// There's one checksum, unless protecting was interrupted. The file ends with a digest of the rest.
-pub fn read_checksums() -> List<Digest> {
-  saved = io.read("collection.checksum", max_bytes: 1 << 20) catch io.Error {
-    reason: :missing | :too_large | :other,
-    ..,
-  } {
-    return [unknown]
-  }
-
-  if saved.size < 64 or saved.size % 32 != 0 { return [unknown] }
-  var checksums = List.filled(saved.size / 32, unknown)
-  for at, byte in saved { checksums[at / 32][at % 32] = byte }
-  seal = checksums.pop()
-  if seal == combine(checksums) { checksums } else { [unknown] }
-}
-
-pub fn save_checksums(checksums: [Digest]) {
-  // A link may have led nowhere when the run began.
-  refuse_shared_files()
-  io.save_with("collection.checksum", add => {
-    for checksum in checksums { add(checksum) }
-    add(combine(checksums))
-  })
-}
-```
+Both programs import demo/safeguards.stet. A name may be a link, but they refuse to run if two of their names lead to the same file. The checksum is the SHA-256 of the data shards' SHA-256 digests, and its file holds that and then the SHA-256 of that, so that rot in it shows.
 
 ## Speed
 All of these were measured on four shared cores of an AMD EPYC with AVX-512, where times vary by a quarter from run to run.

@@ -1,4 +1,4 @@
-// Protects `collection`, by writing `parity` and `collection.checksum`. README.md shows this.
+// Protects `collection`, by writing `parity` and `collection.checksum`.
 import erasure { Coder, Options }
 import file_changes
 import io

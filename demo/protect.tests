@@ -82,12 +82,3 @@ test "a file with a short last shard is protected, at just that length" with sce
     expect read_file_bytes("parity") == parity
   })
 }
-
-const readme: Str = embed "../README.md"
-const source: Str = embed "protect.stet"
-
-// Only the package's name differs.
-test "the README shows this program" {
-  (_, some(code)) = source.cut_text("import erasure") else panic("it imports the package")
-  expect readme.contains("import library/erasure{code}```")
-}

@@ -1,4 +1,4 @@
-// Checks the files that protect.stet leaves, or restores them. README.md shows this.
+// Checks the files that protect.stet leaves, or restores them.
 import erasure { Coder, Options, Problem }
 import file_changes
 import io

@@ -118,12 +118,3 @@ test "a file that goes on past its short last shard is left alone" with scenario
     expect stored_files() == files
   })
 }
-
-const readme: Str = embed "../README.md"
-const source: Str = embed "restore.stet"
-
-// Only the package's name differs.
-test "the README shows this program" {
-  (_, some(code)) = source.cut_text("import erasure") else panic("it imports the package")
-  expect readme.contains("import library/erasure{code}```")
-}

@@ -1,4 +1,4 @@
-// What protect.stet and restore.stet share. README.md shows this.
+// What protect.stet and restore.stet share.
 import file_trees
 import io
 import sha256
