@@ -1,10 +1,11 @@
 // Helpers that run both file examples on one simulated disk.
 import erasure { Coder, Options }
 import io
+import sha256
 import sim
 import server/scenarios { CommandResult, main_host, read_file_bytes, run_command, write_file }
-import /demo/protect as protecting
-import /demo/restore as restoring
+import /demo/protect { protect }
+import /demo/restore
 import ./bad_disk { BadDisk, BadSpot }
 import /tests/groups { least_memory, make_data }
 
@@ -16,34 +17,52 @@ pub fn small_coder(count: Int, spare: Int, size: Int, last: Int? = none) -> Code
 
 pub fn noise(size: Int, seed: u64 = 1) -> List<u8> { make_data(1, size, seed: seed)[0] }
 
-// A failure exits with 2 here, so that a test can tell it from a check that found damage. Only a
+// Both examples are one program here, whose commands are `protect`, `check` and `restore`. Only a
 // check or a restore meets the bad spots.
+fn run_example(coder: Coder, spots: [BadSpot]) -> u8 {
+  if Env.args().map(word => word.text()) is ["protect"] {
+    protect(coder)
+    return 0
+  }
+
+  // A BadDisk makes calls of its own, which a simulation would inject faults into.
+  if spots.is_empty() { return restore.run(coder) }
+  var disk = BadDisk(spots) catch _ { panic("the disk works") }
+  with Disk = edit disk { restore.run(coder) }
+}
+
+// Starts with an empty folder. A failure exits with 2 here, so that a test can tell it from a check
+// that found damage.
 pub fn with_examples(coder: Coder, scene: fn(), spots: [BadSpot] = []) {
   scenarios.run(
-    () => {
-      var disk = BadDisk(spots) catch _ { panic("the disk works") }
-      with Disk = edit disk {
-        restoring.run(coder) catch e { io.report(2, "{e}") }
-      }
-    },
+    () => run_example(coder, spots) catch e { io.report(2, "{e}") },
     autostart: false,
-    other_programs: _ => {
-      protecting.protect(coder) catch e { return io.report(2, "{e}") }
-      0
-    },
     scene: scene,
   )
 }
 
+// Starts with a collection that has just been protected.
 pub fn with_protected(coder: Coder, collection: [u8], scene: fn(), spots: [BadSpot] = []) {
   with_examples(coder, spots: spots, scene: () => {
     write_file("collection", collection)
     expect run_protect().exit_code == 0
+    expect_protection(coder, collection)
     scene()
   })
 }
 
-pub fn run_protect() -> CommandResult { run_command("", program: "protect") }
+// This works out both files without the examples' code, so that they can't agree on a mistake.
+pub fn expect_protection(coder: Coder, collection: [u8]) {
+  var shards = collection.chunks(coder.shard_size).map(shard => copy shard)
+  if coder.last_shard_size == 0 { shards.push([]) }
+  parity = coder.encode(shards) catch _ { panic("the collection has the group's size") }
+  expect contents("parity") == parity.flatten()
+
+  checksum = sha256.sha256(shards.flat_map(shard => copy sha256.sha256(shard)[..]))
+  expect contents("collection.checksum") == concat([checksum, sha256.sha256(checksum)])
+}
+
+pub fn run_protect() -> CommandResult { run_command("protect") }
 
 // More file operations than a run makes on the groups that `interrupt_each_step` is used with.
 const most_steps = 70
@@ -73,12 +92,12 @@ pub fn overwrite(name: Str, at: Int, bytes: [u8]) {
   write_file(name, concat([was[..at], bytes, was[at + bytes.size..]]))
 }
 
-test "what one example protects, the other checks and restores" with scenarios {
-  with_protected(small_coder(3, 5, 300, 137), noise(737), () => {
-    protected = all_files()
-    expect run_command("check") == CommandResult { stdout: "Lost: []. Damaged: [].\n" }
-    overwrite("collection", 450, "rot")
-    expect run_command("restore") == CommandResult { stdout: "Lost: []. Damaged: [1].\n" }
-    expect all_files() == protected
-  })
+pub fn flip_bit(name: Str, at: Int) { overwrite(name, at, [contents(name)[at] ^ 1]) }
+
+// Cuts the file short, or fills it out with zeros.
+pub fn resize(name: Str, size: Int) {
+  var bytes = contents(name)
+  bytes.truncate(size)
+  bytes.grow_to(size, 0)
+  write_file(name, bytes)
 }
