@@ -1,5 +1,5 @@
-import erasure { Coder, Method, Options }
-import ./groups { Filling, least_memory, make_data, pick_losses, without }
+import erasure { Coder, Method, Options, Problem }
+import ./groups { Filling, bytes, least_memory, make_data, pick_losses, without }
 import ./model
 
 type DataShards = Int where 1 <= it <= 24
@@ -122,6 +122,37 @@ test "so are shards that are too many or too long" {
   expect coder.repair(edit too_many) fails :wrong_count(3)
   var long_data = without([[1, 2], [3, 4, 5], [0, 6, 7]], [0])
   expect coder.repair(edit long_data) fails :wrong_size(1)
+}
+
+fn message_of<T>(call: fn() -> T fails Problem) -> Text {
+  _ = call() catch problem { return "{problem}" }
+  panic("the call should fail")
+}
+
+test "a refusal says what's wrong" {
+  coder = Coder(3, 3, 4, last_shard_size: 2)
+  expect message_of(() => coder.encode([bytes("Moby"), bytes("Emma")]))
+    == "there should be 3 shards"
+  expect message_of(() => coder.encode([bytes("Moby"), bytes("Emm"), bytes("Oz")]))
+    == "shard 1 has the wrong size"
+  expect message_of(() => coder.check_streamed([6], (_, _, edit piece) => piece.fill(0)))
+    == "the group has no shard 6"
+  expect message_of(() => Coder(3, 3, 4, Options { threads: 0 }, 2))
+    == "the option threads has to be at least 1"
+}
+
+test "a limit that's too small is refused with the least that would do" {
+  cases: List<(Int, Int, Method?, Int)> = [
+    (50_000, 5000, none, 9_657_089),
+    (50_000, 5000, :direct, 5_890_377),
+    (3, 2, none, 4741),
+    (3, 2, :direct, 3395),
+  ]
+
+  for (count, spare, method, least) in cases {
+    expect message_of(() => Coder(count, spare, 4, Options { memory_limit: 0, method }))
+      == "this group needs a memory_limit of at least {least} bytes"
+  }
 }
 
 test "parity that stands for impossible data is reported, and nothing changes" {

@@ -79,6 +79,21 @@ test "it's repaired at its own size" {
   expect_restored(coder_for(3, 3, 4, last: 2), group_b(), [0, 2, 4])
 }
 
+test "a repair trusts a damaged survivor, where a heal refuses it" {
+  coder = coder_for(3, 3, 4, last: 2)
+  var shards = without(group_b(), [0])
+  shards[1] = bytes("Emmb")
+  expect coder.heal(edit shards) fails :too_much_damage
+  coder.repair(edit shards)
+  expect shards[0] == bytes("Mobz")
+}
+
+test "a coder that isn't given the last size rebuilds that shard filled out with zeros" {
+  var shards = without(group_b(), [2])
+  coder_for(3, 3, 4).repair(edit shards)
+  expect shards[2] == [0x4f, 0x7a, 0x00, 0x00]
+}
+
 test "any other size is wrong for it, even the full size" {
   var group = filled_b()
   group[2].truncate(each(0, 1, 3, 4))

@@ -1,15 +1,16 @@
 // The file examples, with damage that the shards alone can't settle.
 import erasure { Coder }
 import io
+import sha256
 import sim
 import server/scenarios {
   CommandResult, main_host, power_loss, remove_file, run_command, write_file,
 }
 import ./harness {
-  all_files, contents, interrupt_each_step, noise, overwrite, run_protect, small_coder,
+  all_files, checksum_of, contents, interrupt_each_step, noise, overwrite, run_protect, small_coder,
   with_protected,
 }
-import /tests/groups { Filling, make_data }
+import /tests/groups { Filling, bytes, make_data }
 
 fn zeros(size: Int) -> List<u8> { List<u8>.filled(size, 0) }
 
@@ -198,5 +199,42 @@ test "a protection works if a second run is killed, after one that left two chec
     if contents("collection.checksum").size == 64 { return }
     kill_protecting_at_each_step(versions[2])
     expect versions.count(version => is_protected(version, "")) == 1
+  })
+}
+
+test "while two checksums count, the edit is intact, and rot is restored to the earlier version"
+    with scenarios {
+  with_protected(small_coder(3, 3, 4), "MobyEmmaRuth", () => {
+    parity = contents("parity")
+    kill_protecting_at_each_step("MobyEmmyRuth")
+    if contents("collection.checksum").size == 64 or contents("parity") != parity { return }
+
+    before = all_files()
+    for command in ["check", "restore"] {
+      outcome = run_command(command)
+      expect outcome.exit_code == 2 and outcome.stderr.contains(intact)
+      expect all_files() == before
+    }
+
+    write_file("collection", "MobyEmmaRutt")
+    expect run_command("restore") == CommandResult { stdout: "Lost: []. Damaged: [2].\n" }
+    expect contents("collection") == "MobyEmmaRuth".bytes
+  })
+}
+
+// A killed run leaves this file, if there was no checksum before it.
+test "a saved checksum of zeros stands for a missing one" with scenarios {
+  with_protected(small_coder(3, 3, 4), "MobyEmmaRuth", () => {
+    both = concat([zeros(32), checksum_of([bytes("Dick"), bytes("Jane"), bytes("King")])])
+    write_file("collection.checksum", concat([both, sha256.sha256(both)]))
+    write_file("collection", "MobyEmmyRuth")
+    (before, stdout) = (all_files(), "Lost: []. Damaged: [1].\n")
+    refused = run_command("restore")
+    expect refused.exit_code == 2 and refused.stdout == stdout
+    expect refused.stderr.contains("add --without-checksum")
+    expect all_files() == before
+
+    expect run_command("restore --without-checksum") == CommandResult { stdout }
+    expect contents("collection") == "MobyEmmaRuth".bytes
   })
 }

@@ -58,8 +58,12 @@ pub fn expect_protection(coder: Coder, collection: [u8]) {
   parity = coder.encode(shards) catch _ { panic("the collection has the group's size") }
   expect contents("parity") == parity.flatten()
 
-  checksum = sha256.sha256(shards.flat_map(shard => copy sha256.sha256(shard)[..]))
+  checksum = checksum_of(shards)
   expect contents("collection.checksum") == concat([checksum, sha256.sha256(checksum)])
+}
+
+pub fn checksum_of(shards: [List<u8>]) -> [u8; 32] {
+  sha256.sha256(shards.flat_map(shard => copy sha256.sha256(shard)[..]))
 }
 
 pub fn run_protect() -> CommandResult { run_command("protect") }

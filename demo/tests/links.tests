@@ -2,13 +2,17 @@
 import file_details
 import io
 import system
-import server/scenarios { main_host, remove_file, run_command, write_file }
+import server/scenarios { CommandResult, main_host, remove_file, run_command, write_file }
 import ./harness { all_files, contents, run_protect, small_coder, with_examples, with_protected }
 
 fn symlink(name: Path, target: Path) {
   main_host().run_function(() => {
     file_details.make_symlink(target, name) catch _ { panic("the name is free") }
   })
+}
+
+fn target_of(name: Path) -> List<u8> {
+  main_host().run_function(() => file_details.link_target(name) catch _ { panic("it's a link") })
 }
 
 test "protecting is refused if either name is a link to the other" with scenarios {
@@ -35,6 +39,22 @@ test "the parity can be a link to a file in another folder" with scenarios {
     expect run_protect().exit_code == 0
     expect run_command("check").exit_code == 0
     expect contents("elsewhere/parity").size == 15
+  })
+}
+
+test "so can the collection and the checksum, which a restore leaves as links" with scenarios {
+  with_examples(small_coder(3, 3, 4), () => {
+    write_file("elsewhere/books", "MobyEmmaRuth")
+    write_file("elsewhere/sum", "")
+    symlink("collection", "elsewhere/books")
+    symlink("collection.checksum", "elsewhere/sum")
+    expect run_protect().exit_code == 0
+
+    write_file("elsewhere/books", "MobyEmmyRuth")
+    expect run_command("restore") == CommandResult { stdout: "Lost: []. Damaged: [1].\n" }
+    expect target_of("collection") == "elsewhere/books".bytes
+    expect target_of("collection.checksum") == "elsewhere/sum".bytes
+    expect contents("elsewhere/books") == "MobyEmmaRuth".bytes
   })
 }
 

@@ -1,5 +1,5 @@
 // Protecting, with collections of the right size and of others.
-import server/scenarios { check_all_or_nothing, write_file }
+import server/scenarios { CommandResult, check_all_or_nothing, run_command, write_file }
 import ./harness { contents, expect_protection, noise, run_protect, small_coder, with_protected }
 
 // Protecting fails on a collection of this size, and keeps the earlier parity.
@@ -47,5 +47,17 @@ test "a file with a short last shard is protected, at just that length" with sce
   with_protected(small_coder(3, 2, 1000, 237), noise(2237), () => {
     expect contents("parity") == parity
     expect_refused(each(2000, 2236, 2238, 3000))
+  })
+}
+
+test "protecting again makes rot permanent" with scenarios {
+  with_protected(small_coder(3, 3, 4), "MobyEmmaRuth", () => {
+    write_file("collection", "MobyEmmyRuth")
+    expect run_protect().exit_code == 0
+    for command in ["check", "restore"] {
+      expect run_command(command) == CommandResult { stdout: "Lost: []. Damaged: [].\n" }
+    }
+
+    expect contents("collection") == "MobyEmmyRuth".bytes
   })
 }

@@ -91,3 +91,14 @@ test "a file that goes on past its short last shard is left alone" with scenario
     expect all_files() == harmed
   })
 }
+
+test "as many lost shards as there are parity shards are left alone" with scenarios {
+  with_protected(small_coder(3, 3, 4), "MobyEmmaRuth", () => {
+    resize("collection", 0)
+    harmed = all_files()
+    outcome = run_command(each("check", "restore"))
+    expect outcome.exit_code == 2 and outcome.stdout == "Lost: [0, 1, 2].\n"
+    expect outcome.stderr.contains("there's no spare parity to check the shards against")
+    expect all_files() == harmed
+  })
+}
