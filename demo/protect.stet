@@ -1,13 +1,14 @@
 // Protects `collection`, by writing `parity` and `collection.checksum`.
-import erasure { Coder, Options }
+import erasure { Coder }
 import file_changes
 import io
+import ./group { Shards }
 import ./safeguards
 
 data WrongSize { expected: Int }
 
-fn fetch(collection: io.File, coder: Coder, number: Int, offset: Int, edit piece: [u8]) {
-  at = number * coder.shard_size + offset
+fn fetch(collection: io.File, shards: Shards, number: Int, offset: Int, edit piece: [u8]) {
+  at = shards.start_of(number) + offset
   if collection.read_at(at, edit piece) < piece.size { fail safeguards.Changed {} }
 }
 
@@ -17,17 +18,13 @@ pub fn protect(coder: Coder) {
   safeguards.refuse_shared_files()
   before = io.stat("collection")
   collection = io.open("collection")
-  expected = (coder.data_shards - 1) * coder.shard_size + coder.last_shard_size
+  (data_shards, parity_shards) = (group.collection_shards(coder), group.parity_shards(coder))
+  expected = data_shards.file_size()
   if collection.size() != expected { fail WrongSize { expected } }
 
-  checksum = safeguards.combine(
-    safeguards.digest_shards(
-      coder.data_shards,
-      coder.shard_size,
-      coder.last_shard_size,
-      (number, edit shard) => fetch(collection, coder, number, 0, edit shard),
-    )
-  )
+  checksum = safeguards.combine(safeguards.digest_shards(data_shards, (number, edit shard) => {
+    fetch(collection, data_shards, number, 0, edit shard)
+  }))
 
   // The old parity is kept until the new one is complete.
   file_changes.save_by_writer("parity", f: (edit parity) => {
@@ -35,10 +32,8 @@ pub fn protect(coder: Coder) {
     blank = List<u8>.filled(coder.parity_size(), 0)
     for _ in 0..coder.parity_shards { parity.add(blank) }
     coder.encode_streamed(
-      (number, offset, edit piece) => fetch(collection, coder, number, offset, edit piece),
-      (number, offset, piece) => {
-        parity.rewrite((number - coder.data_shards) * coder.parity_size() + offset, piece)
-      },
+      (number, offset, edit piece) => fetch(collection, data_shards, number, offset, edit piece),
+      (number, offset, piece) => parity.rewrite(parity_shards.start_of(number) + offset, piece),
     )
 
     // The sync is slow, so it comes first, to leave little time for a write that isn't noticed.
@@ -54,6 +49,4 @@ pub fn protect(coder: Coder) {
   safeguards.save_checksums([checksum])
 }
 
-fn main() {
-  protect(Coder(50_000, 5000, 65_536, Options { memory_limit: 64 << 20 }, last_shard_size: 15_536))
-}
+fn main() { protect(group.new_coder()) }

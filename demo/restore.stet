@@ -1,8 +1,9 @@
 // Checks the files that protect.stet leaves, or restores them.
-import erasure { Coder, Options, Problem }
+import erasure { Coder, Problem }
 import file_changes
 import io
 import sha256 { Sha256 }
+import ./group { Shards }
 import ./safeguards { Digest }
 
 data TooLong { name: Text }
@@ -23,28 +24,24 @@ Refusal is Shown {
   }
 }
 
-// A file that should hold the shards from `first` up to `end`, with `size` bytes in each but the
-// last, which has `last_size`.
-type Stored { file: io.File, name: Path, first: Int, end: Int, size: Int, last_size: Int }
+type Stored { file: io.File, name: Path, shards: Shards }
 
-fn Stored.new(name: Path, first: Int, end: Int, size: Int, last_size: Int) -> Stored {
-  Stored { file: io.open(name), name, first, end, size, last_size }
-}
+fn Stored.new(name: Path, shards: Shards) -> Stored { Stored { file: io.open(name), name, shards } }
 
 // The shards that the file is too short for. One that's too long is refused, since restoring it
 // would drop the extra bytes.
 fn Stored.lost(self) -> List<Int> {
-  (found, expected) = (@file.size(), (@end - @first - 1) * @size + @last_size)
+  (found, expected) = (@file.size(), @shards.file_size())
   if found > expected { fail TooLong { name: @file.name } }
-  present = if found == expected { @end } else { @first + found / @size }
-  List.filled_by(@end - present, index => present + index)
+  present = if found == expected { @shards.end } else { @shards.first + found / @shards.size }
+  List.filled_by(@shards.end - present, index => present + index)
 }
 
-fn Stored.has(self, number: Int) -> Bool { @first <= number < @end }
+fn Stored.has(self, number: Int) -> Bool { @shards.has(number) }
 
 fn fetch(files: [Stored], number: Int, offset: Int, edit piece: [u8]) {
   stored = files.first_where(each => each.has(number)) else panic("every shard has a file")
-  at = (number - stored.first) * stored.size + offset
+  at = stored.shards.start_of(number) + offset
   size = stored.file.read_at(at, edit piece) catch io.Error { reason: :other, .. } {
     fail Unreadable { number }
   }
@@ -55,7 +52,7 @@ fn fetch(files: [Stored], number: Int, offset: Int, edit piece: [u8]) {
 // Reads the file once, and adds every shard that can't be read to those that are lost. Returns its
 // checksum, or none if any of it is lost.
 fn Stored.survey(self, files: [Stored], edit lost: Set<Int>) -> Digest? {
-  digests = @digests((number, edit shard) => {
+  digests = safeguards.digest_shards(@shards, (number, edit shard) => {
     if lost.has(number) { return }
     fetch(files, number, 0, edit shard) catch Unreadable(_) { _ = lost.add(number) }
   })
@@ -63,16 +60,10 @@ fn Stored.survey(self, files: [Stored], edit lost: Set<Int>) -> Digest? {
   if lost.any(number => @has(number)) { none } else { safeguards.combine(digests) }
 }
 
-fn Stored.digests<E>(self, fill: fn(Int, edit [u8]) fails E) -> List<Digest> fails E {
-  safeguards.digest_shards(@end - @first, @size, @last_size, (index, edit shard) => {
-    fill(@first + index, edit shard)
-  })
-}
-
 // This mends a copy, which only replaces the file if `approve` accepts the copy's checksum.
 fn Stored.restore<E>(self, coder: Coder, files: [Stored], bad: [Int], approve: fn(Digest) fails E) {
   file_changes.save_by_writer(@name, f: (edit mended) => {
-    var digests = @digests((number, edit shard) => {
+    var digests = safeguards.digest_shards(@shards, (number, edit shard) => {
       if not bad.has(number) { fetch(files, number, 0, edit shard) }
       mended.add(shard)
     })
@@ -84,11 +75,11 @@ fn Stored.restore<E>(self, coder: Coder, files: [Stored], bad: [Int], approve: f
       (number, offset, piece) => {
         edit hash = rebuilt.get(number) else return
         hash.add(piece)
-        mended.rewrite((number - @first) * @size + offset, piece)
+        mended.rewrite(@shards.start_of(number) + offset, piece)
       },
     )
 
-    for number, hash in rebuilt { digests[number - @first] = hash.digest() }
+    for number, hash in rebuilt { digests[number - @shards.first] = hash.digest() }
     mended.sync()
     approve(safeguards.combine(digests))
   })
@@ -132,10 +123,9 @@ fn find_damage(
 // Returns 0 if the files are sound when it ends.
 fn check_or_restore(coder: Coder, request: Request, unreadable: [Int]) -> u8 {
   var before = io.stat("collection")
-  (count, total) = (coder.data_shards, coder.total_shards())
   files = [
-    Stored("collection", 0, count, coder.shard_size, coder.last_shard_size),
-    Stored("parity", count, total, coder.parity_size(), coder.parity_size()),
+    Stored("collection", group.collection_shards(coder)),
+    Stored("parity", group.parity_shards(coder)),
   ]
 
   var missing = Set.of(files[0].lost() + files[1].lost() + unreadable)
@@ -190,6 +180,4 @@ pub fn run(coder: Coder) -> u8 {
   }
 }
 
-fn main() -> u8 {
-  run(Coder(50_000, 5000, 65_536, Options { memory_limit: 64 << 20 }, last_shard_size: 15_536))
-}
+fn main() -> u8 { run(group.new_coder()) }

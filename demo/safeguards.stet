@@ -2,6 +2,7 @@
 import file_trees
 import io
 import sha256
+import ./group { Shards }
 
 pub data SameFile { first: Text, second: Text }
 
@@ -41,17 +42,12 @@ pub fn fail_if_changed(before: io.Stat?) {
 pub type Digest = [u8; 32]
 
 // Has `fill` give each of a file's shards in turn, and returns their digests.
-pub fn digest_shards<E>(
-  count: Int,
-  size: Int,
-  last_size: Int,
-  fill: fn(Int, edit [u8]) fails E,
-) -> List<Digest> fails E {
-  var shard = List<u8>.filled(size, 0), digests = List<Digest>()
-  digests.reserve_exact(count)
-  for index in 0..count {
-    if index == count - 1 { shard.truncate(last_size) }
-    fill(index, edit shard)
+pub fn digest_shards<E>(shards: Shards, fill: fn(Int, edit [u8]) fails E) -> List<Digest> fails E {
+  var shard = List<u8>.filled(shards.size, 0), digests = List<Digest>()
+  digests.reserve_exact(shards.end - shards.first)
+  for number in shards.first..shards.end {
+    if number == shards.end - 1 { shard.truncate(shards.last_size) }
+    fill(number, edit shard)
     digests.push(sha256.sha256(shard))
   }
 

@@ -11,9 +11,12 @@ with Fs, Disk, FileInfo, FileControl = disk_with_collection()
 
 // Checksums that have been saved depend on these bytes, which are from Python's hashlib.
 test "a checksum is saved in the format that README.md gives" {
-  digests = digest_shards(3, 4, 2, (index, edit shard) => {
-    for at, edit byte in shard { byte = "MobyEmmaOz"[4 * index + at] }
-  })
+  digests = digest_shards(
+    Shards { first: 0, end: 3, size: 4, last_size: 2 },
+    (number, edit shard) => {
+      for at, edit byte in shard { byte = "MobyEmmaOz"[4 * number + at] }
+    },
+  )
 
   save_checksums([combine(digests)])
   expect codec.hex(io.read("collection.checksum"))
