@@ -2,6 +2,7 @@
 import erasure { Coder }
 import file_changes
 import io
+import ./checksums
 import ./group { Shards }
 import ./safeguards
 
@@ -22,7 +23,7 @@ pub fn protect(coder: Coder) {
   expected = data_shards.file_size()
   if collection.size() != expected { fail WrongSize { expected } }
 
-  checksum = safeguards.combine(safeguards.digest_shards(data_shards, (number, edit shard) => {
+  checksum = checksums.combine(checksums.digest_shards(data_shards, (number, edit shard) => {
     fetch(collection, data_shards, number, 0, edit shard)
   }))
 
@@ -41,12 +42,12 @@ pub fn protect(coder: Coder) {
     safeguards.fail_if_changed(before)
 
     // Two files can't be replaced at once, so both checksums are kept until the parity is in place.
-    var checksums = safeguards.read_checksums()
-    checksums.push_unique(checksum)
-    safeguards.save_checksums(checksums)
+    var saved = checksums.read_saved()
+    saved.push_unique(checksum)
+    checksums.save(saved)
   })
 
-  safeguards.save_checksums([checksum])
+  checksums.save([checksum])
 }
 
 fn main() { protect(group.new_coder()) }

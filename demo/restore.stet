@@ -3,26 +3,14 @@ import erasure { Coder, Problem }
 import file_changes
 import io
 import sha256 { Sha256 }
+import ./checksums { Digest, Judge, Refusal }
 import ./group { Shards }
-import ./safeguards { Digest }
+import ./safeguards
 
 data TooLong { name: Text }
 data CutShort { name: Text }
 data Unreadable { number: Int }
 data Usage { expected: Text = "check or restore, and then perhaps --without-checksum" }
-type Refusal = no_checksum | wrong_checksum | intact
-
-Refusal is Shown {
-  fn text(self) -> LogLine {
-    match self {
-      :no_checksum =>
-        "the checksum is missing or has rotted; to trust the shards alone, add --without-checksum"
-      :wrong_checksum => "the collection isn't what was protected, and the parity can't restore it"
-      :intact =>
-        "the parity is past mending, but the collection is intact and needs protecting again"
-    }
-  }
-}
 
 type Stored { file: io.File, name: Path, shards: Shards }
 
@@ -52,18 +40,18 @@ fn fetch(files: [Stored], number: Int, offset: Int, edit piece: [u8]) {
 // Reads the file once, and adds every shard that can't be read to those that are lost. Returns its
 // checksum, or none if any of it is lost.
 fn Stored.survey(self, files: [Stored], edit lost: Set<Int>) -> Digest? {
-  digests = safeguards.digest_shards(@shards, (number, edit shard) => {
+  digests = checksums.digest_shards(@shards, (number, edit shard) => {
     if lost.has(number) { return }
     fetch(files, number, 0, edit shard) catch Unreadable(_) { _ = lost.add(number) }
   })
 
-  if lost.any(number => @has(number)) { none } else { safeguards.combine(digests) }
+  if lost.any(number => @has(number)) { none } else { checksums.combine(digests) }
 }
 
 // This mends a copy, which only replaces the file if `approve` accepts the copy's checksum.
 fn Stored.restore<E>(self, coder: Coder, files: [Stored], bad: [Int], approve: fn(Digest) fails E) {
   file_changes.save_by_writer(@name, f: (edit mended) => {
-    var digests = safeguards.digest_shards(@shards, (number, edit shard) => {
+    var digests = checksums.digest_shards(@shards, (number, edit shard) => {
       if not bad.has(number) { fetch(files, number, 0, edit shard) }
       mended.add(shard)
     })
@@ -81,47 +69,35 @@ fn Stored.restore<E>(self, coder: Coder, files: [Stored], bad: [Int], approve: f
 
     for number, hash in rebuilt { digests[number - @shards.first] = hash.digest() }
     mended.sync()
-    approve(safeguards.combine(digests))
+    approve(checksums.combine(digests))
   })
 }
 
-data Request { restores: Bool, needs_checksum: Bool, checksums: List<Digest> }
-
-// Fails unless the collection may be left with this checksum.
-fn Request.approve(self, checksum: Digest) {
-  if @checksums.has(checksum) { return }
-  if not @checksums.has(safeguards.unknown) { fail Refusal.wrong_checksum }
-  if @needs_checksum { fail Refusal.no_checksum }
-}
-
-// The shards may have come near some other sound group, and only the checksum can show that.
-// `found` is the collection's, unless some of it is lost.
+// `found` is the collection's checksum, unless some of it is lost.
 fn find_damage(
   coder: Coder,
   files: [Stored],
   lost: [Int],
   found: Digest?,
-  request: Request,
+  judge: Judge,
 ) -> List<Int> {
-  is_intact = found is some(checksum) and request.checksums.has(checksum)
   damaged = coder.check_streamed(lost, (number, offset, edit piece) => {
     fetch(files, number, offset, edit piece)
   }) catch Problem(problem) {
-    if is_intact { fail Refusal.intact }
+    if found is some(checksum) { judge.approve(:doubt(checksum)) }
     fail problem
   }
 
-  if damaged.any(number => files[0].has(number)) {
-    if is_intact { fail Refusal.intact }
-  } else if found is some(checksum) {
-    request.approve(checksum)
+  if found is some(checksum) {
+    is_blamed = damaged.any(number => files[0].has(number))
+    judge.approve(if is_blamed { :doubt(checksum) } else { :accept(checksum) })
   }
 
   damaged
 }
 
 // Returns 0 if the files are sound when it ends.
-fn check_or_restore(coder: Coder, request: Request, unreadable: [Int]) -> u8 {
+fn check_or_restore(coder: Coder, restores: Bool, judge: Judge, unreadable: [Int]) -> u8 {
   var before = io.stat("collection")
   files = [
     Stored("collection", group.collection_shards(coder)),
@@ -132,7 +108,7 @@ fn check_or_restore(coder: Coder, request: Request, unreadable: [Int]) -> u8 {
   found = files[0].survey(files, edit missing)
   _ = files[1].survey(files, edit missing)
   lost = missing.keys().sorted()
-  damaged = find_damage(coder, files, lost, found, request) catch failure {
+  damaged = find_damage(coder, files, lost, found, judge) catch failure {
     safeguards.fail_if_changed(before)
     if failure is Problem(_) | Refusal(_) and not lost.is_empty() { Console.print("Lost: {lost}.") }
     fail failure
@@ -140,11 +116,11 @@ fn check_or_restore(coder: Coder, request: Request, unreadable: [Int]) -> u8 {
 
   safeguards.fail_if_changed(before)
   Console.print("Lost: {lost}. Damaged: {damaged}.")
-  if not request.restores { return u8(lost.size + damaged.size > 0) }
+  if not restores { return u8(lost.size + damaged.size > 0) }
 
   bad = lost + damaged
   if bad.any(number => files[0].has(number)) {
-    files[0].restore(coder, files, bad, checksum => request.approve(checksum))
+    files[0].restore(coder, files, bad, checksum => judge.approve(:accept(checksum)))
     before = io.stat("collection")
   }
 
@@ -166,14 +142,18 @@ pub fn run(coder: Coder) -> u8 {
 
   if command is not "check" | "restore" { fail Usage {} }
   safeguards.refuse_shared_files()
-  checksums = safeguards.read_checksums()
-  if checksums == [safeguards.unknown] and needs_checksum { fail Refusal.no_checksum }
-  request = Request { restores: command == "restore", needs_checksum, checksums }
+  judge = Judge { saved: checksums.read_saved(), needs_checksum }
+  judge.approve(:start)
 
   // If a shard only becomes unreadable after the survey, this starts again without it.
   var unreadable = List<Int>()
   loop {
-    return check_or_restore(coder, request, unreadable) catch Unreadable { number } {
+    return check_or_restore(
+      coder,
+      command == "restore",
+      judge,
+      unreadable,
+    ) catch Unreadable { number } {
       unreadable.push(number)
       continue
     }

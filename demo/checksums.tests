@@ -18,16 +18,16 @@ test "a checksum is saved in the format that README.md gives" {
     },
   )
 
-  save_checksums([combine(digests)])
+  save([combine(digests)])
   expect codec.hex(io.read("collection.checksum"))
     == "51cfd1a0242514bdaa94106e3e48c1ac215c6013b1c742fb3d133b3f2467fd0c"
       + "8f0d8ff6613a153518b2890fc15c8bbfbfd7aa3e16034693911a818eacc23672"
 }
 
 test "checksums are read back, unless any of their file has rotted" {
-  checksums = [sha256.sha256("earlier"), sha256.sha256("later")]
-  save_checksums(checksums)
-  expect read_checksums() == checksums
+  checksums: List<Digest?> = [sha256.sha256("earlier"), sha256.sha256("later")]
+  save(checksums)
+  expect read_saved() == checksums
 
   var saved = io.read("collection.checksum")
   match each(0..4) {
@@ -38,5 +38,5 @@ test "checksums are read back, unless any of their file has rotted" {
   }
 
   io.save("collection.checksum", saved)
-  expect read_checksums() == [unknown]
+  expect read_saved() == [none]
 }
