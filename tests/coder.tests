@@ -1,6 +1,7 @@
 import erasure { Coder, Method, Options, Problem }
-import ./groups { Filling, bytes, least_memory, make_data, pick_losses, without }
+import ./groups { Filling, least_memory, make_data, pick_losses, without }
 import ./model
+import ./small_groups { bytes }
 
 type DataShards = Int where 1 <= it <= 24
 type ParityShards = Int where 0 <= it <= 24

@@ -1,9 +1,8 @@
 import erasure { Coder, Method, Options, Problem }
 import random { Rng }
-import ./groups {
-  Filling, bytes, coder_for, group_b, least_memory, make_data, pick_last_size, pick_losses, without,
-}
+import ./groups { Filling, least_memory, make_data, pick_last_size, pick_losses, without }
 import ./model
+import ./small_groups { bytes, coder_for, group_b }
 
 type Answer = found(List<Int>) | refused(Problem)
 

@@ -2,21 +2,18 @@
 // vector instructions and threads.
 import erasure { Coder, Method, Options }
 import random
-import ./full_size {
-  check, draw, draw_last_size, draw_losses, least_memory, overflowing_group, with_last_shard,
-}
-import ./known_groups
+import ./drawn_groups { Shape, draw_losses, draw_shape, draw_short_shape, with_last_shard }
+import ./groups { insist, least_memory, without }
+import ./known_groups { overflowing_group }
 
-// Expects all three calls to report `damaged`, or with none to find too much damage. The shards
-// that aren't lost all have the right size.
-fn check_answers(
-  coder: Coder,
-  group: [List<u8>],
-  take shards: List<List<u8>?>,
-  damaged: List<Int>?,
-) {
+// A drawn group holds up to about this much.
+const group_bytes = 1 << 22
+
+// Expects both checks and a heal to report `damaged`, or with none to find too much damage. The
+// shards that aren't lost all have the right size.
+fn try_answers(coder: Coder, group: [List<u8>], take shards: List<List<u8>?>, damaged: List<Int>?) {
   lost = List.filled_by(shards.size, number => number).filter(number => shards[number] is none)
-  check(
+  insist(
     (some(coder.check(shards)) catch :too_much_damage { none }) == damaged,
     coder,
     "a check is wrong",
@@ -31,15 +28,15 @@ fn check_answers(
     none
   }
 
-  check(streamed == damaged, coder, "a streamed check is wrong")
+  insist(streamed == damaged, coder, "a streamed check is wrong")
   most_reads = if damaged is some([]) { 1 } else { 3 }
   for number, shard in group {
-    check(fetched[number] <= most_reads * shard.size, coder, "a check fetched too much")
+    insist(fetched[number] <= most_reads * shard.size, coder, "a check fetched too much")
   }
 
   expected = if damaged is none { copy shards } else { group.map(shard => some(shard)) }
   healed = some(coder.heal(edit shards)) catch :too_much_damage { none }
-  check(healed == damaged and shards == expected, coder, "a heal is wrong")
+  insist(healed == damaged and shards == expected, coder, "a heal is wrong")
 }
 
 // Changes a bit, or a frame's first byte, or the end of the shard from some byte on.
@@ -53,50 +50,36 @@ fn damage(edit shard: [u8], edit rng: random.Rng) {
 }
 
 // Loses some of these shards, and damages as many more of them as can be found.
-fn check_damage(coder: Coder, group: [List<u8>], numbers: [Int], edit rng: random.Rng) {
+fn try_damage(coder: Coder, group: [List<u8>], numbers: [Int], edit rng: random.Rng) {
   lost = rng.below(numbers.size) * rng.below(2)
   damageable = numbers[lost..].filter(number => not group[number].is_empty())
   damaged = damageable.first_items((coder.parity_shards - lost - 1) / 2)
-  var shards = group.map(shard => some(shard))
-  for number in numbers[..lost] { shards[number] = none }
+  var shards = without(group, numbers[..lost])
   for number in damaged {
     if edit shards[number] is some(shard) { damage(edit shard, edit rng) }
   }
 
-  check_answers(coder, group, shards, damaged.sorted())
+  try_answers(coder, group, shards, damaged.sorted())
 }
 
 // Draws the options and the damage.
-fn check_group(data_shards: Int, shard_size: Int, group: [List<u8>], edit rng: random.Rng) {
-  parity_shards = group.size - data_shards
+fn try_drawn_damage(shape: Shape, group: [List<u8>], edit rng: random.Rng) {
   for method in Method.all {
-    // Direct solving would take too long.
-    if method is :direct and data_shards * parity_shards > 1 << 17 { continue }
-    memory_limit = least_memory(data_shards, parity_shards, method) + draw(28, edit rng) - 1
-    options = Options { memory_limit, threads: draw(6, edit rng), method }
-    coder = Coder(data_shards, parity_shards, shard_size, options, group[data_shards - 1].size)
-    check_damage(coder, group, draw_losses(coder, edit rng), edit rng)
-    if coder.last_shard_size < shard_size {
+    coder = shape.draw_coder(method, 1 << 17, edit rng) else continue
+    try_damage(coder, group, draw_losses(coder, edit rng), edit rng)
+    if shape.last_size < shape.shard_size {
       numbers = with_last_shard(coder, draw_losses(coder, edit rng), edit rng)
-      check_damage(coder, group, numbers, edit rng)
+      try_damage(coder, group, numbers, edit rng)
     }
   }
 }
 
-fn check_known_group(
-  data_shards: Int,
-  parity_shards: Int,
-  shard_size: Int,
-  edit rng: random.Rng,
-  last_size: Int? = none,
-) {
-  group =
-    known_groups.make(data_shards, parity_shards, shard_size, last_size else shard_size, edit rng)
-  check_group(data_shards, shard_size, group, edit rng)
+fn try_shape(shape: Shape, edit rng: random.Rng) {
+  try_drawn_damage(shape, shape.draw_group(edit rng), edit rng)
 }
 
 // With 1,000 shards lost, 1,999 can be damaged but not 2,000, each in a byte of its own.
-fn check_scattered_damage() {
+fn try_scattered_damage() {
   var rng = random.new(8)
   coder = Coder(50_000, 5000, 2000, Options { memory_limit: least_memory(50_000, 5000, none) })
   data = List.filled_by(50_000, _ => rng.bytes(2000))
@@ -109,44 +92,30 @@ fn check_scattered_damage() {
       if edit shards[number] is some(shard) { shard[i] ^= 1 }
     }
 
-    check_answers(coder, group, shards, if count < 2000 { damaged } else { none })
-  }
-}
-
-fn check_short_last_shards() {
-  var rng = random.new(2)
-  check_known_group(60_000, 5536, 385, edit rng, last_size: 129)
-  check_known_group(16, 5, (5 << 19) + 77, edit rng, last_size: (1 << 20) + 1)
-  for _ in 0..50 {
-    data_shards = min(draw(16, edit rng), 65_535)
-    parity_shards = min(draw(16, edit rng), 65_536 - data_shards)
-    shard_size = 1 + rng.below((1 << 22) / (data_shards + parity_shards + 64))
-    last_size = draw_last_size(shard_size, edit rng)
-    check_known_group(data_shards, parity_shards, shard_size, edit rng, last_size)
+    try_answers(coder, group, shards, if count < 2000 { damaged } else { none })
   }
 }
 
 fn main() {
-  check_scattered_damage()
-  check_short_last_shards()
+  try_scattered_damage()
 
   var rng = random.new(1)
   for data_shards in [1, 20_000, 32_768, 32_769, 60_000, 65_533] {
-    check_known_group(data_shards, 65_536 - data_shards, 131, edit rng)
+    try_shape(Shape(data_shards, 65_536 - data_shards, 131), edit rng)
   }
 
   for parity_shards in [16, 16_384] {
     group = overflowing_group(parity_shards, edit rng)
-    check_group(65_536 - parity_shards, group[0].size, group, edit rng)
+    try_drawn_damage(Shape(65_536 - parity_shards, parity_shards, group[0].size), group, edit rng)
   }
 
   // A stream's longest piece is 1 MiB.
-  check_known_group(18, 5, (5 << 19) + 77, edit rng)
+  try_shape(Shape(18, 5, (5 << 19) + 77), edit rng)
+  for _ in 0..200 { try_shape(draw_shape(group_bytes, edit rng), edit rng) }
 
-  for _ in 0..200 {
-    data_shards = min(draw(16, edit rng), 65_535)
-    parity_shards = min(draw(16, edit rng), 65_536 - data_shards)
-    shard_size = 1 + rng.below((1 << 22) / (data_shards + parity_shards + 64))
-    check_known_group(data_shards, parity_shards, shard_size, edit rng)
-  }
+  // The rest have a short last shard.
+  rng = random.new(2)
+  try_shape(Shape(60_000, 5536, 385, last_size: 129), edit rng)
+  try_shape(Shape(16, 5, (5 << 19) + 77, last_size: (1 << 20) + 1), edit rng)
+  for _ in 0..50 { try_shape(draw_short_shape(group_bytes, edit rng), edit rng) }
 }

@@ -1,9 +1,10 @@
-// Makes whole groups, data and parity, by evaluating random polynomials. That's quick at any width.
+// Makes whole groups, data and parity, by evaluating polynomials. That's quick at any width.
 // It's written from the description of the format, and shares no code with the package.
 import random { Rng }
 
-const prime = 65_537
+pub const prime = 65_537
 
+// Each word of the group is one of a few random polynomials.
 pub fn make(
   data_shards: Int,
   parity_shards: Int,
@@ -98,4 +99,54 @@ fn as_parity(values: [Int]) -> List<u8> {
   }
 
   bytes
+}
+
+fn power(base: Int, exponent: Int) -> Int {
+  var product = 1
+  for bit in reverse 0..16 {
+    product = product * product % prime
+    if (exponent >> bit) & 1 == 1 { product = product * base % prime }
+  }
+
+  product
+}
+
+fn point(number: Int) -> Int { power(3, u16(number).reverse_bits()) }
+
+// A polynomial of the highest degree that a group allows, and simple enough to evaluate anywhere.
+pub fn known_value(data_shards: Int, constant: Int, number: Int) -> Int {
+  x = point(number)
+  (12_345 * power(x, data_shards - 1) + 77 * power(x, data_shards / 3) + constant) % prime
+}
+
+// Picks a constant term that leaves a word in every data shard.
+pub fn fitting_constant(data_shards: Int) -> Int {
+  var is_taken = List.filled(prime, false)
+  for number in 0..data_shards {
+    is_taken[65_536 - known_value(data_shards, 0, number)] = true
+  }
+
+  is_taken.find(false) else panic("there are more constants than shards")
+}
+
+// Makes a group in which every frame of every parity shard overflows, with shifts from 1 to 64.
+// `size` is a power of two, so x^size has one value in each block of that many shards, and the last
+// block is the parity. Each word is the value that's wanted there, plus a multiple of how far
+// x^size is from its own value there.
+pub fn overflowing_group(size: Int, edit rng: Rng) -> List<List<u8>> {
+  levels = List.filled_by(65_536 / size, block => power(point(block * size), size))
+  gaps = levels[..levels.size - 1].map(level => prime + level - levels[levels.size - 1])
+  var data = List.filled(gaps.size, List<u8>()), parity = List<u8>()
+  for shift in [1, 64, 2, 63, 1, 17, 64] {
+    parity.push(u8(shift))
+    for word in 0..64 {
+      wanted = 65_536 - word % shift
+      parity.put_le16(u16((wanted + shift) % prime))
+      var multiple = 1 + rng.below(60_000)
+      while gaps.any(gap => (wanted + multiple * gap) % prime == 65_536) { multiple += 1 }
+      for block, gap in gaps { data[block].put_le16(u16((wanted + multiple * gap) % prime)) }
+    }
+  }
+
+  List.filled_by(65_536, number => data.get(number / size) else parity)
 }

@@ -116,7 +116,7 @@ test "the README's limits are enough" {
 }
 
 // The tables are largest when a domain is full or nearly empty, or nearly all of it is targets.
-test "all four calls fit in the least limit, with tens of thousands of shards" {
+test "encodings and repairs fit in the least limit, with tens of thousands of shards" {
   set_time_limit(120s)
   (count, spare, method) = each(
     (50_000, 5000, Method.transforms),

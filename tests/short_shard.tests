@@ -1,10 +1,9 @@
 // Encodes and repairs groups whose last data shard is short. damage.tests checks and heals them.
 import erasure { Coder, Method, Options }
 import random
-import ./groups {
-  Filling, bytes, coder_for, group_b, least_memory, make_data, pick_last_size, pick_losses, without,
-}
+import ./groups { Filling, least_memory, make_data, pick_last_size, pick_losses, without }
 import ./model
+import ./small_groups { bytes, coder_for, group_b }
 
 // How many bytes a stream fetched from each shard, and what it delivered to each. It has to go
 // through a shard in order, with no empty pieces.

@@ -10,7 +10,8 @@ import ./harness {
   all_files, checksum_of, contents, interrupt_each_step, noise, overwrite, run_protect, small_coder,
   with_protected,
 }
-import /tests/groups { Filling, bytes, make_data }
+import /tests/groups { Filling, make_data }
+import /tests/small_groups { bytes }
 
 fn zeros(size: Int) -> List<u8> { List<u8>.filled(size, 0) }
 

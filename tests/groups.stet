@@ -1,4 +1,5 @@
-// Helpers that make groups of shards and lose some of them.
+// Helpers that make groups of shards and lose some of them. The tests share these with the programs
+// that the scripts in test/ build.
 import erasure { Coder, Method, Options }
 import random
 
@@ -26,9 +27,14 @@ pub fn pick_last_size(size: Int, edit rng: random.Rng) -> Int {
   [0, size, max(0, size - 1), at / 128 * 128, at, at][rng.below(6)]
 }
 
-pub fn pick_losses(total: Int, count: Int, seed: u64) -> List<Int> {
-  var rng = random.new(seed), numbers = List.filled_by(total, number => number)
+pub fn shuffled(total: Int, edit rng: random.Rng) -> List<Int> {
+  var numbers = List.filled_by(total, number => number)
   rng.shuffle(edit numbers)
+  numbers
+}
+
+pub fn pick_losses(total: Int, count: Int, seed: u64) -> List<Int> {
+  var rng = random.new(seed), numbers = shuffled(total, edit rng)
   numbers.truncate(count)
   numbers
 }
@@ -48,23 +54,9 @@ pub fn least_memory(count: Int, spare: Int, method: Method?) -> Int {
   panic("no work fits in no memory")
 }
 
-pub fn bytes(text: Str) -> List<u8> { copy text.bytes }
-
-// This has 3 + 3 shards of 4 bytes, with 2 in the last data shard.
-pub fn group_b() -> List<List<u8>> {
-  [
-    bytes("Moby"),
-    bytes("Emma"),
-    bytes("Oz"),
-    [0x00, 0x4d, 0x82, 0xe9, 0xf4],
-    [0x00, 0xb3, 0x38, 0xa8, 0xa1],
-    [0x00, 0xd4, 0xb8, 0x27, 0x53],
-  ]
-}
-
-// Has a test run with each method, under the least limit and a large one.
-pub fn coder_for(count: Int, spare: Int, size: Int, last: Int? = none) -> Coder {
-  method = each(Method.all)
-  memory_limit = each(least_memory(count, spare, method), 1 << 20)
-  Coder(count, spare, size, Options { memory_limit, method }, last)
+// Takes the place of `expect` in code that's also built into a program.
+pub fn insist(holds: Bool, coder: Coder, otherwise: Str) {
+  if not holds {
+    panic("with {coder.data_shards} + {coder.parity_shards} shards, {otherwise}")
+  }
 }
