@@ -1,10 +1,11 @@
-import erasure { Coder, Method, Options, Problem }
+import erasure { Coder, Method, Options }
 import random { Rng }
-import ./groups { Filling, least_memory, make_data, pick_last_size, pick_losses, without }
+import ./groups {
+  Filling, least_memory, make_data, pick_last_size, pick_losses, right_size, without,
+}
 import ./model
 import ./small_groups { bytes, coder_for, group_b }
-
-type Answer = found(List<Int>) | refused(Problem)
+import ./watcher { Answer }
 
 // The answer that every call gives. A heal has to leave a sound group that differs from the
 // survivors in just the shards that it reports, or else change nothing.
@@ -25,7 +26,7 @@ fn answer(coder: Coder, shards: [List<u8>?]) -> Answer {
   // A stream has no wrong sizes, so it's told that those shards are lost.
   usable = without_wrong_sizes(coder, shards)
   if usable.size == coder.total_shards() {
-    expect streamed_answer(coder, usable).0 == match checked {
+    expect watcher.check(coder, usable).0 == match checked {
       :found(damaged) => :found(damaged.filter(number => usable[number] is not none))
       :refused(_) => checked
     }
@@ -36,34 +37,8 @@ fn answer(coder: Coder, shards: [List<u8>?]) -> Answer {
 
 fn without_wrong_sizes(coder: Coder, shards: [List<u8>?]) -> List<List<u8>?> {
   List.filled_by(shards.size, number => {
-    var size = if number < coder.data_shards { coder.shard_size } else { coder.parity_size() }
-    if number == coder.data_shards - 1 { size = coder.last_shard_size }
-    if shards[number]?.size == size { shards[number] } else { none }
+    if shards[number]?.size == right_size(coder, number) { shards[number] } else { none }
   })
-}
-
-// Also returns the most times that it read a shard.
-fn streamed_answer(coder: Coder, shards: [List<u8>?]) -> (Answer, Int) {
-  lost = List.filled_by(shards.size, number => number).filter(number => shards[number] is none)
-  var ends = List.filled(shards.size, 0), reads = List.filled(shards.size, 0)
-  streamed = Answer.found(coder.check_streamed(lost, (number, offset, edit piece) => {
-    shard = shards[number] else panic("a lost shard was fetched")
-    expect not piece.is_empty()
-    if offset == 0 { reads[number] += 1 } else { expect offset == ends[number] }
-    ends[number] = offset + piece.size
-    piece.copy_from(shard[offset..offset + piece.size])
-  })) catch problem {
-    :refused(problem)
-  }
-
-  expect reads.all(count => count <= 3)
-  if streamed == :found([]) {
-    for number, slot in shards {
-      expect reads[number] <= 1 and ends[number] == (slot?.size else 0)
-    }
-  }
-
-  (streamed, reads.max() else 0)
 }
 
 // Whether the calls report these shards, and a heal gives back the original group.
@@ -334,13 +309,14 @@ test "damage that's hidden behind other damage in the same frame is found" {
   data = make_data(6, 300)
   var group = data + coder.encode(data)
   for edit byte in group[0] { byte ^= 1 }
-  expect streamed_answer(coder, without(group, [])) == (Answer.found([0]), 2)
+  (found, traffic) = watcher.check(coder, without(group, []))
+  expect found == :found([0]) and traffic.most_passes() == 2
 
   group[4][200] ^= 1
   group[8][100] ^= 1
   if coder.parity_shards == 7 {
     expect answer(coder, without(group, [])) == :found([0, 4, 8])
-    expect streamed_answer(coder, without(group, [])).1 == 3
+    expect watcher.check(coder, without(group, [])).1.most_passes() == 3
   } else {
     expect answer(coder, without(group, [])) == :refused(:too_much_damage)
   }

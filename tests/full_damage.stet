@@ -5,38 +5,21 @@ import random
 import ./drawn_groups { Shape, draw_losses, draw_shape, draw_short_shape, with_last_shard }
 import ./groups { insist, least_memory, without }
 import ./known_groups { overflowing_group }
+import ./watcher { Answer }
 
 // A drawn group holds up to about this much.
 const group_bytes = 1 << 22
 
-// Expects both checks and a heal to report `damaged`, or with none to find too much damage. The
-// shards that aren't lost all have the right size.
-fn try_answers(coder: Coder, group: [List<u8>], take shards: List<List<u8>?>, damaged: List<Int>?) {
-  lost = List.filled_by(shards.size, number => number).filter(number => shards[number] is none)
-  insist(
-    (some(coder.check(shards)) catch :too_much_damage { none }) == damaged,
-    coder,
-    "a check is wrong",
-  )
+// Both checks and a heal have to give this answer. The shards that aren't lost all have the right
+// size.
+fn try_answers(coder: Coder, group: [List<u8>], take shards: List<List<u8>?>, answer: Answer) {
+  checked = Answer.found(coder.check(shards)) catch problem { :refused(problem) }
+  insist(checked == answer, coder, "a check is wrong")
+  insist(watcher.check(coder, shards).0 == answer, coder, "a streamed check is wrong")
 
-  var fetched = List.filled(shards.size, 0)
-  streamed = some(coder.check_streamed(lost, (number, offset, edit piece) => {
-    shard = shards[number] else panic("shard {number} is lost, and was fetched")
-    piece.copy_from(shard[offset..offset + piece.size])
-    fetched[number] += piece.size
-  })) catch :too_much_damage {
-    none
-  }
-
-  insist(streamed == damaged, coder, "a streamed check is wrong")
-  most_reads = if damaged is some([]) { 1 } else { 3 }
-  for number, shard in group {
-    insist(fetched[number] <= most_reads * shard.size, coder, "a check fetched too much")
-  }
-
-  expected = if damaged is none { copy shards } else { group.map(shard => some(shard)) }
-  healed = some(coder.heal(edit shards)) catch :too_much_damage { none }
-  insist(healed == damaged and shards == expected, coder, "a heal is wrong")
+  expected = if answer is :found(_) { without(group, []) } else { copy shards }
+  healed = Answer.found(coder.heal(edit shards)) catch problem { :refused(problem) }
+  insist(healed == answer and shards == expected, coder, "a heal is wrong")
 }
 
 // Changes a bit, or a frame's first byte, or the end of the shard from some byte on.
@@ -59,7 +42,7 @@ fn try_damage(coder: Coder, group: [List<u8>], numbers: [Int], edit rng: random.
     if edit shards[number] is some(shard) { damage(edit shard, edit rng) }
   }
 
-  try_answers(coder, group, shards, damaged.sorted())
+  try_answers(coder, group, shards, :found(damaged.sorted()))
 }
 
 // Draws the options and the damage.
@@ -92,7 +75,12 @@ fn try_scattered_damage() {
       if edit shards[number] is some(shard) { shard[i] ^= 1 }
     }
 
-    try_answers(coder, group, shards, if count < 2000 { damaged } else { none })
+    try_answers(
+      coder,
+      group,
+      shards,
+      if count < 2000 { :found(damaged) } else { :refused(:too_much_damage) },
+    )
   }
 }
 

@@ -5,6 +5,7 @@ import random
 import ./drawn_groups { Shape, draw_losses, draw_shape, draw_short_shape, with_last_shard }
 import ./groups { insist, least_memory, shuffled, without }
 import ./known_groups { fitting_constant, known_value, overflowing_group, prime }
+import ./watcher
 
 // A drawn group holds up to about this much.
 const group_bytes = 1 << 23
@@ -24,68 +25,26 @@ fn try_repair(coder: Coder, group: [List<u8>], lost: [Int]) {
   for number, shard in shards { insist(shard == group[number], coder, "a repair is wrong") }
 }
 
-// Follows a stream, which has to go through each shard once, in order.
-type Progress { done: List<Int> }
-
-fn Progress.fetch(edit self, group: [List<u8>], number: Int, offset: Int, edit piece: [u8]) {
-  @advance(number, offset, piece.size)
-  piece.copy_from(group[number][offset..offset + piece.size])
+fn try_streamed_repair(coder: Coder, group: [List<u8>], lost: [Int]) {
+  made = watcher.repair(coder, group, lost).delivered
+  insist(lost.all(number => made[number] == group[number]), coder, "a streamed repair is wrong")
 }
 
-fn Progress.deliver(edit self, group: [List<u8>], number: Int, offset: Int, piece: [u8]) {
-  @advance(number, offset, piece.size)
-  if piece != group[number][offset..offset + piece.size] {
-    panic("shard {number} of {group.size} is wrong, in the piece at {offset}")
-  }
-}
-
-fn Progress.advance(edit self, number: Int, offset: Int, size: Int) {
-  if offset != @done[number] { panic("shard {number}'s piece at {offset} is out of order") }
-  if size == 0 { panic("shard {number}'s piece at {offset} is empty") }
-  @done[number] += size
-
-  // This is a megabyte of data, as parity.
-  if size > 8192 * 129 { panic("a piece has {size} bytes") }
-}
-
-// With none for `lost`, this encodes.
-fn try_stream(coder: Coder, group: [List<u8>], lost: [Int]?) {
-  var reads = Progress { done: List.filled(group.size, 0) }, writes = copy reads
-  var is_made = List.filled_by(group.size, number => lost is none and number >= coder.data_shards)
-  if lost is some(numbers) {
-    for number in numbers { is_made[number] = true }
-    coder.repair_streamed(
-      numbers,
-      (number, offset, edit piece) => reads.fetch(group, number, offset, edit piece),
-      (number, offset, piece) => writes.deliver(group, number, offset, piece),
-    )
-  } else {
-    coder.encode_streamed(
-      (number, offset, edit piece) => reads.fetch(group, number, offset, edit piece),
-      (number, offset, piece) => writes.deliver(group, number, offset, piece),
-    )
-  }
-
-  var survivors = 0
-  for number, shard in group {
-    fetched = if not is_made[number] and survivors < coder.data_shards { shard.size } else { 0 }
-    delivered = if is_made[number] { shard.size } else { 0 }
-    insist(reads.done[number] == fetched, coder, "a stream fetched too much or too little")
-    insist(writes.done[number] == delivered, coder, "a stream delivered too much or too little")
-    survivors += Int(not is_made[number])
-  }
+fn try_encodings(coder: Coder, group: [List<u8>]) {
+  (data, parity) = (group[..coder.data_shards], group[coder.data_shards..])
+  insist(coder.encode(data) == parity, coder, "an encoding is wrong")
+  made = watcher.encode(coder, data).delivered
+  insist(made[data.size..] == parity, coder, "a streamed encoding is wrong")
 }
 
 fn try_calls(coder: Coder, group: [List<u8>], edit rng: random.Rng) {
-  parity = coder.encode(group[..coder.data_shards])
-  insist(parity == group[coder.data_shards..], coder, "an encoding is wrong")
-  try_stream(coder, group, none)
+  try_encodings(coder, group)
 
   try_repair(coder, group, List.filled_by(coder.parity_shards, number => number))
   numbers = shuffled(group.size, edit rng)
   for count in [coder.parity_shards, min(3, coder.parity_shards)] {
     try_repair(coder, group, numbers.first_items(count))
-    try_stream(coder, group, numbers.last_items(count))
+    try_streamed_repair(coder, group, numbers.last_items(count))
   }
 }
 
@@ -129,7 +88,7 @@ fn try_noise(data_shards: Int, parity_shards: Int, shard_size: Int, method: Meth
     try_calls(coder, group, edit rng)
     tight =
       Coder(data_shards, parity_shards, shard_size, Options { method, memory_limit: 64 << 20 })
-    try_stream(tight, group, shuffled(group.size, edit rng).last_items(parity_shards))
+    try_streamed_repair(tight, group, shuffled(group.size, edit rng).last_items(parity_shards))
   }
 }
 
@@ -158,17 +117,15 @@ fn try_long_shards(data_shards: Int, parity_shards: Int, shard_size: Int) {
 // options.
 fn try_drawn_losses(shape: Shape, edit rng: random.Rng) {
   group = shape.draw_group(edit rng)
-  (data, parity) = (group[..shape.data_shards], group[shape.data_shards..])
   for method in Method.all {
     coder = shape.draw_coder(method, 1 << 20, edit rng) else continue
-    insist(coder.encode(data) == parity, coder, "an encoding is wrong")
-    try_stream(coder, group, none)
+    try_encodings(coder, group)
     try_repair(coder, group, draw_losses(coder, edit rng))
-    try_stream(coder, group, draw_losses(coder, edit rng))
+    try_streamed_repair(coder, group, draw_losses(coder, edit rng))
     if shape.last_size < shape.shard_size {
       lost = with_last_shard(coder, draw_losses(coder, edit rng), edit rng)
       try_repair(coder, group, lost)
-      try_stream(coder, group, lost)
+      try_streamed_repair(coder, group, lost)
     }
   }
 }

@@ -21,6 +21,11 @@ pub fn make_data(
   }))
 }
 
+pub fn right_size(coder: Coder, number: Int) -> Int {
+  if number >= coder.data_shards { return coder.parity_size() }
+  if number == coder.data_shards - 1 { coder.last_shard_size } else { coder.shard_size }
+}
+
 // Any size that a last shard can have, with those at the edges of frames and shards the likeliest.
 pub fn pick_last_size(size: Int, edit rng: random.Rng) -> Int {
   at = rng.below(size + 1)

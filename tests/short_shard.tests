@@ -4,51 +4,13 @@ import random
 import ./groups { Filling, least_memory, make_data, pick_last_size, pick_losses, without }
 import ./model
 import ./small_groups { bytes, coder_for, group_b }
-
-// How many bytes a stream fetched from each shard, and what it delivered to each. It has to go
-// through a shard in order, with no empty pieces.
-data Traffic { fetched: List<Int>, delivered: List<List<u8>> }
-
-fn Traffic.new(coder: Coder) -> Traffic {
-  total = coder.total_shards()
-  Traffic { fetched: List.filled(total, 0), delivered: List.filled(total, List<u8>()) }
-}
-
-fn fetch(group: [List<u8>], edit fetched: [Int], number: Int, offset: Int, edit piece: [u8]) {
-  expect offset == fetched[number] and 1 <= piece.size <= group[number].size - offset
-  piece.copy_from(group[number][offset..offset + piece.size])
-  fetched[number] += piece.size
-}
-
-fn deliver(edit shard: List<u8>, offset: Int, piece: [u8]) {
-  expect offset == shard.size and not piece.is_empty()
-  shard.extend(piece)
-}
-
-fn stream_encoding(coder: Coder, data: [List<u8>]) -> Traffic {
-  var traffic = Traffic(coder)
-  coder.encode_streamed(
-    (number, offset, edit piece) => fetch(data, edit traffic.fetched, number, offset, edit piece),
-    (number, offset, piece) => deliver(edit traffic.delivered[number], offset, piece),
-  )
-  traffic
-}
-
-fn stream_repair(coder: Coder, group: [List<u8>], lost: [Int]) -> Traffic {
-  var traffic = Traffic(coder)
-  coder.repair_streamed(
-    lost,
-    (number, offset, edit piece) => fetch(group, edit traffic.fetched, number, offset, edit piece),
-    (number, offset, piece) => deliver(edit traffic.delivered[number], offset, piece),
-  )
-  traffic
-}
+import ./watcher
 
 // Both encodings give the group's parity.
 fn expect_parity(coder: Coder, group: [List<u8>]) {
   (data, parity) = (group[..coder.data_shards], group[coder.data_shards..])
   expect coder.encode(data) == parity
-  expect stream_encoding(coder, data).delivered == List.filled(data.size, List<u8>()) + parity
+  expect watcher.encode(coder, data).delivered == List.filled(data.size, List<u8>()) + parity
 }
 
 // Both repairs give back just the lost shards.
@@ -56,7 +18,7 @@ fn expect_restored(coder: Coder, group: [List<u8>], lost: [Int]) {
   var shards = without(group, lost)
   coder.repair(edit shards)
   expect shards == without(group, [])
-  for number, shard in stream_repair(coder, group, lost).delivered {
+  for number, shard in watcher.repair(coder, group, lost).delivered {
     expect shard == if lost.has(number) { group[number] } else { [] }
   }
 }
@@ -71,7 +33,7 @@ test "a short last shard has the parity of one that's filled out with zeros" {
   coder = coder_for(3, 3, 4, last: 2)
   expect_parity(coder, group_b())
   expect_parity(Coder(3, 3, 4), filled_b())
-  expect stream_encoding(coder, group_b()[..3]).fetched.sum() == 10
+  expect watcher.encode(coder, group_b()[..3]).reads.fetched.sum() == 10
 }
 
 test "it's repaired at its own size" {
@@ -137,11 +99,11 @@ test "an empty one is never fetched or delivered, but counts as lost" {
   coder = coder_for(3, 3, 4, last: 0)
   expect_parity(coder, group)
   expect_restored(coder, group, [0, 1, 2])
-  expect stream_repair(coder, group, [0]).fetched == [0, 4, 0, 5, 0, 0]
+  expect watcher.repair(coder, group, [0]).reads.fetched == [0, 4, 0, 5, 0, 0]
 
   var shards = without(group, [0, 1, 2, 3])
   expect coder.repair(edit shards) fails :too_many_lost(4)
-  expect stream_repair(coder, group, [0, 1, 2, 3]) fails :too_many_lost(4)
+  expect watcher.repair(coder, group, [0, 1, 2, 3]) fails :too_many_lost(4)
 }
 
 test "its size has to be from 0 up to the others', which is the default" {
@@ -159,11 +121,11 @@ test "a wide group streams only the bytes that it has" {
   coder = Coder(20_000, 2000, 1000, last_shard_size: 129)
   var group = make_data(20_000, 1000)
   group[19_999].truncate(129)
-  encoding = stream_encoding(coder, group)
-  expect encoding.fetched.sum() == 19_999_129
+  encoding = watcher.encode(coder, group)
+  expect encoding.reads.fetched.sum() == 19_999_129
 
   group.extend(encoding.delivered[20_000..])
-  rebuilt = stream_repair(coder, group, List.filled_by(2000, i => 18_000 + i)).delivered
+  rebuilt = watcher.repair(coder, group, List.filled_by(2000, i => 18_000 + i)).delivered
   expect rebuilt.sum(shard => shard.size) == 1_999_129
   expect rebuilt[18_000..20_000] == group[18_000..20_000]
 }
@@ -179,7 +141,7 @@ test "a repair that comes to a byte past its end fails, and changes nothing" {
     var shards = without(group, lost)
     expect coder.repair(edit shards) fails :damaged
     expect shards == without(group, lost)
-    expect stream_repair(coder, group, lost) fails :damaged
+    expect watcher.repair(coder, group, lost) fails :damaged
   }
 }
 

@@ -2,6 +2,7 @@ import erasure { Coder, Method, Options }
 import sim
 import ./groups { least_memory, make_data, pick_losses }
 import ./model
+import ./watcher
 
 type DataShards = Int where 1 <= it <= 20
 type ParityShards = Int where 0 <= it <= 20
@@ -20,38 +21,12 @@ test "streams give the same bytes, and go through each shard once, in order" (
   memory_limit = least_memory(count, spare, method) + Int(extra)
   coder = Coder(count, spare, size, Options { memory_limit, method })
   data = make_data(count, size, seed: seed)
-  var written = List.filled(count + spare, List<u8>()), fetched = List.filled(count + spare, 0)
-  coder.encode_streamed(
-    (number, offset, edit piece) => {
-      expect offset == fetched[number]
-      fetched[number] += piece.size
-      piece.copy_from(data[number][offset..offset + piece.size])
-    },
-    (number, offset, piece) => {
-      expect offset == written[number].size
-      written[number].extend(piece)
-    },
-  )
-
   parity = model.parity(data, spare)
-  expect written == List.filled(count, List<u8>()) + parity
+  expect watcher.encode(coder, data).delivered == List.filled(count, List<u8>()) + parity
 
   group = data + parity
   lost = pick_losses(count + spare, spare, seed)
-  var rebuilt = List.filled(count + spare, List<u8>())
-  coder.repair_streamed(
-    lost,
-    (number, offset, edit piece) => {
-      expect not lost.has(number)
-      piece.copy_from(group[number][offset..offset + piece.size])
-    },
-    (number, offset, piece) => {
-      expect offset == rebuilt[number].size
-      rebuilt[number].extend(piece)
-    },
-  )
-
-  for number, shard in rebuilt {
+  for number, shard in watcher.repair(coder, group, lost).delivered {
     expect shard == if lost.has(number) { group[number] } else { [] }
   }
 }
@@ -166,12 +141,7 @@ test "a stream of many batches matches the plain encoder, under any limit" {
     memory_limit = least_memory(count, spare, :transforms) + extra
     coder = Coder(count, spare, 1101, Options { memory_limit, threads: 2, method: :transforms })
     for lost in losses {
-      var rebuilt = List.filled(group.size, List<u8>())
-      coder.repair_streamed(
-        lost,
-        (number, offset, edit piece) => piece.copy_from(group[number][offset..offset + piece.size]),
-        (number, _, piece) => rebuilt[number].extend(piece),
-      )
+      rebuilt = watcher.repair(coder, group, lost).delivered
       for number in lost { expect rebuilt[number] == group[number] }
     }
   }
