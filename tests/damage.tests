@@ -225,46 +225,42 @@ fn modeled_answer(coder: Coder, shards: [List<u8>?]) -> Answer {
   :found(numbers.filter(number => shards[number] is some(shard) and shard != group[number]))
 }
 
-// Short shards of extreme bytes make it likely that heavy damage is near another sound group.
+// Harms this many shards. The kind of harm changes after one in `streak` of them.
+fn harm_some(
+  group: [List<u8>],
+  other: [List<u8>],
+  count: Int,
+  streak: Int,
+  edit rng: Rng,
+) -> List<List<u8>?> {
+  var shards = without(group, []), harm = Harm.other
+  for number in pick_losses(group.size, count, rng.next()) {
+    if rng.below(streak) == 0 { harm = Harm.all[rng.below(Harm.all.size)] }
+    shards[number] = harmed(group[number], other[number], harm, edit rng)
+  }
+
+  shards
+}
+
+// Small shards of extreme bytes make it likely that heavy damage is near another sound group. If
+// the last shard is short, the other group has all of it and gives more of its shards, so that they
+// may agree on data that goes past the end.
 test "any harm to a small group gets the plain checker's answer" (seed: u64) {
   set_time_limit(120s)
   var rng = random.new(seed)
-  for _ in 0..10 {
-    (count, spare, size) = (1 + rng.below(3), rng.below(6), [1, 2, 3, 131][rng.below(4)])
-    coder = Coder(count, spare, size, Options { method: Method.all[rng.below(2)] })
-    filling = Filling.all[rng.below(4)]
-    (data, others) = (make_data(count, size, filling, seed), make_data(count, size, :extremes, 1))
-    (group, other) = (data + model.parity(data, spare), others + model.parity(others, spare))
-    var shards = without(group, []), harm = Harm.other
-    for number in pick_losses(group.size, rng.below(spare + 2), rng.next()) {
-      if rng.below(2) == 0 { harm = Harm.all[rng.below(Harm.all.size)] }
-      shards[number] = harmed(group[number], other[number], harm, edit rng)
-    }
-
-    expect answer(coder, shards) == modeled_answer(coder, shards)
-  }
-}
-
-// The other group's last shard is full, so shards that are taken from it may agree on data that
-// goes past the end.
-test "so does any harm to a small group with a short last shard" (seed: u64) {
-  set_time_limit(120s)
-  var rng = random.new(seed)
-  for _ in 0..10 {
-    (count, spare, size) = (1 + rng.below(3), rng.below(6), [1, 2, 4, 131][rng.below(4)])
-    last = pick_last_size(size, edit rng)
+  for round in 0..26 {
+    is_short = round % 2 == 1
+    (count, spare, size) = (1 + rng.below(3), rng.below(6), [1, 2, 3, 4, 131][rng.below(5)])
+    last = if is_short { pick_last_size(size, edit rng) } else { size }
     coder = Coder(count, spare, size, Options { method: Method.all[rng.below(2)] }, last)
-    others = make_data(count, size, Filling.all[rng.below(4)], seed)
-    var data = copy others
+    var data = make_data(count, size, Filling.all[rng.below(4)], seed)
+    others = if is_short { copy data } else { make_data(count, size, :extremes) }
     data[count - 1].truncate(last)
     group = data + model.parity(model.filled_out(data, size), spare)
     other = others + model.parity(others, spare)
-    var shards = without(group, []), harm = Harm.other
-    for number in pick_losses(group.size, rng.below(group.size + 1), rng.next()) {
-      if rng.below(3) == 0 { harm = Harm.all[rng.below(Harm.all.size)] }
-      shards[number] = harmed(group[number], other[number], harm, edit rng)
-    }
 
+    (most, streak) = if is_short { (group.size, 3) } else { (spare + 1, 2) }
+    shards = harm_some(group, other, rng.below(most + 1), streak, edit rng)
     expect answer(coder, shards) == modeled_answer(coder, shards)
   }
 }
