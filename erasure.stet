@@ -361,7 +361,7 @@ fn Coder.search_list(self, shards: [List<u8>?]) -> Search fails Problem {
 
   if shards.size != @total_shards() { fail :wrong_count(@total_shards()) }
   is_lost = List.filled_by(shards.size, number => {
-    not (shards[number] is some(shard) and shard.size == @size_of(number))
+    not (shards[number] is some(shard) and shard.size == @sizes().at(number))
   })
 
   search.find_damage(@first_suspects(is_lost), @sizes(), @resources, number => {
@@ -429,15 +429,12 @@ fn damaged(found: Suspects, is_lost: pure fn(Int) -> Bool) -> List<Int> {
   numbers
 }
 
-fn Coder.sizes(self) -> Sizes { Sizes { full: @shard_size, last: @last_shard_size } }
-
-fn Coder.size_of(self, number: Int) -> Int {
-  if number == @data_shards - 1 { return @last_shard_size }
-  if number < @data_shards { @shard_size } else { @parity_size() }
+fn Coder.sizes(self) -> Sizes {
+  Sizes { count: @data_shards, full: @shard_size, last: @last_shard_size }
 }
 
 fn Coder.check_size(self, number: Int, shard: [u8]) fails Problem {
-  if shard.size != @size_of(number) { fail :wrong_size(number) }
+  if shard.size != @sizes().at(number) { fail :wrong_size(number) }
 }
 
 fn Coder.encoding_job(self) -> Job {

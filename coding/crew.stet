@@ -16,7 +16,7 @@ pub type Crew {
   pub readonly layout: Layout,
   sums: List<u8>,
   fits: List<Bool>,
-  sizes: Sizes = Sizes { full: 0, last: 0 },
+  sizes: Sizes = Sizes { count: 0, full: 0, last: 0 },
 }
 
 pub fn Crew.new(take solver: Solver, layout: Layout) -> Crew {

@@ -17,7 +17,7 @@ test "a crew follows a job to other targets, and neither allocates" (
   var job = Job(count, Positions(total, number => number >= count), reach: total)
   layout = plan.choose(job, 1, Resources { memory: 1 << 20, threads: 1, method }, false).layout
   var crew = Crew(Solver(job, method), layout), scratch = List<u8>.filled(layout.scratch_bytes(), 0)
-  crew.start_piece(Sizes { full: 6, last: 6 })
+  crew.start_piece(Sizes { count, full: 6, last: 6 })
   for lost in [pick_losses(total, spare, seed), List.filled_by(spare, number => number)] {
     allocated = sim.bytes_allocated(() => {
       job.retarget(total, number => lost.has(number))

@@ -29,9 +29,15 @@ pub fn Kind.shard_size(self, data_size: Size) -> Int {
   }
 }
 
-// The sizes of a group's data shards. The last may be short, and stands for a full one that ends in
-// zeros.
-pub data Sizes { full: Size, last: Size } where last <= full
+// The sizes of a group's data shards, of which there are `count`. The last may be short, and stands
+// for a full one that ends in zeros.
+pub data Sizes { count: Size, full: Size, last: Size } where last <= full
+
+// The size of any shard of the group, data or parity.
+pub fn Sizes.at(self, position: Int) -> Int {
+  if position == @count - 1 { return @last }
+  if position < @count { @full } else { Kind.parity.shard_size(@full) }
+}
 
 pub fn count_in(data_size: Size) -> Size { data_size.ceil_div(2 * words) }
 

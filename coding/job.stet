@@ -65,13 +65,7 @@ pub fn Job.kind(self, position: Int) -> Kind {
 
 pub fn Job.target_kind(self, index: Int) -> Kind { @kind(@targets.members[index]) }
 
-pub fn Job.size_at(self, position: Int, sizes: Sizes) -> Int {
-  if position == @data_shards - 1 { sizes.last } else { @kind(position).shard_size(sizes.full) }
-}
-
-pub fn Job.target_size(self, index: Int, sizes: Sizes) -> Int {
-  @size_at(@targets.members[index], sizes)
-}
+pub fn Job.target_size(self, index: Int, sizes: Sizes) -> Int { sizes.at(@targets.members[index]) }
 
 // How many of the targets are data. Those come first.
 pub fn Job.data_targets(self) -> Int { @targets.rank(@data_shards) }

@@ -126,7 +126,7 @@ pub fn Search.rebuild(edit self, edit shards: [List<u8>?]) {
 
   if not @suspects.is_bad.has(true) { return }
   for number, is_bad in @suspects.is_bad {
-    size = @job.size_at(number, @sizes)
+    size = @sizes.at(number)
     if is_bad and shards[number]?.size != size { shards[number] = List<u8>.filled(size, 0) }
   }
 

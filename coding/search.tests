@@ -6,10 +6,10 @@ import ./field
 test "a search's tables fit in the budget, whatever share is parity or lost" {
   set_time_limit(120s)
   total = each(2, 3, 8, 17, 64, 768, 1024, 4096)
-  (step, sizes) = (total.ceil_div(16), Sizes { full: 2, last: 2 })
-  for spare in 1..total by step {
+  for spare in 1..total by total.ceil_div(16) {
     for parity in [spare, max(1, spare - 1)] {
       for lost in [0, parity / 2, parity - 1] {
+        sizes = Sizes { count: total - parity, full: 2, last: 2 }
         resources = Resources { memory: 1 << 30, threads: 1, method: :transforms }
         var planned = 0
         allocated = sim.bytes_allocated(() => {

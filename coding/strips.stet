@@ -111,7 +111,7 @@ pub fn piece_at(first: Size, layout: Layout, sizes: Sizes) -> Piece {
 
   frame = Kind.data.frame_size()
   full = min(layout.piece * frame, sizes.full - first * frame)
-  Piece { first, sizes: Sizes { full, last: (sizes.last - first * frame).clamp(0, full) } }
+  Piece { first, sizes: Sizes { ..sizes, full, last: (sizes.last - first * frame).clamp(0, full) } }
 }
 
 // How much of a shard of this size is in the frames `first..end`.
@@ -132,7 +132,7 @@ pub fn fetch_sources<E>(
   for start in 0..job.sources.end() by layout.needs.block {
     batch = Batch { start, end: min(start + layout.needs.block, job.sources.end()) }
     for source in job.sources_in(batch) {
-      edit input = scratch.chunk(source - start, slot)[..job.size_at(source, piece.sizes)]
+      edit input = scratch.chunk(source - start, slot)[..piece.sizes.at(source)]
       if input.is_empty() { continue }
       fetch(source, piece.first * job.kind(source).frame_size(), edit input)
     }
@@ -141,7 +141,7 @@ pub fn fetch_sources<E>(
       workers.absorb(
         job,
         batch,
-        source => inputs[(source - start) * slot..][..job.size_at(source, piece.sizes)],
+        source => inputs[(source - start) * slot..][..piece.sizes.at(source)],
         edit rest,
       )
     })

@@ -8,7 +8,7 @@ import ./positions { Positions }
 test "a short last shard is read and made as if it ended in zeros" {
   (count, last, method) = (each(16, 17), each(0, 1, 128, 301, 640, 699), each(Method.all))
   memory = each(plan.least_bytes(16, method), 1 << 20)
-  (sizes, resources) = (Sizes { full: 700, last }, Resources { memory, threads: 2, method })
+  (sizes, resources) = (Sizes { count, full: 700, last }, Resources { memory, threads: 2, method })
   var group = make_data(count, 700)
   group[count - 1][last..].fill(0)
   group += model.parity(group, 16)
