@@ -190,11 +190,13 @@ pub fn Coder.repair(self, edit shards: [List<u8>?]) fails Problem {
   }
 
   job = @repair_job(number => shards[number] is none)
-  rebuilt = strips.solve(job, @sizes(), @resources, number => {
+  var rebuilt = strips.solve(job, @sizes(), @resources, number => {
     shards[number] else panic("a source is lost")
   }) else fail :damaged
 
-  for index, shard in take rebuilt { shards[job.targets.members[index]] = shard }
+  for number in reverse 0..shards.size {
+    if shards[number] is none { shards[number] = rebuilt.remove(rebuilt.size - 1) }
+  }
 }
 
 spec fn Coder.has_shape(self, shards: [List<u8>?]) -> Bool {

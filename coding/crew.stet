@@ -9,13 +9,14 @@ import ./packing
 import ./solver { Solver }
 
 // `sums` has each worker's strips in turn, and a strip has all its frames of each sum in turn.
-// `sizes` says how much of each data shard the current piece has. Each worker has a flag in
-// `fits`, since a parallel loop that could fail would allocate each time.
+// `sizes` says how much of each data shard the current piece has. Each worker leaves its part of
+// the answer to `finish` or `compare` in `answers`, since a parallel loop that could fail would
+// allocate each time.
 pub type Crew {
   solver: Solver,
   pub readonly layout: Layout,
   sums: List<u8>,
-  fits: List<Bool>,
+  answers: List<Bool>,
   sizes: Sizes = Sizes { count: 0, full: 0, last: 0 },
 }
 
@@ -24,7 +25,7 @@ pub fn Crew.new(take solver: Solver, layout: Layout) -> Crew {
     solver,
     layout,
     sums: List<u8>.filled(layout.workers * layout.sum_bytes(), 0),
-    fits: List.filled(layout.workers, true),
+    answers: List.filled(layout.workers, true),
   }
 }
 
@@ -85,7 +86,7 @@ pub fn Crew.absorb(
 // that can't exist, which means that a source is damaged.
 pub fn Crew.finish(edit self, job: Job, edit scratch: [u8]) -> Bool {
   edit sums = @sums[..]
-  edit fits = @fits[..]
+  edit answers = @answers[..]
   (scratch_size, sum_size) = (@layout.finish_bytes(), @layout.sum_bytes())
   parallel.each_index(@layout.workers, worker => {
     edit own_scratch = scratch.chunk(worker, scratch_size)
@@ -101,10 +102,10 @@ pub fn Crew.finish(edit self, job: Job, edit scratch: [u8]) -> Bool {
       }
     })
 
-    fits[worker] = all_fit
+    answers[worker] = all_fit
   })
 
-  not @fits.has(false)
+  not @answers.has(false)
 }
 
 // Takes the stored piece of each target from `start` to `end` off its finished sum, unless it's
@@ -119,7 +120,7 @@ pub fn Crew.compare(
   piece_of: pure fn(Int) -> [u8],
 ) -> Bool {
   edit sums = @sums[..]
-  edit fits = @fits[..]
+  edit answers = @answers[..]
   (targets, sum_size) = (job.targets.members[..end], @layout.sum_bytes())
   parallel.each_index(@layout.workers, worker => {
     edit own_sums = sums.chunk(worker, sum_size)
@@ -137,10 +138,10 @@ pub fn Crew.compare(
       }
     })
 
-    fits[worker] = all_match
+    answers[worker] = all_match
   })
 
-  not @fits.has(false)
+  not @answers.has(false)
 }
 
 // Visits each frame of the piece. `visit` is given the sums from that frame of the first target,

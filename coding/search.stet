@@ -10,27 +10,19 @@
 // So the first pass leaves a frame at the first word that shows nothing new, which seldom misses
 // anything. The second examines every word that still differs, so the third has nothing to find.
 
-import ./crew { Crew }
-import ./frames { Kind, Sizes }
-import ./job { Batch, Job }
+import ./frames { Sizes }
+import ./job { Job }
 import ./packing
-import ./plan { Plan, Resources }
+import ./plan { Resources }
 import ./positions { Positions }
-import ./solver { Solver }
-import ./strips { Piece }
+import ./strips { Piece, Run }
 import ./suspects { Suspects, TooMuchDamage }
 
 const most_passes = 3
 
 // Every pass uses the same memory, which is laid out as for a repair of as many shards as there's
 // parity.
-pub type Search {
-  pub readonly suspects: Suspects,
-  sizes: Sizes,
-  job: Job,
-  crew: Crew,
-  scratch: List<u8>,
-}
+pub type Search { pub readonly suspects: Suspects, run: Run }
 
 pub fn Search.new(
   take suspects: Suspects,
@@ -49,15 +41,7 @@ pub fn Search.new(
 
   targets = Positions(total, number => suspects.is_bad[number] or number >= end)
   job = Job(suspects.data_shards, targets, reach: total - suspects.spare + suspects.allowance)
-  frame_count = max(1, frames.count_in(sizes.full))
-  Plan { method, layout } = plan.choose(job, frame_count, resources, is_streamed)
-  Search {
-    crew: Crew(Solver(job, method), layout),
-    scratch: List<u8>.filled(layout.scratch_bytes(), 0),
-    suspects,
-    sizes,
-    job,
-  }
+  Search { suspects, run: Run(job, sizes, resources, is_streamed) }
 }
 
 // The sources are the trusted shards before this one.
@@ -89,7 +73,7 @@ pub fn find_damage(
   }
 
   var search = Search(suspects, sizes, resources, is_streamed: false)
-  search.run((edit own, piece) => own.compare(piece, shard_at))
+  search.make_passes((edit own, piece) => own.compare(piece, shard_at))
   search
 }
 
@@ -104,7 +88,7 @@ pub fn find_damage_streamed<E>(
   claim if succeeds { result.suspects.began_as(old suspects) }
 
   var search = Search(suspects, sizes, resources, is_streamed: true)
-  search.run((edit own, piece) => own.fetch_and_compare(piece, fetch))
+  search.make_passes((edit own, piece) => own.fetch_and_compare(piece, fetch))
   search
 }
 
@@ -126,22 +110,19 @@ pub fn Search.rebuild(edit self, edit shards: [List<u8>?]) {
 
   if not @suspects.is_bad.has(true) { return }
   for number, is_bad in @suspects.is_bad {
-    size = @sizes.at(number)
+    size = @run.sizes.at(number)
     if is_bad and shards[number]?.size != size { shards[number] = List<u8>.filled(size, 0) }
   }
 
-  layout = @crew.layout
-  for first in 0..frames.count_in(@sizes.full) by layout.piece {
-    piece = strips.piece_at(first, layout, @sizes)
-    fits = strips.solve_piece(@job, piece, edit @crew, edit @scratch, number => {
-      shards[number] else panic("a source is lost")
-    })
+  for step in 0..@run.piece_count() {
+    piece = @run.piece(step)
+    fits = @run.solve(piece, number => { shards[number] else panic("a source is lost") })
 
     if not fits { panic("the search made the same data") }
-    for index, number in @job.targets.members {
+    for index, number in @run.job.targets.members {
       if not @suspects.is_bad[number] { continue }
       edit shard = shards[number] else panic("every bad shard has room")
-      @crew.write(@job, index, edit frames.skip(edit shard, @job.kind(number), first))
+      @run.write_target(piece, index, edit shard)
     }
   }
 }
@@ -150,13 +131,12 @@ pub fn Search.rebuild(edit self, edit shards: [List<u8>?]) {
 // match.
 data Comparison { fits: Bool, matches: Bool }
 
-fn Search.run<E>(edit self, compare: fn(edit Search, Piece) -> Comparison fails E)
+fn Search.make_passes<E>(edit self, compare: fn(edit Search, Piece) -> Comparison fails E)
     fails E | TooMuchDamage {
-  layout = @crew.layout
   for pass in 0..most_passes {
     var all_match = true
-    for first in 0..frames.count_in(@sizes.full) by layout.piece {
-      Comparison { fits, matches } = compare(edit self, strips.piece_at(first, layout, @sizes))
+    for step in 0..@run.piece_count() {
+      Comparison { fits, matches } = compare(edit self, @run.piece(step))
       if matches and not fits { fail TooMuchDamage {} }
       if not matches {
         all_match = false
@@ -166,20 +146,15 @@ fn Search.run<E>(edit self, compare: fn(edit Search, Piece) -> Comparison fails 
 
     if all_match { return }
     end = sources_end(@suspects)
-    @job.retarget(@suspects.is_bad.size, number => @suspects.is_bad[number] or number >= end)
-    @crew.follow(@job)
+    @run.retarget(@suspects.is_bad.size, number => @suspects.is_bad[number] or number >= end)
   }
 
   fail TooMuchDamage {}
 }
 
 fn Search.compare(edit self, piece: Piece, shard_at: pure fn(Int) -> [u8]) -> Comparison {
-  fits = strips.solve_piece(@job, piece, edit @crew, edit @scratch, shard_at)
-  matches = @crew.compare(@job, 0, @job.targets.size(), @suspects.is_bad, index => {
-    shard_at(@job.targets.members[index])[piece.first * frames.largest_frame..]
-  })
-
-  Comparison { fits, matches }
+  fits = @run.solve(piece, shard_at)
+  Comparison { fits, matches: @run.compare(piece, @suspects.is_bad, shard_at) }
 }
 
 fn Search.fetch_and_compare<E>(
@@ -187,40 +162,33 @@ fn Search.fetch_and_compare<E>(
   piece: Piece,
   fetch: fn(Int, Int, edit [u8]) fails E,
 ) -> Comparison fails E | TooMuchDamage {
-  @crew.start_piece(piece.sizes)
-  strips.fetch_sources(@job, piece, edit @crew, edit @scratch, (number, offset, edit bytes) => {
+  fits = @run.fetch_and_solve(piece, (number, offset, edit bytes) => {
     fetch(number, offset, edit bytes)
     check_shifts(edit @suspects, number, bytes)
   })
 
-  fits = @crew.finish(@job, edit @scratch)
-  (slot, size) = (@crew.layout.slot_bytes(), Kind.parity.shard_size(piece.sizes.full))
+  (target_count, slot_count) = (@run.job.targets.size(), @run.slot_count())
   var matches = true
-  for start in 0..@job.targets.size() by @scratch.size / slot {
-    end = min(start + @scratch.size / slot, @job.targets.size())
-    for place, number in @job.targets.members[start..end] {
-      if @suspects.is_bad[number] { continue }
-      edit bytes = @scratch.chunk(place, slot)[..size]
-      fetch(number, piece.first * frames.largest_frame, edit bytes)
+  for start in 0..target_count by slot_count {
+    end = min(start + slot_count, target_count)
+    @run.fetch_targets(piece, start, end, (number, offset, edit bytes) => {
+      if @suspects.is_bad[number] { return }
+      fetch(number, offset, edit bytes)
       check_shifts(edit @suspects, number, bytes)
-    }
-
-    batch_matches = @crew.compare(@job, start, end, @suspects.is_bad, index => {
-      @scratch.chunk(index - start, slot)[..size]
     })
 
-    if not batch_matches { matches = false }
+    if not @run.compare_fetched(piece, start, end, @suspects.is_bad) { matches = false }
   }
 
   Comparison { fits, matches }
 }
 
 fn Search.examine_piece(edit self, is_thorough: Bool) fails TooMuchDamage {
-  @crew.each_frame((sums, stride) => {
-    bits = differing_bits(@job.targets, @suspects.is_bad, sums, stride)
+  @run.crew.each_frame((sums, stride) => {
+    bits = differing_bits(@run.job.targets, @suspects.is_bad, sums, stride)
     for word in 0..frames.words {
       if bits[word] == 0 { continue }
-      is_new = @suspects.examine(@job.targets, index => {
+      is_new = @suspects.examine(@run.job.targets, index => {
         packing.difference_at(sums[index * stride..], word)
       })
 

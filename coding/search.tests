@@ -14,7 +14,7 @@ test "a search's tables fit in the budget, whatever share is parity or lost" {
         var planned = 0
         allocated = sim.bytes_allocated(() => {
           suspects = Suspects(total - parity, List.filled_by(total, number => number < lost))
-          planned = Search(suspects, sizes, resources, is_streamed: false).crew.layout.bytes()
+          planned = Search(suspects, sizes, resources, is_streamed: false).run.crew.layout.bytes()
         })
 
         // A call also returns a number for each shard that it reports.
