@@ -14,7 +14,7 @@ import ./field { Element, congruent, point_at, reciprocal }
 import ./frames { Kind, Sizes }
 import ./lagrange
 import ./locator { Locator }
-import ./packing
+import ./packing { word_bias }
 import ./positions { Positions }
 
 // Each source's strip is in a different page, where the processor can't guess that it'll be wanted.
@@ -126,14 +126,14 @@ pub spec fn Job.share(self, source: Int, target: Int) -> Int {
   @weight_from(source) * @weight_to(target) % field.prime * reciprocal(distance) % field.prime
 }
 
-// What a source adds to a target at one word. packing.stet says why 32,768 is taken off.
+// What a source adds to a target at one word. packing.stet says why the bias is taken off.
 pub spec fn Job.term(self, source: Int, target: Int, element: Int) -> Int {
-  (element - 32_768) * @share(source, target)
+  (element - word_bias) * @share(source, target)
 }
 
 // A target's sum at one word, after the first `end` sources, which have these elements there.
 pub spec fn Job.sum(self, target: Int, elements: [Int], end: Int) -> Int {
-  if not 1 <= end <= min(elements.size, @sources.size()) { return 32_768 }
+  if not 1 <= end <= min(elements.size, @sources.size()) { return word_bias }
   @sum(target, elements, end - 1) + @term(@sources.members[end - 1], target, elements[end - 1])
 }
 

@@ -1,7 +1,7 @@
 // Moves between shards' frames and rows of lanes.
 //
-// A word is used as a lane just as it is, so it stands for the element that's 32,768 less. That
-// takes the same constant off the whole polynomial, so a target's lanes come out as its words.
+// A word is used as a lane just as it is, so it stands for the element that's `word_bias` less.
+// That takes the same constant off the whole polynomial, so a target's lanes come out as its words.
 //
 // Running sums are kept as frames of parity. That's half the size of their lanes, and a finished
 // sum is then a piece of its shard.
@@ -10,6 +10,10 @@ import masks
 import ./field { Element, congruent }
 import ./frames { Kind, data_at, has_least_shift, holds, largest_frame, parity_at, words }
 import ./vectors { Factor, Terms, count, lane_at, unbiased }
+
+// The word that stands for zero, so a sum that's clear holds this throughout. It's congruent to
+// `vectors.bias`, and vectors.stet says why a lane has that.
+pub const word_bias = 32_768
 
 // A frame's lanes are four vectors: the even words of its first half, the odd ones, and then the
 // same for its second half.
@@ -107,17 +111,17 @@ inline fn unpack_frame(body: [u8], shift: u8, edit row: [u8]) {
 
 // Sets sums to the element zero.
 pub simd fn clear(edit sums: [u8]) {
-  claim holds(sums, sums.size / largest_frame, (_, _) => 32_768)
+  claim holds(sums, sums.size / largest_frame, (_, _) => word_bias)
 
   for frame in 0..sums.size / largest_frame {
     invariant every done in 0..frame {
       frames.shift_at(sums, done) == 0
-        and every word in 0..words { parity_at(sums, done, word) == 32_768 }
+        and every word in 0..words { parity_at(sums, done, word) == word_bias }
     }
 
     edit sum = sums.chunk(frame, largest_frame)
     sum[0] = 0
-    for k in 0..words { sum.store_le16(1 + 2 * k, 32_768) }
+    for k in 0..words { sum.store_le16(1 + 2 * k, word_bias) }
   }
 }
 
@@ -149,14 +153,14 @@ pub simd fn add_multiple(edit sums: [u8], row: [u8], factor: Factor) {
 pub simd fn set_multiple(edit sums: [u8], row: [u8], factor: Factor) {
   require sums.size == row.size / row_bytes * largest_frame
   claim holds(sums, row.size / row_bytes, (frame, word) => {
-    32_768 + value_for(row, frame, word) * factor.value()
+    word_bias + value_for(row, frame, word) * factor.value()
   })
 
   for frame in 0..row.size / row_bytes {
     invariant holds(
       sums,
       frame,
-      (done, word) => 32_768 + value_for(row, done, word) * factor.value(),
+      (done, word) => word_bias + value_for(row, done, word) * factor.value(),
     )
 
     lanes = row.chunk(frame, row_bytes)
@@ -168,7 +172,7 @@ pub simd fn set_multiple(edit sums: [u8], row: [u8], factor: Factor) {
       (_, index) => vectors.lanes_of(product(lanes, index, factor)),
     )
     proof frames.holds_more(before, sums, frame, 1, (done, word) => {
-      32_768 + value_for(row, done, word) * factor.value()
+      word_bias + value_for(row, done, word) * factor.value()
     })
   }
 }
@@ -311,7 +315,9 @@ inline fn pack(edit sum: [u8], shift: u8, lanes_at: pure fn([u8], Int) -> vector
   var results: [Terms; 4] = [[0; count]; 4]
   for index in 0..4 {
     invariant every done in 0..index {
-      every k in 0..count { congruent(results[done][k] + 32_768, lanes_at(sum, done)[k]) }
+      every k in 0..count {
+        congruent(results[done][k] + word_bias, lanes_at(sum, done)[k])
+      }
     }
 
     results[index] = vectors.shortened(lanes_at(sum, index))
@@ -330,7 +336,7 @@ inline fn pack_terms(terms: [Terms; 4], shift: u8, edit sum: [u8]) {
   require sum.size == largest_frame
   claim has_least_shift(sum, 0)
   claim every word in 0..words {
-    congruent(parity_at(sum, 0, word), term_for(terms, word) + 32_768 - shift)
+    congruent(parity_at(sum, 0, word), term_for(terms, word) + word_bias - shift)
   }
 
   if shift == 0 and fit_in_words(terms) {
@@ -340,12 +346,12 @@ inline fn pack_terms(terms: [Terms; 4], shift: u8, edit sum: [u8]) {
     for index in 0..4 {
       invariant every done in 0..index {
         every k in 0..count {
-          lane_at(row, done * vectors.bytes + 4 * k) == terms[done][k] + 32_768 - shift
+          lane_at(row, done * vectors.bytes + 4 * k) == terms[done][k] + word_bias - shift
         }
       }
 
       var lanes = [i32(0); count]
-      for k in 0..count { lanes[k] = terms[index][k] + 32_768 - shift }
+      for k in 0..count { lanes[k] = terms[index][k] + word_bias - shift }
       vectors.store(edit row, index * vectors.bytes, lanes)
     }
 
@@ -356,37 +362,39 @@ inline fn pack_terms(terms: [Terms; 4], shift: u8, edit sum: [u8]) {
 inline fn fit_in_words(terms: [Terms; 4]) -> Bool {
   claim if result {
     every index in 0..4 {
-      every k in 0..count { -32_768 <= terms[index][k] < 32_768 }
+      every k in 0..count { 0 <= terms[index][k] + word_bias <= 0xffff }
     }
   }
 
   var all_bits = [u32(0); count]
   for index in 0..4 {
     invariant every done in 0..index {
-      every k in 0..count { all_bits[k] > 0xffff or -32_768 <= terms[done][k] < 32_768 }
+      every k in 0..count {
+        all_bits[k] > 0xffff or 0 <= terms[done][k] + word_bias <= 0xffff
+      }
     }
 
-    for k in 0..count { all_bits[k] |= u32.wrap(terms[index][k] + 32_768) }
+    for k in 0..count { all_bits[k] |= u32.wrap(terms[index][k] + word_bias) }
   }
 
   masks.bitmask_x16(k => all_bits[k] > 0xffff) == 0
 }
 
-// Writes a frame whose elements all fit in words. Each is 32,768 more than its term.
+// Writes a frame whose elements all fit in words. Each is `word_bias` more than its term.
 inline fn pack_unshifted(terms: [Terms; 4], edit sum: [u8]) {
   require sum.size == largest_frame
   proved require every index in 0..4 {
-    every k in 0..count { -32_768 <= terms[index][k] < 32_768 }
+    every k in 0..count { 0 <= terms[index][k] + word_bias <= 0xffff }
   }
 
   claim sum[0] == 0
-  claim every word in 0..words { parity_at(sum, 0, word) == term_for(terms, word) + 32_768 }
+  claim every word in 0..words { parity_at(sum, 0, word) == term_for(terms, word) + word_bias }
 
   sum[0] = 0
   for half in 0..2 {
     var pairs = [i32(0); count]
     for k in 0..count {
-      pairs[k] = paired(terms[2 * half][k] + 32_768, terms[2 * half + 1][k] + 32_768)
+      pairs[k] = paired(terms[2 * half][k] + word_bias, terms[2 * half + 1][k] + word_bias)
     }
 
     vectors.store(edit sum, 1 + half * vectors.bytes, pairs)
@@ -502,7 +510,7 @@ inline fn take_frame_off(edit sum: [u8], parity: [u8]) -> Bool {
   prove every word in 0..words {
     congruent(
       parity_at(sum, 0, word),
-      parity_at(old sum, 0, word) - parity_at(parity, 0, word) + 32_768,
+      parity_at(old sum, 0, word) - parity_at(parity, 0, word) + word_bias,
     )
   }
 
@@ -513,15 +521,15 @@ inline fn is_clear(sum: [u8]) -> Bool {
   require sum.size == largest_frame
 
   claim if has_least_shift(sum, 0) {
-    result == every word in 0..words { parity_at(sum, 0, word) == 32_768 }
+    result == every word in 0..words { parity_at(sum, 0, word) == word_bias }
   }
 
   var bits = u16(sum[0])
   for word in 0..words {
     invariant (bits == 0)
-      == (sum[0] == 0 and every done in 0..word { parity_at(sum, 0, done) == 32_768 })
+      == (sum[0] == 0 and every done in 0..word { parity_at(sum, 0, done) == word_bias })
 
-    bits |= sum.load_le16(1 + 2 * word) ^ 32_768
+    bits |= sum.load_le16(1 + 2 * word) ^ word_bias
   }
 
   bits == 0
@@ -529,7 +537,14 @@ inline fn is_clear(sum: [u8]) -> Bool {
 
 // What `take_off` left at a word of the first frame.
 pub inline fn difference_at(sums: [u8], word: Int) -> Element {
-  field.subtract(sums.load_le16(1 + 2 * word), 32_768 + u32(sums[0]))
+  field.subtract(sums.load_le16(1 + 2 * word), word_bias + u32(sums[0]))
+}
+
+// Sets some bits for each word at which `difference_at` isn't zero, and leaves the rest alone.
+pub inline fn mark_differences(sums: [u8], edit bits: [u16; words]) {
+  sum = sums[..largest_frame]
+  zero = word_bias + u16(sum[0])
+  for word in 0..words { bits[word] |= sum.load_le16(1 + 2 * word) ^ zero }
 }
 
 // Writes finished sums to the first frames of `bytes`, as far as it goes.

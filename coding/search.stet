@@ -206,10 +206,7 @@ simd fn differing_bits(
 ) -> [u16; frames.words] {
   var bits = [u16(0); frames.words]
   for index, target in targets.members {
-    if is_bad[target] { continue }
-    sum = sums[index * stride..][..frames.largest_frame]
-    same = 32_768 + u16(sum[0])
-    for word in 0..frames.words { bits[word] |= sum.load_le16(1 + 2 * word) ^ same }
+    if not is_bad[target] { packing.mark_differences(sums[index * stride..], edit bits) }
   }
 
   bits

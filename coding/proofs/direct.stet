@@ -148,6 +148,6 @@ proof fn rows_give_terms(
     share = job.share(sources[end - 1], target_at(job, at / frame_count))
     element = job.kind(sources[end - 1]).element_at(strips[end - 1], at % frame_count, word)
     value = value_for(rows, (end - 1) * frame_count + at % frame_count, word)
-    field.congruent_products(value, element - 32_768, share, share)
+    field.congruent_products(value, element - packing.word_bias, share, share)
   }
 }

@@ -22,13 +22,13 @@ proof fn sum_is_value(job: Job, polynomial: [Int], elements: [Int], target: Int)
 
   claim congruent(job.sum(target, elements, xs.size), lagrange.value(polynomial, point_at(target)))
 
-  lowered = lagrange.plus_multiple(polynomial, [1], -32_768)
-  ys = elements.map(element => element - 32_768)
+  lowered = lagrange.plus_multiple(polynomial, [1], -word_bias)
+  ys = elements.map(element => element - word_bias)
   prove every i in 0..xs.size { congruent(ys[i], lagrange.value(lowered, xs[i])) }
 
   sources_differ(job)
   lagrange.recovers(lowered, xs, ys, point_at(target))
-  lagrange.sum_value(polynomial, [1], -32_768, point_at(target))
+  lagrange.sum_value(polynomial, [1], -word_bias, point_at(target))
   sum_is_interpolated(job, elements, ys, target, xs.size)
 }
 
@@ -36,10 +36,10 @@ proof fn sum_is_interpolated(job: Job, elements: [Int], ys: [Int], target: Int, 
   spec xs = job.source_points()
 
   require job.has_right_shares(target), end <= xs.size, elements.size == xs.size, ys.size == xs.size
-  require every i in 0..xs.size { ys[i] == elements[i] - 32_768 }
+  require every i in 0..xs.size { ys[i] == elements[i] - word_bias }
 
   claim congruent(
-    job.sum(target, elements, end) - 32_768,
+    job.sum(target, elements, end) - word_bias,
     lagrange.interpolated(xs, ys, end, point_at(target)),
   )
 
