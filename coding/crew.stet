@@ -108,6 +108,11 @@ pub fn Crew.finish(edit self, job: Job, edit scratch: [u8]) -> Bool {
   not @answers.has(false)
 }
 
+// Each target's piece is far from the last one's, where the processor can't guess that it'll be
+// wanted. So `compare` asks the cache for it this many targets early, which gives it time to
+// arrive. The number only affects speed.
+const compare_lookahead = 4
+
 // Takes the stored piece of each target from `start` to `end` off its finished sum, unless it's
 // bad. Returns whether they all had the same elements. Those targets have to be parity, and
 // `piece_of` gives the bytes of the one with an index, from the start of the piece.
@@ -129,8 +134,9 @@ pub fn Crew.compare(
       (at, size) = (strip.first * largest_frame, strip.frame_count * largest_frame)
       for index in start..end {
         if is_bad[targets[index]] { continue }
-        if targets.get(index + 4) is some(later) and not is_bad[later] {
-          frames.prefetch(piece_of(index + 4), at, strip.frame_count)
+        ahead = index + compare_lookahead
+        if targets.get(ahead) is some(later) and not is_bad[later] {
+          frames.prefetch(piece_of(ahead), at, strip.frame_count)
         }
 
         edit sum = own_sums[strip.start..].chunk(index, size)

@@ -181,6 +181,9 @@ simd fn Folding.join_leaf(
   // If these sources are all data, none is shorter than the last.
   stand_by = strip_of(job.sources.members[job.sources.rank(first + weights.size) - 1])
   if weights.size == 16 and job.kind(first + 15) is :data and 2 * stand_by.size >= width {
+    // `join_words` reads 16 strips without asking which are sources. Any other position has a
+    // weight of zero, so any strip that's long enough can take its place. `later` is only
+    // prefetched.
     var strips = [stand_by; 16], later = [stand_by; 16]
     for c in 0..16 {
       if job.sources.has(first + c) { strips[c] = strip_of(first + c) }
@@ -191,6 +194,7 @@ simd fn Folding.join_leaf(
 
     butterflies.join_words(strips, later, weights, edit rows, width)
   } else {
+    // For the same reason, the rows of the other positions can keep whatever they hold.
     for position in first..first + weights.size {
       if job.sources.has(position) {
         job.load(position, batch, strip_of, edit rows.chunk(position - first, width))

@@ -437,17 +437,14 @@ simd fn pack_exactly(row: [u8; row_bytes], edit sum: [u8]) {
 
 // Returns whether data that ends after `size` bytes could have held these sums' elements.
 pub inline fn can_be_data(sums: [u8], size: Size) -> Bool {
-  // Nothing is lost by leaving off the shifts, or the bytes past the end.
+  // Nothing is lost by leaving off the shifts, or the bytes past the end. Those include the upper
+  // half of a word that only has an odd last byte.
   claim if result {
     every frame in 0..sums.size / largest_frame { frames.shift_at(sums, frame) == 0 }
   }
 
   claim if result {
     every at in size..sums.size / largest_frame * 128 { sums[at + at / 128 + 1] == 0 }
-  }
-
-  claim if result and size % 2 == 1 and size / 128 < sums.size / largest_frame {
-    parity_at(sums, size / 128, size % 128 / 2) < 256
   }
 
   // Real data is never refused.
