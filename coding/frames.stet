@@ -92,6 +92,10 @@ pub fn has_least_shifts(parity: [u8]) -> Bool {
 
   for frame in 0..parity.size.ceil_div(largest_frame) {
     shift = Int(parity[frame * largest_frame])
+
+    // Few frames have a shift. Without this line, the optimizer may load every frame's words
+    // anyway.
+    if shift == 0 { continue }
     for smaller in 0..shift {
       invariant every done in 0..smaller { rules_out(parity, frame, done) }
 
